@@ -1,0 +1,16 @@
+# Notes
+
+## Open questions about the spec
+- **May a batch point further back than the previous round?** Here it may. It has to point to a quorum of the previous round, and it also points to older batches that reached its bank late. Otherwise a slow bank's investors would never get into the book.
+- **Which is "the next committed anchor" after a skipped one?** Here it's the next anchor that is ordered as an anchor, whether by its own votes or because it was reached in turn. So if C6 commits and reaches both B4 and A2, but B4 doesn't reach A2, then A2 is ordered as an ordinary ancestor of C6. Banks see different votes, so counting only anchors with enough votes would split the book.
+- **What is the book?** The spec doesn't say what an order holds. Here it's an amount at a yield, and the issue goes to the lowest yields, with ties settled by the common sequence.
+
+## Rules that always hold
+The first two need fewer than a third of the banks to be dishonest.
+
+1. **There is one book.** Each honest bank's sequence is a prefix of the longest.
+2. **No bank can tell two stories.** At most one batch is certified for a bank and a round.
+3. **What is ordered stays ordered.** A bank's sequence only grows at its end.
+4. **No batch counts twice, or jumps the queue.** It appears at most once, after all its ancestors.
+5. **A skipped anchor keeps its place.** It's ordered first if the next committed anchor reaches it.
+6. **The issue is shared out as bid.** Nobody gets more than they asked for, no more is allotted than is issued, and nobody gets anything while an order ahead of theirs is short.
