@@ -1,0 +1,16 @@
+// A short way to write batches in tests.
+import ./batch { Batch }
+import ./committee { Committee, Slot }
+
+pub const four_banks = Committee { size: 4 }
+
+// Reads a name such as "B2".
+pub fn slot_named(name: Str) -> Slot {
+  Slot { round: name[1..].to_int() else panic("not a slot"), author: Int(name[0]) - 'A' }
+}
+
+// Reads a slot and then its parents, as in "B2 A1 B1 C1".
+pub fn batch_of(names: Str) -> Batch {
+  slots = names.words().map(slot_named)
+  Batch { slot: slots[0], parents: Set.of(slots[1..]), orders: [] }
+}
