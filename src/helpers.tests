@@ -1,6 +1,7 @@
 // A short way to write batches in tests.
 import ./batch { Batch }
-import ./committee { Committee, Slot }
+import ./committee { BankId, Committee, Slot }
+import ./signing { Signed, issue_key }
 
 pub const four_banks = Committee { size: 4 }
 
@@ -13,4 +14,11 @@ pub fn slot_named(name: Str) -> Slot {
 pub fn batch_of(names: Str) -> Batch {
   slots = names.words().map(slot_named)
   Batch { slot: slots[0], parents: Set.of(slots[1..]), orders: [] }
+}
+
+pub fn signed_by(signers: [BankId], batch: Batch) -> Signed {
+  frozen = Frozen.of(batch)
+  var signed = issue_key(signers[0]).sign(frozen)
+  for bank in signers[1..] { signed.add_signatures(issue_key(bank).sign(frozen)) }
+  signed
 }

@@ -1,0 +1,60 @@
+// An honest bank's use of its key: it signs at most one batch for each slot.
+import ./batch { Batch }
+import ./committee { BankId, Committee, Slot }
+import ./signing { Signed, SigningKey, certified }
+
+pub type Notary { key: SigningKey, pub readonly signed: Map<Slot, Frozen<Batch>> = Map() }
+  // It never forgets or replaces what it signed.
+  claim every method {
+    every slot, batch in old @signed { @signed.get(slot) is some(now) and identical(now, batch) }
+  }
+
+pub fn Notary.new(key: SigningKey) -> Notary { Notary { key } }
+
+// Returns none if it has signed a different batch for that slot.
+pub fn Notary.sign(edit self, batch: Frozen<Batch>) -> Signed? {
+  claim (result is none) == ((old @signed).get(batch.slot) is some(first) and first != batch)
+  claim if result is some(signature) { @has_signed(signature.batch.value) }
+
+  if @signed.get_or_insert(batch.slot, batch) != batch { return none }
+  @key.sign(batch)
+}
+
+pub spec fn Notary.has_signed(self, batch: Batch) -> Bool {
+  @signed.get(batch.slot) is some(signed) and signed.value == batch
+}
+
+// `honest` has each honest bank's notary. The other banks may sign anything.
+pub spec fn under_a_third_dishonest(committee: Committee, honest: Map<BankId, Notary>) -> Bool {
+  3 * committee.banks().count(bank => not honest.has(bank)) < committee.size
+}
+
+// Each honest bank's signature came from its notary.
+pub spec fn unforged(honest: Map<BankId, Notary>, signed: Signed) -> Bool {
+  every bank, notary in honest {
+    if signed.signers.has(bank) { notary.has_signed(signed.batch.value) }
+  }
+}
+
+// At most one batch is certified for a slot.
+pub proof fn one_batch_for_each_slot(
+  committee: Committee,
+  honest: Map<BankId, Notary>,
+  a: Signed,
+  b: Signed,
+) {
+  require under_a_third_dishonest(committee, honest), unforged(honest, a), unforged(honest, b)
+  require certified(committee, a), certified(committee, b), a.batch.slot == b.batch.slot
+  claim a.batch == b.batch
+
+  // The two quorums share an honest bank.
+  banks = committee.banks()
+  prove banks.count(bank => a.signers.has(bank))
+    <= banks.count(bank => a.signers.has(bank) and honest.has(bank))
+      + banks.count(bank => not honest.has(bank))
+  counts_overlap(
+    banks,
+    bank => a.signers.has(bank) and honest.has(bank),
+    bank => b.signers.has(bank),
+  )
+}
