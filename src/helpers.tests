@@ -22,3 +22,9 @@ pub fn signed_by(signers: [BankId], batch: Batch) -> Signed {
   for bank in signers[1..] { signed.add_signatures(issue_key(bank).sign(frozen)) }
   signed
 }
+
+pub fn certificate_of(names: Str) -> Frozen<Signed> {
+  Frozen.of(signed_by([0, 1, 2, 3], batch_of(names)))
+}
+
+pub fn names_of(slots: [Slot]) -> Text { slots.map(slot => slot.name()).join(" ") }
