@@ -1,10 +1,4 @@
-import ./helpers { batch_of, certificate_of, four_banks, names_of, signed_by, slot_named }
-
-fn graph_of(batches: [Str]) -> Graph {
-  var graph = Graph(four_banks)
-  for names in batches { expect graph.add(certificate_of(names)) }
-  graph
-}
+import ./helpers { batch_of, certificate_of, graph_of, names_of, signed_by, slot_named }
 
 test "a batch waits for its parents" {
   var graph = graph_of(["A1", "B1"])

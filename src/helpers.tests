@@ -1,6 +1,7 @@
 // A short way to write batches in tests.
 import ./batch { Batch }
 import ./committee { BankId, Committee, Slot }
+import ./graph { Graph }
 import ./signing { Signed, issue_key }
 
 pub const four_banks = Committee { size: 4 }
@@ -28,3 +29,12 @@ pub fn certificate_of(names: Str) -> Frozen<Signed> {
 }
 
 pub fn names_of(slots: [Slot]) -> Text { slots.map(slot => slot.name()).join(" ") }
+
+pub fn graph_of(batches: [Str]) -> Graph {
+  var graph = Graph(four_banks)
+  for names in batches {
+    if not graph.add(certificate_of(names)) { panic("the graph refused a batch") }
+  }
+
+  graph
+}

@@ -1,0 +1,62 @@
+part of anchors
+
+pub proof fn supported_anchor_is_held(graph: Graph, round: Int) {
+  require supported(graph, round)
+  claim holds_anchor(graph, round)
+}
+
+proof fn later_batches_reach_it(mine: Graph, theirs: Graph, round: Int, from: Slot) {
+  require mine.agrees_with(theirs),
+    supported(mine, round),
+    theirs.has(from),
+    from.round >= round + 2
+  claim theirs.reaches(from, mine.committee.anchor(round))
+  decreases from.round
+
+  anchor = mine.committee.anchor(round)
+  banks = mine.committee.banks()
+  parents = theirs.certificates[from].batch.parents
+  if from.round == round + 2 {
+    // Its quorum of parents includes a voter.
+    counts_overlap(
+      banks,
+      author => mine.points_to(Slot { round: round + 1, author }, anchor),
+      author => parents.has(Slot { round: from.round - 1, author }),
+    )
+    prove any parent in parents { mine.points_to(parent, anchor) }
+    prove every parent in parents {
+      if mine.points_to(parent, anchor) { theirs.reaches(parent, anchor) }
+    } by {
+      prove mine.reaches(anchor, anchor)
+      prove mine.reaches(parent, anchor)
+      reach_is_shared(mine, theirs, parent, anchor)
+    }
+  } else {
+    count_range(banks, author => parents.has(Slot { round: from.round - 1, author }))
+    prove any parent in parents { parent.round == from.round - 1 }
+    prove every parent in parents {
+      if parent.round == from.round - 1 { theirs.reaches(parent, anchor) }
+    } by {
+      later_batches_reach_it(mine, theirs, round, parent)
+    }
+  }
+}
+
+pub proof fn history_is_shared(a: Graph, b: Graph, round: Int) {
+  require a.agrees_with(b), holds_anchor(a, round), holds_anchor(b, round)
+  claim every slot: Slot { in_history(a, round, slot) == in_history(b, round, slot) }
+  claim previous_anchor(a, round) == previous_anchor(b, round)
+
+  prove every slot: Slot { in_history(a, round, slot) == in_history(b, round, slot) } by {
+    reach_is_shared(a, b, a.committee.anchor(round), slot)
+  }
+}
+
+pub proof fn history_is_held(graph: Graph, round: Int) {
+  require round == 0 or holds_anchor(graph, round)
+  claim every slot: Slot {
+    if in_history(graph, round, slot) { graph.has(slot) and slot.round <= round }
+  } by {
+    reach_goes_back(graph, graph.committee.anchor(round), slot)
+  }
+}
