@@ -1,0 +1,87 @@
+part of sequence
+
+spec fn in_fixed_order(committee: Committee, slots: [Slot]) -> Bool {
+  every j in 0..slots.size {
+    every i in 0..j { comes_before(committee, slots[i], slots[j]) }
+  }
+}
+
+proof fn slots_are_all_listed(committee: Committee, round: Int) {
+  require round <= Int.max_value()
+  claim in_fixed_order(committee, slots_through(committee, round))
+  claim every slot: Slot {
+    slots_through(committee, round).has(slot)
+      == (1 <= slot.round <= round and committee.has(slot.author))
+  }
+
+  decreases max(round, 0)
+
+  if round >= 1 {
+    slots_are_all_listed(committee, round - 1)
+    first = first_bank(committee, round)
+    start = slots_through(committee, round - 1).size
+    prove every author in 0..committee.size {
+      slots_through(committee, round).has(Slot { round, author })
+    } by {
+      turn = if author >= first { author - first } else { author - first + committee.size }
+      prove slots_through(committee, round)[start + turn] == Slot { round, author }
+    }
+  }
+}
+
+proof fn what_is_pulled_in(graph: Graph, round: Int) {
+  require holds_anchor(graph, round)
+  claim in_fixed_order(graph.committee, pulled_in(graph, round))
+  claim every slot: Slot {
+    pulled_in(graph, round).has(slot)
+      == (in_history(graph, round, slot)
+        and not in_history(graph, previous_anchor(graph, round), slot))
+  }
+
+  slots_are_all_listed(graph.committee, round)
+  history_is_held(graph, round)
+}
+
+proof fn sorted_history_is_pulled_in(graph: Graph, round: Int, sorted: [Slot]) {
+  require holds_anchor(graph, round), in_fixed_order(graph.committee, sorted)
+  require every slot: Slot {
+    sorted.has(slot)
+      == (in_history(graph, round, slot)
+        and not in_history(graph, previous_anchor(graph, round), slot))
+  }
+
+  claim sorted == pulled_in(graph, round)
+
+  what_is_pulled_in(graph, round)
+  same_members_sorted(
+    sorted,
+    pulled_in(graph, round),
+    (a, b) => comes_before(graph.committee, a, b),
+  )
+}
+
+proof fn history_includes_previous(graph: Graph, round: Int) {
+  require holds_anchor(graph, round)
+  claim every slot: Slot {
+    if in_history(graph, previous_anchor(graph, round), slot) { in_history(graph, round, slot) }
+  } by {
+    previous = graph.committee.anchor(previous_anchor(graph, round))
+    reach_is_transitive(graph, graph.committee.anchor(round), previous, slot)
+  }
+}
+
+proof fn history_is_closed(graph: Graph, round: Int, history: Set<Slot>) {
+  require round == 0 or holds_anchor(graph, round)
+  require every slot: Slot { history.has(slot) == in_history(graph, round, slot) }
+  claim graph.is_closed(history)
+
+  prove every child in history {
+    every parent: Slot {
+      if graph.points_to(child, parent) { history.has(parent) }
+    }
+  } by {
+    prove graph.reaches(parent, parent)
+    prove graph.reaches(child, parent)
+    reach_is_transitive(graph, graph.committee.anchor(round), child, parent)
+  }
+}
