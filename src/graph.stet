@@ -37,7 +37,13 @@ pub fn Graph.add(edit self, signed: Frozen<Signed>) -> Bool {
     == (certified(@committee, signed.value)
       and not (old self).has(signed.batch.slot)
       and every parent in signed.batch.parents { (old self).has(parent) })
-  claim if result { @has(signed.batch.slot) }
+  claim result or identical(self, old self)
+  claim if result {
+    every slot: Slot {
+      @has(slot) == ((old self).has(slot) or slot == signed.batch.slot)
+    }
+  }
+
   claim @extends(old self)
 
   slot = signed.batch.slot

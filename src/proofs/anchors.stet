@@ -60,3 +60,19 @@ pub proof fn history_is_held(graph: Graph, round: Int) {
     reach_goes_back(graph, graph.committee.anchor(round), slot)
   }
 }
+
+pub proof fn votes_only_grow(earlier: Graph, graph: Graph, added: Slot, round: Int) {
+  require graph.extends(earlier),
+    every slot: Slot {
+      if graph.has(slot) { earlier.has(slot) or slot == added }
+    }
+
+  claim if supported(earlier, round) { supported(graph, round) }
+  claim if round != added.round - 1 and supported(graph, round) { supported(earlier, round) }
+
+  prove every child: Slot {
+    every parent: Slot {
+      earlier.points_to(child, parent) == (earlier.has(child) and graph.points_to(child, parent))
+    }
+  }
+}

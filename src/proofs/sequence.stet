@@ -85,3 +85,27 @@ proof fn history_is_closed(graph: Graph, round: Int, history: Set<Slot>) {
     reach_is_transitive(graph, graph.committee.anchor(round), child, parent)
   }
 }
+
+// An anchor fixes the same order in every graph that holds it.
+pub proof fn order_is_shared(a: Graph, b: Graph, round: Int) {
+  require a.agrees_with(b), round == 0 or (holds_anchor(a, round) and holds_anchor(b, round))
+  claim order_through(a, round) == order_through(b, round)
+  decreases round
+
+  if round == 0 { return }
+  previous = previous_anchor(a, round)
+  history_is_shared(a, b, round)
+  history_is_held(a, round)
+  history_is_held(b, round)
+  if previous > 0 { history_is_shared(a, b, previous) }
+  order_is_shared(a, b, previous)
+  prove pulled_in(a, round) == pulled_in(b, round)
+}
+
+pub proof fn sequence_survives_growth(sequence: Sequence, earlier: Graph, graph: Graph) {
+  require sequence.follows(earlier), graph.extends(earlier)
+  claim sequence.follows(graph)
+
+  order_is_shared(earlier, graph, sequence.last_anchor)
+  if sequence.last_anchor > 0 { history_is_shared(earlier, graph, sequence.last_anchor) }
+}

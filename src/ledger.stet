@@ -1,0 +1,102 @@
+// The commit rule: a bank's graph, and the sequence that it derives from it.
+import ./anchors {
+  anchor_reaches, has_enough_votes, history_is_held, holds_anchor,
+  later_anchors_reach_a_supported_one, previous_anchor, supported, supported_anchor_is_held,
+  votes_only_grow,
+}
+import ./committee { Committee, Slot }
+import ./graph { Graph }
+import ./sequence { Sequence, order_through, sequence_survives_growth }
+import ./signing { Signed }
+
+// Banks may differ on whether they saw the votes for an anchor, or skipped it and reached it later.
+pub type Basis = votes | reached
+
+pub type Ledger {
+  pub readonly graph: Graph,
+  pub readonly sequence: Sequence,
+  pub readonly committed: Map<Slot, Basis> = Map(),
+}
+  // The sequence is the order of the latest anchor that has enough votes.
+  claim @sequence.follows(@graph)
+  claim @sequence.last_anchor == 0 or supported(@graph, @sequence.last_anchor)
+  claim every round: Int {
+    if supported(@graph, round) { round <= @sequence.last_anchor }
+  }
+  // What is ordered stays ordered.
+  claim every method { (old @sequence.slots).is_prefix_of(@sequence.slots) }
+
+pub fn Ledger.new(committee: Committee) -> Ledger {
+  Ledger { graph: Graph(committee), sequence: Sequence() }
+}
+
+// Returns false if the graph refuses the certificate.
+pub fn Ledger.add(edit self, signed: Frozen<Signed>) -> Bool {
+  spec earlier = @graph
+  if not @graph.add(signed) { return false }
+
+  // Only the previous round's anchor can have gained a vote.
+  round = signed.batch.slot.round - 1
+  proof sequence_survives_growth(@sequence, earlier, @graph)
+  prove every other: Int {
+    (if supported(earlier, other) { supported(@graph, other) })
+      and if other != round and supported(@graph, other) { supported(earlier, other) }
+  } by {
+    votes_only_grow(earlier, @graph, signed.batch.slot, other)
+  }
+
+  if round > @sequence.last_anchor and has_enough_votes(@graph, round) {
+    proof supported_anchor_is_held(@graph, round)
+    for anchor in commit(edit @sequence, @graph, round) {
+      @committed[@graph.committee.anchor(anchor)] = if anchor == round { :votes } else { :reached }
+    }
+  }
+
+  true
+}
+
+// Orders the round's anchor, after the skipped anchors that it reaches. Returns all their rounds.
+fn commit(edit sequence: Sequence, graph: Graph, round: Int) -> List<Int> {
+  proved require sequence.follows(graph)
+    and holds_anchor(graph, round)
+    and round > sequence.last_anchor
+  proved require sequence.last_anchor == 0 or supported(graph, sequence.last_anchor)
+  claim sequence.follows(graph) and sequence.last_anchor == round
+  claim (old sequence.slots).is_prefix_of(sequence.slots)
+
+  // The walk back can't pass over the last anchor, because that one had enough votes.
+  last = sequence.last_anchor
+  prove every later in last + 1..round + 1 {
+    if last > 0 and holds_anchor(graph, later) { anchor_reaches(graph, later, last) }
+  } by {
+    later_anchors_reach_a_supported_one(graph, graph, last, later)
+  }
+
+  var chain = List<Int>(), next = round
+  while next > last {
+    invariant last <= next <= round and (next == last or holds_anchor(graph, next))
+    invariant if chain.is_empty() { next == round } else { chain[chain.size - 1] == round }
+    invariant is_chain(graph, next, chain)
+
+    proof history_is_held(graph, next)
+    chain.insert(0, next)
+    next = sequence.anchor_before(graph, next)
+  }
+
+  for at, anchor in chain {
+    invariant sequence.follows(graph) and (old sequence.slots).is_prefix_of(sequence.slots)
+    invariant sequence.last_anchor == if at == 0 { last } else { chain[at - 1] }
+
+    sequence.append(graph, anchor)
+  }
+
+  chain
+}
+
+// Each anchor is the latest that the next one reaches, beginning with `start`.
+spec fn is_chain(graph: Graph, start: Int, chain: [Int]) -> Bool {
+  every at, round in chain {
+    holds_anchor(graph, round)
+      and previous_anchor(graph, round) == if at == 0 { start } else { chain[at - 1] }
+  }
+}

@@ -1,0 +1,68 @@
+import ./helpers { certificate_of, four_banks, names_of }
+
+// Adds batches that are separated by commas or lines.
+fn Ledger.add_all(edit self, batches: Str) {
+  for names in batches.replace("\n", ",").split(',') { expect @add(certificate_of(names)) }
+}
+
+fn ledger_of(batches: Str) -> Ledger {
+  var ledger = Ledger(four_banks)
+  ledger.add_all("A1, B1, C1, D1, A2 A1 B1 C1, B2 A1 B1 D1, C2 A1 B1 C1, D2 A1 B1 C1")
+  ledger.add_all(batches)
+  ledger
+}
+
+fn Ledger.anchors(self) -> Text {
+  @committed.map((anchor, basis) => "{anchor.name()} {basis.name}").join(", ")
+}
+
+fn Ledger.names(self) -> Text { names_of(@sequence.slots) }
+
+test "an anchor commits with its second vote, and more votes change nothing" {
+  var ledger = ledger_of("A3 A2 B2 C2, B3 B2 C2 D2")
+  expect ledger.names() == ""
+
+  ledger.add_all("C3 A2 B2 C2")
+  expect ledger.names() == "B1 C1 A1 A2"
+
+  ledger.add_all("D3 A2 B2 C2")
+  expect not ledger.add(certificate_of("D3 A2 B2 C2"))
+  expect ledger.names() == "B1 C1 A1 A2" and ledger.anchors() == "A2 votes"
+}
+
+test "a skipped anchor goes first if the next committed anchor reaches it" {
+  ledger = ledger_of("""
+    A3 A2 B2 C2, B3 B2 C2 D2, C3 B2 C2 D2
+    A4 A3 B3 C3, B4 A3 B3 C3, C4 A3 B3 C3
+    A5 A4 B4 C4, B5 A4 B4 C4
+    """)
+  expect ledger.anchors() == "A2 reached, B4 votes"
+  expect ledger.names() == "B1 C1 A1 A2 D1 C2 D2 B2 A3 B3 C3 B4"
+}
+
+test "a skipped anchor stays out if the next committed anchor doesn't reach it" {
+  ledger = ledger_of("""
+    A3 A2 B2 C2, B3 B2 C2 D2, C3 B2 C2 D2, D3 B2 C2 D2
+    A4 A3 B3 C3, B4 B3 C3 D3, C4 A3 B3 C3
+    A5 A4 B4 C4, B5 A4 B4 C4
+    """)
+  expect ledger.anchors() == "B4 votes"
+  expect ledger.names() == "B1 C1 D1 A1 C2 D2 B2 D3 B3 C3 B4"
+}
+
+// C6 reaches both B4 and A2. If that put A2 first, it would split these two banks.
+test "a bank that missed an anchor's votes agrees with one that saw them" {
+  common = """
+    A3 A2 B2 C2, B3 B2 C2 D2, C3 B2 C2 D2, D3 B2 C2 D2
+    A4 A3 B3 C3, B4 B3 C3 D3, C4 A3 B3 C3, D4 A3 B3 C3
+    A5 A4 B4 C4, C5 A4 C4 D4, D5 A4 C4 D4
+    """
+  later = "A6 A5 C5 D5, C6 A5 C5 D5, D6 A5 C5 D5, A7 A6 C6 D6, C7 A6 C6 D6"
+  saw = ledger_of("{common}, B5 A4 B4 C4, {later}")
+  missed = ledger_of("{common}, {later}, B5 A4 B4 C4")
+
+  expect saw.anchors() == "B4 votes, C6 votes"
+  expect missed.anchors() == "B4 reached, C6 votes"
+  expect saw.names() == "B1 C1 D1 A1 C2 D2 B2 D3 B3 C3 B4 A2 A3 A4 C4 D4 C5 D5 A5 C6"
+  expect missed.names() == saw.names()
+}
