@@ -42,6 +42,15 @@ spec fn pulled_in(graph: Graph, round: Int) -> [Slot] {
   )
 }
 
+// No slot is there twice, and each comes after all its ancestors.
+pub spec fn is_causal(graph: Graph, slots: [Slot]) -> Bool {
+  every at, slot in slots {
+    not slots[..at].has(slot) and every ancestor: Slot {
+      if graph.reaches(slot, ancestor) and ancestor != slot { slots[..at].has(ancestor) }
+    }
+  }
+}
+
 pub type Sequence {
   pub readonly slots: List<Slot> = [],
   members: Set<Slot> = Set(),

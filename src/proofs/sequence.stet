@@ -109,3 +109,67 @@ pub proof fn sequence_survives_growth(sequence: Sequence, earlier: Graph, graph:
   order_is_shared(earlier, graph, sequence.last_anchor)
   if sequence.last_anchor > 0 { history_is_shared(earlier, graph, sequence.last_anchor) }
 }
+
+pub proof fn order_is_history(graph: Graph, round: Int) {
+  require round == 0 or holds_anchor(graph, round)
+  claim every slot: Slot {
+    order_through(graph, round).has(slot) == in_history(graph, round, slot)
+  }
+
+  decreases round
+
+  if round == 0 { return }
+  history_is_held(graph, round)
+  order_is_history(graph, previous_anchor(graph, round))
+  what_is_pulled_in(graph, round)
+  history_includes_previous(graph, round)
+}
+
+pub proof fn order_is_causal(graph: Graph, round: Int) {
+  require round == 0 or holds_anchor(graph, round)
+  claim is_causal(graph, order_through(graph, round))
+  decreases round
+
+  if round == 0 { return }
+  previous = previous_anchor(graph, round)
+  history_is_held(graph, round)
+  order_is_causal(graph, previous)
+  order_is_history(graph, previous)
+  what_is_pulled_in(graph, round)
+  prove every slot in pulled_in(graph, round) {
+    every ancestor: Slot {
+      if graph.reaches(slot, ancestor) { in_history(graph, round, ancestor) }
+    }
+  } by {
+    reach_is_transitive(graph, graph.committee.anchor(round), slot, ancestor)
+  }
+
+  joining_stays_causal(graph, order_through(graph, previous), pulled_in(graph, round))
+}
+
+proof fn joining_stays_causal(graph: Graph, done: [Slot], new: [Slot]) {
+  require is_causal(graph, done), in_fixed_order(graph.committee, new)
+  require every slot in new { not done.has(slot) }
+  require every slot in new {
+    every ancestor: Slot {
+      if graph.reaches(slot, ancestor) { done.has(ancestor) or new.has(ancestor) }
+    }
+  }
+
+  claim is_causal(graph, done + new)
+
+  prove every at, slot in new {
+    every ancestor: Slot {
+      if graph.reaches(slot, ancestor) and ancestor != slot {
+        done.has(ancestor) or new[..at].has(ancestor)
+      }
+    }
+  } by {
+    reach_goes_back(graph, slot, ancestor)
+  }
+
+  prove every at in 0..done.size { (done + new)[..at] == done[..at] }
+  prove every at in done.size..done.size + new.size {
+    (done + new)[..at] == done + new[..at - done.size]
+  }
+}
