@@ -1,0 +1,133 @@
+// The rules that an honest bank follows. It takes an event and returns what to do, so it knows
+// nothing of the network or the clock.
+import ./batch { Batch, Order }
+import ./committee { BankId, Committee, Slot }
+import ./ledger { Ledger }
+import ./messages { Action, Envelope, Event }
+import ./notary { Notary }
+import ./rounds { choose_parents, may_leave }
+import ./signing { Signed, SigningKey }
+import ./waiting_room { WaitingRoom }
+
+// Counts of the messages that no honest bank would have sent.
+pub data Refusals { rival_batches: Int = 0, invalid_batches: Int = 0 }
+
+pub type Bank {
+  pub readonly id: BankId,
+  pub readonly ledger: Ledger,
+  pub readonly refusals: Refusals = Refusals {},
+  notary: Notary,
+  last_round: Int,
+  round: Int = 0,  // the latest in which it has proposed a batch
+  timed_out: Bool = false,
+  new_orders: List<Order> = [],
+  uncertified: Map<Slot, Signed> = Map(),  // its own batches, while they gather signatures
+  unreached: Set<Slot> = Set(),            // batches that none of its own lead to yet
+  waiting: WaitingRoom = WaitingRoom(),
+  actions: List<Action> = [],
+}
+
+pub fn Bank.new(committee: Committee, key: SigningKey, last_round: Int) -> Bank {
+  Bank { id: key.owner, ledger: Ledger(committee), notary: Notary(key), last_round }
+}
+
+pub fn Bank.handle(edit self, event: Event) -> List<Action> {
+  match event {
+    :start => if @round == 0 { @propose() }
+    :order(order) => @new_orders.push(order)
+    :receive(envelope) => @receive(envelope)
+    :timeout(round) => if round == @round { @timed_out = true }
+  }
+
+  while @round < @last_round and may_leave(@ledger.graph, @round, @timed_out) { @propose() }
+  replace(edit @actions, [])
+}
+
+fn Bank.propose(edit self) {
+  @round += 1
+  @timed_out = false
+  earlier = @unreached.filter(slot => slot.round < @round)
+  @unreached.remove_all(earlier)
+  batch = Frozen.of(Batch {
+    slot: Slot { round: @round, author: @id },
+    parents: choose_parents(@ledger.graph, earlier),
+    orders: replace(edit @new_orders, []),
+  })
+
+  proposal = @notary.sign(batch) else panic("only this bank proposes in its slots")
+  @uncertified[batch.slot] = proposal
+  @actions.push(:broadcast(:proposal(Frozen.of(proposal))))
+  @actions.push(:start_timer(@round))
+}
+
+fn Bank.receive(edit self, first: Envelope) {
+  // A certificate can release messages that were waiting for it, and those can release more.
+  var inbox: List<Envelope> = [first]
+  while inbox.pop() is some(envelope) {
+    match envelope.message {
+      :proposal(signed) => @on_proposal(envelope, signed.value)
+      :signature(signed) => @on_signature(signed.value)
+      :certificate(signed) => inbox.append(@on_certificate(envelope, signed))
+      :request(slots) => @on_request(envelope.from, slots)
+    }
+  }
+}
+
+// It signs only once it holds the batch's ancestors, so it can supply them to anyone who asks.
+fn Bank.on_proposal(edit self, envelope: Envelope, proposal: Signed) {
+  if not proposal.is_proposal(@ledger.graph.committee) {
+    @refusals.invalid_batches += 1
+    return
+  }
+
+  if @hold_if_early(envelope, proposal.batch.value) { return }
+  match @notary.sign(proposal.batch) {
+    some(signed) => @actions.push(:send(proposal.batch.slot.author, :signature(Frozen.of(signed))))
+    none => @refusals.rival_batches += 1
+  }
+}
+
+fn Bank.on_signature(edit self, signature: Signed) {
+  edit gathered = @uncertified.get(signature.batch.slot) else return
+  gathered.add_signatures(signature)
+  if gathered.is_certificate(@ledger.graph.committee) {
+    @actions.push(:broadcast(:certificate(Frozen.of(gathered))))
+    _ = @uncertified.swap_remove(signature.batch.slot)
+  }
+}
+
+// Returns the messages that were waiting for this batch.
+fn Bank.on_certificate(edit self, envelope: Envelope, signed: Frozen<Signed>) -> List<Envelope> {
+  slot = signed.batch.slot
+  if @ledger.graph.has(slot) { return [] }
+  if not signed.is_certificate(@ledger.graph.committee) {
+    @refusals.invalid_batches += 1
+    return []
+  }
+
+  if @hold_if_early(envelope, signed.batch.value) { return [] }
+  if not @ledger.add(signed) {
+    panic("the ledger takes any new certificate whose parents it has")
+  }
+
+  @unreached.add(slot)
+  @waiting.release(slot)
+}
+
+fn Bank.on_request(edit self, from: BankId, slots: [Slot]) {
+  for slot in slots {
+    if @ledger.graph.certificates.get(slot) is some(signed) {
+      @actions.push(:send(from, :certificate(signed)))
+    }
+  }
+}
+
+// If any of the batch's parents are missing, this sets its message aside and asks the sender.
+fn Bank.hold_if_early(edit self, envelope: Envelope, batch: Batch) -> Bool {
+  missing = batch.parents.keys().filter(parent => not @ledger.graph.has(parent))
+  if missing.is_empty() { return false }
+
+  to_ask = @waiting.hold(envelope, missing)
+  if not to_ask.is_empty() { @actions.push(:send(envelope.from, :request(to_ask))) }
+  true
+}
