@@ -3,6 +3,7 @@ import ./batch { Batch }
 import ./committee { BankId, Committee, Slot }
 import ./graph { Graph }
 import ./signing { Signed, issue_key }
+import ./simulation { Setup }
 
 pub const four_banks = Committee { size: 4 }
 
@@ -37,4 +38,9 @@ pub fn graph_of(batches: [Str]) -> Graph {
   }
 
   graph
+}
+
+// The timeout is so long that no bank gives up on an anchor that's on its way.
+pub fn patient_setup(seed: Int) -> Setup {
+  Setup { committee: four_banks, rounds: 15, orders: 30, delay: 50, timeout: 100_000, seed }
 }

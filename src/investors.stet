@@ -1,0 +1,33 @@
+// Made-up demand for the issue.
+import random
+import ./batch { Millions, Order }
+import ./committee { Committee, Slot }
+
+const names: List<Text> = [
+  "Alder Pension", "Birch Life", "Cedar Capital", "Dogwood Mutual", "Elm Assurance", "Fir Partners",
+  "Gorse Trust", "Hazel Savings", "Ivy Endowment", "Juniper Re", "Kapok Treasury", "Larch Income",
+]
+
+// Each order has an investor of its own, and is listed under the first batch that could carry it.
+// They all come in the first half of the rounds, which leaves time for them to be ordered.
+pub fn plan_orders(
+  committee: Committee,
+  rounds: Int,
+  count: Int,
+  take rng: random.Rng,
+) -> Map<Slot, List<Order>> {
+  require rounds >= 1
+
+  var plan = Map<Slot, List<Order>>()
+  for number in 0..count {
+    name = names[number % names.size]
+    slot = Slot { round: 1 + rng.below(rounds.ceil_div(2)), author: rng.below(committee.size) }
+    plan.get_or_insert(slot, []).push(Order {
+      investor: if number < names.size { name } else { "{name} {number / names.size + 1}" },
+      amount: Millions(10 + 5 * rng.below(19)),
+      yield_basis_points: u16(410 + 5 * rng.below(4)),
+    })
+  }
+
+  plan
+}

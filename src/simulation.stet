@@ -1,0 +1,69 @@
+// Runs the banks on the simulated network, until no message or timer is left.
+import random
+import ./bank { Bank }
+import ./batch { Order }
+import ./committee { BankId, Committee, Slot }
+import ./investors { plan_orders }
+import ./messages { Action }
+import ./network { Milliseconds, Network }
+import ./signing { issue_key }
+
+pub type RoundCount = u32 where it >= 1
+
+pub data Setup {
+  committee: Committee,
+  rounds: RoundCount,
+  orders: u32,
+  delay: Milliseconds,
+  timeout: Milliseconds,
+  slow: List<BankId> = [],
+  seed: Int,
+}
+
+pub data Outcome { honest: List<Bank>, messages_sent: Int }
+
+type World { setup: Setup, network: Network, planned_orders: Map<Slot, List<Order>> }
+
+pub fn run(setup: Setup) -> Outcome {
+  committee = setup.committee
+  var world = World {
+    setup,
+    network: Network(setup.delay, setup.slow, random.stream(setup.seed, 0)),
+    planned_orders: plan_orders(
+      committee,
+      setup.rounds,
+      setup.orders,
+      random.stream(setup.seed, 1),
+    ),
+  }
+
+  var banks = List.filled_by(committee.size, id => Bank(committee, issue_key(id), setup.rounds))
+  for id in 0..committee.size {
+    world.place_orders(Slot { round: 1, author: id })
+    world.network.schedule(0, id, :start)
+  }
+
+  while world.network.next() is some(delivery) {
+    for action in banks[delivery.to].handle(delivery.event) { world.perform(delivery.to, action) }
+  }
+
+  Outcome { honest: banks, messages_sent: world.network.messages_sent }
+}
+
+fn World.perform(edit self, bank: BankId, action: Action) {
+  match action {
+    :send(to, message) => @network.send(bank, to, message)
+    :broadcast(message) => for to in 0..@setup.committee.size { @network.send(bank, to, message) }
+    :start_timer(round) => {
+      @network.schedule(@setup.timeout, bank, :timeout(round))
+
+      // A bank starts a timer as it proposes, so it's now collecting for its next batch.
+      @place_orders(Slot { round: round + 1, author: bank })
+    }
+  }
+}
+
+fn World.place_orders(edit self, slot: Slot) {
+  orders = @planned_orders.swap_remove(slot) else return
+  for order in orders { @network.schedule(0, slot.author, :order(order)) }
+}
