@@ -10,7 +10,11 @@ import ./signing { Signed, SigningKey }
 import ./waiting_room { WaitingRoom }
 
 // Counts of the messages that no honest bank would have sent.
-pub data Refusals { rival_batches: Int = 0, invalid_batches: Int = 0 }
+pub data Refusals {
+  rival_batches: Int = 0,
+  invalid_proposals: Int = 0,
+  false_certificates: Int = 0,  // One for a slot that's already filled is dropped uncounted.
+}
 
 pub type Bank {
   pub readonly id: BankId,
@@ -76,7 +80,7 @@ fn Bank.receive(edit self, first: Envelope) {
 // It signs only once it holds the batch's ancestors, so it can supply them to anyone who asks.
 fn Bank.on_proposal(edit self, envelope: Envelope, proposal: Signed) {
   if not proposal.is_proposal(@ledger.graph.committee) {
-    @refusals.invalid_batches += 1
+    @refusals.invalid_proposals += 1
     return
   }
 
@@ -101,7 +105,7 @@ fn Bank.on_certificate(edit self, envelope: Envelope, signed: Frozen<Signed>) ->
   slot = signed.batch.slot
   if @ledger.graph.has(slot) { return [] }
   if not signed.is_certificate(@ledger.graph.committee) {
-    @refusals.invalid_batches += 1
+    @refusals.false_certificates += 1
     return []
   }
 

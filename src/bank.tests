@@ -62,7 +62,7 @@ test "a batch in another bank's name doesn't use up that bank's slot" {
   var bank = started()
   expect bank.hears(3, :proposal(signed([3], "A1"))) == ""
   expect bank.hears(3, :certificate(signed([0, 3], "A1"))) == ""
-  expect bank.refusals == Refusals { invalid_batches: 2 }
+  expect bank.refusals == Refusals { invalid_proposals: 1, false_certificates: 1 }
   expect bank.hears(0, :proposal(signed([0], "A1"))) == "0: signature A1"
 }
 

@@ -2,9 +2,10 @@
 import random
 import ./bank { Bank }
 import ./batch { Order }
+import ./cheat { Cheat, Tactic }
 import ./committee { BankId, Committee, Slot }
 import ./investors { plan_orders }
-import ./messages { Action }
+import ./messages { Action, Event }
 import ./network { Milliseconds, Network }
 import ./signing { issue_key }
 
@@ -17,10 +18,28 @@ pub data Setup {
   delay: Milliseconds,
   timeout: Milliseconds,
   slow: List<BankId> = [],
+  dishonest: List<BankId> = [],
+  tactics: List<Tactic> = Tactic.all,
   seed: Int,
 }
 
 pub data Outcome { honest: List<Bank>, messages_sent: Int }
+
+type Node = honest(Bank) | dishonest(Cheat)
+
+fn Node.new(setup: Setup, id: BankId) -> Node {
+  key = issue_key(id)
+  bank = Bank(setup.committee, key, setup.rounds)
+  if not setup.dishonest.has(id) { return :honest(bank) }
+  :dishonest(Cheat(key, bank, setup.dishonest, setup.tactics, random.stream(setup.seed, 2 + id)))
+}
+
+fn Node.handle(edit self, event: Event) -> List<Action> {
+  match edit self {
+    :honest(bank) => bank.handle(event)
+    :dishonest(cheat) => cheat.handle(event)
+  }
+}
 
 type World { setup: Setup, network: Network, planned_orders: Map<Slot, List<Order>> }
 
@@ -37,17 +56,22 @@ pub fn run(setup: Setup) -> Outcome {
     ),
   }
 
-  var banks = List.filled_by(committee.size, id => Bank(committee, issue_key(id), setup.rounds))
+  var nodes = List.filled_by(committee.size, id => Node.new(setup, id))
   for id in 0..committee.size {
     world.place_orders(Slot { round: 1, author: id })
     world.network.schedule(0, id, :start)
   }
 
   while world.network.next() is some(delivery) {
-    for action in banks[delivery.to].handle(delivery.event) { world.perform(delivery.to, action) }
+    for action in nodes[delivery.to].handle(delivery.event) { world.perform(delivery.to, action) }
   }
 
-  Outcome { honest: banks, messages_sent: world.network.messages_sent }
+  var honest = List<Bank>()
+  for node in take nodes {
+    if take node is :honest(bank) { honest.push(bank) }
+  }
+
+  Outcome { honest, messages_sent: world.network.messages_sent }
 }
 
 fn World.perform(edit self, bank: BankId, action: Action) {

@@ -1,0 +1,157 @@
+// A dishonest bank. It runs an honest one to follow the graph, and then publishes what it likes.
+// It can do anything with its own key, but it has nobody else's.
+import random
+import ./bank { Bank }
+import ./batch { Batch, Order }
+import ./committee { BankId, Committee, Slot }
+import ./messages { Action, Envelope, Event, Message }
+import ./signing { Signed, SigningKey }
+
+pub type Tactic =
+  | silent      // sends nothing
+  | equivocate  // shows two different batches, and tries to have both certified
+  | withhold    // gives its certificate to just one bank, and ignores requests
+  | snub        // won't vote for an anchor
+  | forge       // sends uncertified and malformed batches, and some in other banks' names
+
+// The order that it would like only some of the banks to see.
+const phantom_order = Order { investor: "Phantom Holdings", amount: 50, yield_basis_points: 410 }
+
+pub type Cheat {
+  key: SigningKey,
+  committee: Committee,
+  follower: Bank,
+  accomplices: List<BankId>,  // including itself
+  tactics: List<Tactic>,
+  tactic: Tactic,  // drawn afresh in each round
+  rng: random.Rng,
+  uncertified: Map<Slot, List<Signed>> = Map(),
+  snubs: List<Batch> = [],  // batches that are waiting for a quorum without the anchor
+  actions: List<Action> = [],
+}
+
+pub fn Cheat.new(
+  key: SigningKey,
+  follower: Bank,
+  accomplices: [BankId],
+  tactics: [Tactic],
+  rng: random.Rng,
+) -> Cheat {
+  require not tactics.is_empty()
+
+  committee = follower.ledger.graph.committee
+  Cheat { key, committee, follower, accomplices, tactics, tactic: tactics[0], rng }
+}
+
+pub fn Cheat.handle(edit self, event: Event) -> List<Action> {
+  match event {
+    // It signs anything, so its accomplices can count on it for both their stories.
+    :receive(Envelope { from, message: :proposal(signed) }) =>
+      @send(from, :signature(Frozen.of(@key.sign(signed.batch))))
+    :receive(Envelope { from, message: :signature(signed) }) => @on_signature(from, signed.value)
+    else => for action in @follower.handle(event) { @tamper_with(action) }
+  }
+
+  @offer_snubs()
+  replace(edit @actions, [])
+}
+
+fn Cheat.tamper_with(edit self, action: Action) {
+  match action {
+    :broadcast(:proposal(signed)) => @propose(signed.batch.value)
+    :broadcast(_) => panic("the follower gets no signatures, so it has no certificates to publish")
+    :send(_, :certificate(_)) if @tactic is :withhold => {}
+    :send(to, message) => @send(to, message)
+    :start_timer(_) => @actions.push(action)
+  }
+}
+
+fn Cheat.propose(edit self, batch: Batch) {
+  @tactic = @tactics[@rng.below(@tactics.size)]
+  match @tactic {
+    :silent => {}
+    :equivocate => @equivocate(batch)
+    :withhold => @offer_to_all(batch)
+    :snub => @snubs.push(batch)
+    :forge => {
+      @forge(batch)
+      @offer_to_all(batch)
+    }
+  }
+}
+
+fn with_phantom(batch: Batch) -> Batch { Batch { ..batch, orders: batch.orders + [phantom_order] } }
+
+fn Cheat.equivocate(edit self, batch: Batch) {
+  versions = [@start_gathering(batch), @start_gathering(with_phantom(batch))]
+  for to in 0..@committee.size {
+    if @accomplices.has(to) {
+      for version in versions { @send(to, version) }
+    } else {
+      @send(to, versions[@rng.below(2)])
+    }
+  }
+}
+
+fn Cheat.forge(edit self, batch: Batch) {
+  fake = with_phantom(batch)
+  victim = (@key.owner + 1) % @committee.size
+  @send_to_all(:certificate(@sign(fake)))
+  @send_to_all(:proposal(@sign(Batch { ..fake, slot: Slot { ..fake.slot, author: victim } })))
+  @send_to_all(:proposal(@sign(Batch { ..fake, parents: Set.of([fake.slot]) })))
+}
+
+fn Cheat.offer_snubs(edit self) {
+  for batch in replace(edit @snubs, []) {
+    previous =
+      List.filled_by(@committee.size, author => Slot { round: batch.slot.round - 1, author })
+    parents =
+      previous.filter(slot => @follower.ledger.graph.has(slot) and not @committee.is_anchor(slot))
+    snub = Batch { ..batch, parents: Set.of(parents) }
+    if snub.is_well_formed(@committee) { @offer_to_all(snub) } else { @snubs.push(batch) }
+  }
+}
+
+fn Cheat.on_signature(edit self, from: BankId, signature: Signed) {
+  slot = signature.batch.slot
+  var versions = @uncertified.swap_remove(slot) else return
+  for edit version in versions {
+    version.add_signatures(signature)
+    if version.is_certificate(@committee) {
+      @publish(version)
+    } else if not version.signers.has(from) {
+      // This bank has signed one version, and might be fooled into signing the other.
+      @send(from, :proposal(Frozen.of(version)))
+    }
+  }
+
+  @uncertified[slot] = versions.filter(version => not version.is_certificate(@committee))
+}
+
+fn Cheat.publish(edit self, certificate: Signed) {
+  message: Message = :certificate(Frozen.of(certificate))
+  match @tactic {
+    :equivocate => for to in certificate.signers { @send(to, message) }
+    :withhold => for to in [@key.owner, @rng.below(@committee.size)] { @send(to, message) }
+    :silent | :snub | :forge => @send_to_all(message)
+  }
+}
+
+fn Cheat.sign(self, batch: Batch) -> Frozen<Signed> { Frozen.of(@key.sign(Frozen.of(batch))) }
+
+// Returns the proposal to send.
+fn Cheat.start_gathering(edit self, batch: Batch) -> Message {
+  signed = @sign(batch)
+  @uncertified.get_or_insert(batch.slot, []).push(signed.value)
+  :proposal(signed)
+}
+
+fn Cheat.offer_to_all(edit self, batch: Batch) { @send_to_all(@start_gathering(batch)) }
+
+fn Cheat.send_to_all(edit self, message: Message) {
+  for to in 0..@committee.size { @send(to, message) }
+}
+
+fn Cheat.send(edit self, to: BankId, message: Message) {
+  if @tactic is not :silent { @actions.push(:send(to, message)) }
+}
