@@ -4,6 +4,7 @@ import ./anchors {
   later_anchors_reach_a_supported_one, previous_anchor, supported, supported_anchor_is_held,
   votes_only_grow,
 }
+import ./batch { Batch }
 import ./committee { Committee, Slot }
 import ./graph { Graph }
 import ./sequence { Sequence, order_through, sequence_survives_growth }
@@ -28,6 +29,10 @@ pub type Ledger {
 
 pub fn Ledger.new(committee: Committee) -> Ledger {
   Ledger { graph: Graph(committee), sequence: Sequence() }
+}
+
+pub fn Ledger.ordered_batches(self) -> List<Frozen<Batch>> {
+  @sequence.slots.map(slot => @graph.batch(slot))
 }
 
 // Returns false if the graph refuses the certificate.

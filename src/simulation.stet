@@ -1,5 +1,6 @@
 // Runs the banks on the simulated network, until no message or timer is left.
 import random
+import ./audit { Record, Violation, find_violation }
 import ./bank { Bank }
 import ./batch { Order }
 import ./cheat { Cheat, Tactic }
@@ -24,6 +25,13 @@ pub data Setup {
 }
 
 pub data Outcome { honest: List<Bank>, messages_sent: Int }
+
+pub fn Outcome.violation(self) -> Violation? {
+  find_violation(@honest.map(bank => Record {
+    bank: bank.id,
+    batches: bank.ledger.ordered_batches(),
+  }))
+}
 
 type Node = honest(Bank) | dishonest(Cheat)
 

@@ -29,3 +29,69 @@ test "a seed repeats its run, and another seed doesn't" {
   expect investors_ordered(run(patient_setup(1)).honest[0]) == first
   expect investors_ordered(run(patient_setup(2)).honest[0]) != first
 }
+
+type SmallCount = Int where 1 <= it <= 10
+
+// As many banks as can be tolerated are dishonest, and any bank may be slow.
+fn hostile_setup(
+  seed: Int,
+  size: committee.BankCount,
+  timeout: Milliseconds,
+  tactics: [Tactic],
+) -> Setup {
+  var rng = random.new(seed)
+  banks = List.filled_by(size, bank => bank)
+  Setup {
+    ..patient_setup(seed),
+    committee: Committee { size },
+    timeout,
+    slow: rng.sample(banks, rng.below(size)),
+    dishonest: rng.sample(banks, (size - 1) / 3),
+    tactics,
+  }
+}
+
+test "under a third of the banks can't split the book or stop the rounds" (
+  seed: Int,
+  size: SmallCount,
+  timeout: u8,
+  only: Tactic?,
+) {
+  tactics = Tactic.all.filter(tactic => only is none or only == tactic)
+  setup = hostile_setup(seed, size, timeout, tactics)
+  outcome = run(setup)
+  expect outcome.violation() is none
+  for bank in outcome.honest {
+    held = bank.ledger.graph.certificates.count((slot, _) => not setup.dishonest.has(slot.author))
+    expect held == 15 * outcome.honest.size
+  }
+}
+
+test "with a long enough timeout, every honest bank's anchor commits" (seed: Int, tactic: Tactic) {
+  setup = hostile_setup(seed, each(4, 5, 7), 1_000_000, [tactic])
+  for bank in run(setup).honest {
+    for round in 2..15 by 2 {
+      anchor = setup.committee.anchor(round)
+      expect setup.dishonest.has(anchor.author) or bank.ledger.committed.has(anchor)
+    }
+  }
+}
+
+test "a dishonest bank can't keep an honest bank's orders out of the book" (
+  seed: Int,
+  tactic: Tactic,
+) {
+  setup = Setup { ..hostile_setup(seed, 4, 1_000_000, [tactic]), rounds: 81 }
+  plan = plan_orders(setup.committee, setup.rounds, setup.orders, random.stream(seed, 1))
+  for bank in run(setup).honest {
+    investors = investors_ordered(bank)
+    for slot, orders in plan {
+      expect setup.dishonest.has(slot.author) or orders.all(order => investors.has(order.investor))
+    }
+  }
+}
+
+test "two equivocating banks out of four do split the book, and the audit sees it" {
+  setup = Setup { ..patient_setup(1), dishonest: [2, 3], tactics: [:equivocate] }
+  expect run(setup).violation() is some(:split(_, _, _))
+}
