@@ -14,11 +14,11 @@ pub fn plan_orders(
   committee: Committee,
   rounds: Int,
   count: Int,
-  take rng: random.Rng,
+  seeded: random.Rng,
 ) -> Map<Slot, List<Order>> {
   require rounds >= 1
 
-  var plan = Map<Slot, List<Order>>()
+  var plan = Map<Slot, List<Order>>(), rng = seeded
   for number in 0..count {
     name = names[number % names.size]
     slot = Slot { round: 1 + rng.below(rounds.ceil_div(2)), author: rng.below(committee.size) }
