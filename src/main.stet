@@ -1,12 +1,14 @@
+// Exits with 0 if the honest banks agree, 1 if they don't, and 2 for a wrong option.
 import cli
-import ./drawing { draw_graph, legend }
 import ./options { Options }
+import ./report
 import ./simulation
 
 fn main() -> u8 {
   options = cli.read<Options>("bondbook") catch e { return cli.report(e) }
   setup = options.setup() catch e { return cli.report(e) }
   outcome = simulation.run(setup)
-  Console.print("{draw_graph(outcome.honest[0].ledger)}\n{legend}")
-  if outcome.violation() is none { 0 } else { 1 }
+  violation = outcome.violation()
+  Console.print(report.describe(setup, outcome, options.issue, violation))
+  if violation is none { 0 } else { 1 }
 }

@@ -18,6 +18,41 @@ test "a wrong option is refused before anything is printed" with scenarios {
 test "the exit code says whether the honest banks agree" with scenarios {
   with_tool(() => {
     expect run_command("--tactic equivocate --slow b").exit_code == 0
-    expect run_command("--tactic equivocate --dishonest 2").exit_code == 1
+
+    split = run_command("--tactic equivocate --dishonest 2")
+    expect split.exit_code == 1
+    expect split.stdout.contains("A third or more are dishonest")
+    expect split.stdout.contains("\nBROKEN: banks ") and not split.stdout.contains("\nOK")
+  })
+}
+
+const skipped_anchor_report: [u8] = embed "../test/skipped_anchor.out"
+
+test "the whole report of a run with a skipped anchor" with scenarios {
+  with_tool(() => {
+    expect run_command("--seed 60 --rounds 7 --orders 8")
+      == CommandResult { stdout: skipped_anchor_report.utf8_lossy() }
+  })
+}
+
+test "a run that's too short or has no quorum says what's missing" with scenarios {
+  with_tool(() => {
+    short = run_command("--rounds 2 --dishonest 0").stdout
+    expect short.contains("undecided") and short.contains("No anchor has committed.")
+    expect short.contains("not in the book: 12 placed with honest banks, 0 with dishonest")
+    expect run_command("--dishonest 2 --tactic silent").stdout.contains("No batch was certified.")
+  })
+}
+
+test "options at the ends of their ranges" with scenarios {
+  with_tool(() => {
+    for options in [
+      "--banks 1 --rounds 1 --orders 0 --issue 1",
+      "--delay 0 --timeout 0",
+      "--delay 4294967295 --timeout 4294967295 --slow A --issue 4294967295",
+      "--seed=-9223372036854775808",
+    ] {
+      expect run_command(options).exit_code == 0
+    }
   })
 }

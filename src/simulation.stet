@@ -24,7 +24,7 @@ pub data Setup {
   seed: Int,
 }
 
-pub data Outcome { honest: List<Bank>, messages_sent: Int }
+pub data Outcome { honest: List<Bank>, orders: Map<Slot, List<Order>>, messages_sent: Int }
 
 pub fn Outcome.violation(self) -> Violation? {
   find_violation(@honest.map(bank => Record {
@@ -79,7 +79,7 @@ pub fn run(setup: Setup) -> Outcome {
     if take node is :honest(bank) { honest.push(bank) }
   }
 
-  Outcome { honest, messages_sent: world.network.messages_sent }
+  Outcome { honest, orders: world.planned_orders, messages_sent: world.network.messages_sent }
 }
 
 fn World.perform(edit self, bank: BankId, action: Action) {
@@ -96,6 +96,6 @@ fn World.perform(edit self, bank: BankId, action: Action) {
 }
 
 fn World.place_orders(edit self, slot: Slot) {
-  orders = @planned_orders.swap_remove(slot) else return
+  orders = @planned_orders.get(slot) else return
   for order in orders { @network.schedule(0, slot.author, :order(order)) }
 }

@@ -82,10 +82,10 @@ test "a dishonest bank can't keep an honest bank's orders out of the book" (
   tactic: Tactic,
 ) {
   setup = Setup { ..hostile_setup(seed, 4, 1_000_000, [tactic]), rounds: 81 }
-  plan = plan_orders(setup.committee, setup.rounds, setup.orders, random.stream(seed, 1))
-  for bank in run(setup).honest {
+  outcome = run(setup)
+  for bank in outcome.honest {
     investors = investors_ordered(bank)
-    for slot, orders in plan {
+    for slot, orders in outcome.orders {
       expect setup.dishonest.has(slot.author) or orders.all(order => investors.has(order.investor))
     }
   }
