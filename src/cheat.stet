@@ -68,6 +68,10 @@ fn Cheat.tamper_with(edit self, action: Action) {
 
 fn Cheat.propose(edit self, batch: Batch) {
   @tactic = @tactics[@rng.below(@tactics.size)]
+
+  // After a silent round, the quorum that a snub is waiting for may never come.
+  if @tactic is not :snub { @snubs.clear() }
+
   match @tactic {
     :silent => {}
     :equivocate => @equivocate(batch)

@@ -1,0 +1,21 @@
+#!/bin/sh
+# Runs the built program on simulations that are too large for the other tests.
+set -e
+
+expect_agreement() {
+  "$PROGRAM" "$@" > out
+  grep -q '^OK: ' out || { echo "no agreement with $*"; exit 1; }
+  grep -q 'Allotted: 300m' out || { echo "the issue wasn't sold with $*"; exit 1; }
+  if grep 'not in the book: [1-9]' out; then echo "orders were lost with $*"; exit 1; fi
+}
+
+expect_agreement --banks 100 --dishonest 33 --orders 100
+expect_agreement --rounds 50000 --slow A
+expect_agreement --orders 200000
+for seed in $(seq 1 100); do
+  expect_agreement --banks 7 --dishonest 2 --rounds 100 --orders 50 --timeout 0 --slow B --seed "$seed"
+done
+
+code=0
+"$PROGRAM" --dishonest 2 --tactic equivocate > out || code=$?
+[ "$code" = 1 ] || { echo "a split book should exit with 1, not $code"; exit 1; }
