@@ -30,6 +30,11 @@ pub type Bank {
   waiting: WaitingRoom = WaitingRoom(),
   actions: List<Action> = [],
 }
+  // No event makes a bank take back an order, or forget what it signed.
+  claim every method {
+    (old @ledger.sequence.slots).is_prefix_of(@ledger.sequence.slots)
+  }
+  claim every method { @notary.remembers(old @notary) }
 
 pub fn Bank.new(committee: Committee, key: SigningKey, last_round: Int) -> Bank {
   Bank { id: key.owner, ledger: Ledger(committee), notary: Notary(key), last_round }

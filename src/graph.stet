@@ -31,12 +31,15 @@ pub fn Graph.points_to(self, child: Slot, parent: Slot) -> Bool {
   @certificates.get(child) is some(signed) and signed.batch.parents.has(parent)
 }
 
-// Returns false unless it's a certificate for an empty slot, and all its parents are here.
+// It's a certificate for an empty slot, and all its parents are here.
+pub spec fn Graph.accepts(self, signed: Signed) -> Bool {
+  certified(@committee, signed)
+    and not @has(signed.batch.slot)
+    and every parent in signed.batch.parents { @has(parent) }
+}
+
 pub fn Graph.add(edit self, signed: Frozen<Signed>) -> Bool {
-  claim result
-    == (certified(@committee, signed.value)
-      and not (old self).has(signed.batch.slot)
-      and every parent in signed.batch.parents { (old self).has(parent) })
+  claim result == (old self).accepts(signed.value)
   claim result or identical(self, old self)
   claim if result {
     every slot: Slot {

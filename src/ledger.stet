@@ -37,6 +37,9 @@ pub fn Ledger.ordered_batches(self) -> List<Frozen<Batch>> {
 
 // Returns false if the graph refuses the certificate.
 pub fn Ledger.add(edit self, signed: Frozen<Signed>) -> Bool {
+  claim result == (old @graph).accepts(signed.value)
+  claim @graph.extends(old @graph) and if result { @graph.has(signed.batch.slot) }
+
   spec earlier = @graph
   if not @graph.add(signed) { return false }
 

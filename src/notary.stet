@@ -4,10 +4,12 @@ import ./committee { BankId, Committee, Slot }
 import ./signing { Signed, SigningKey, certified }
 
 pub type Notary { key: SigningKey, pub readonly signed: Map<Slot, Frozen<Batch>> = Map() }
-  // It never forgets or replaces what it signed.
-  claim every method {
-    every slot, batch in old @signed { @signed.get(slot) is some(now) and identical(now, batch) }
-  }
+  claim every method { @remembers(old self) }
+
+// It hasn't forgotten or replaced anything that it had signed.
+pub spec fn Notary.remembers(self, earlier: Notary) -> Bool {
+  every slot, batch in earlier.signed { @signed.get(slot) is some(now) and identical(now, batch) }
+}
 
 pub fn Notary.new(key: SigningKey) -> Notary { Notary { key } }
 

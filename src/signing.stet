@@ -19,8 +19,9 @@ pub fn SigningKey.sign(self, batch: Frozen<Batch>) -> Signed {
 pub fn Signed.add_signatures(edit self, other: Signed) {
   // A signature never moves to a batch that its bank didn't sign.
   claim identical(@batch, old @batch)
-  claim every bank in @signers {
-    (old @signers).has(bank) or (other.signers.has(bank) and other.batch == @batch)
+  claim every bank: BankId {
+    @signers.has(bank)
+      == ((old @signers).has(bank) or (other.signers.has(bank) and other.batch == @batch))
   }
 
   if other.batch == @batch { @signers.add_all(other.signers) }

@@ -95,3 +95,19 @@ test "two equivocating banks out of four do split the book, and the audit sees i
   setup = Setup { ..patient_setup(1), dishonest: [2, 3], tactics: [:equivocate] }
   expect run(setup).violation() is some(:split(_, _, _))
 }
+
+test "the hostile runs include banks that are behind, and banks that differ on an anchor's votes" {
+  var lengths_differ = false, bases_differ = false
+  for seed in 0..200 {
+    outcome = run(hostile_setup(seed, 4, 20, Tactic.all))
+    expect outcome.violation() is none
+
+    (a, b) = (outcome.honest[0].ledger, outcome.honest[1].ledger)
+    if a.sequence.slots.size != b.sequence.slots.size { lengths_differ = true }
+    for anchor, basis in a.committed {
+      if b.committed.get(anchor) is some(other) and other != basis { bases_differ = true }
+    }
+  }
+
+  expect lengths_differ and bases_differ
+}
