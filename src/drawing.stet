@@ -21,14 +21,18 @@ pub fn draw_graph(ledger: Ledger) -> Text {
     slot = Slot { round: row + 1, author }
     if not graph.has(slot) { return "|  -" }
 
-    name = if graph.committee.is_anchor(slot) { "[{slot.name()}]" } else { " {slot.name()}" }
-    width = Slot { round: last_round, author }.name().size + 2
-    place = if places.get(slot) is some(number) { " #{number}" } else { "" }
-    batch = graph.batch(slot)
-    "| {name.pad_end(width)} {recent_parents(graph.committee, batch.value)}{place}{older_parents(batch.value)}"
+    name_width = "[{Slot { round: last_round, author }.name()}]".size
+    "| {draw_batch(graph.committee, graph.batch(slot).value, places.get(slot), name_width)}"
   }))
 
   unicode.format_table(rows, [])
+}
+
+fn draw_batch(committee: Committee, batch: Batch, place: Int?, name_width: Int) -> Text {
+  slot = batch.slot
+  name = if committee.is_anchor(slot) { "[{slot.name()}]" } else { " {slot.name()}" }
+  number = if place is some(n) { " #{n}" } else { "" }
+  "{name.pad_end(name_width)} {recent_parents(committee, batch)}{number}{older_parents(batch)}"
 }
 
 fn recent_parents(committee: Committee, batch: Batch) -> Text {
