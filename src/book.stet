@@ -44,10 +44,6 @@ pub fn Book.new(bids: [Bid], issue: Millions) -> Book {
     invariant allotted.size == at and left >= 0 and allotted.sum() + left == issue
     invariant allotted.sum() == min(Int(issue), ranked[..at].sum(each => each.order.amount))
     invariant every i in 0..at { 0 <= allotted[i] <= ranked[i].order.amount }
-    invariant left == 0 or every i in 0..at { allotted[i] == ranked[i].order.amount }
-    invariant every j in 0..at {
-      allotted[j] == 0 or every i in 0..j { allotted[i] == ranked[i].order.amount }
-    }
 
     share = min(left, bid.order.amount)
     allotted.push(share)

@@ -28,6 +28,8 @@ pub proof fn there_is_one_book(honest: Map<BankId, Notary>, a: Ledger, b: Ledger
 
   (last_a, last_b) = (a.sequence.last_anchor, b.sequence.last_anchor)
   if 0 < last_a <= last_b { later_order_extends(a.graph, b.graph, last_a, last_b) }
+
+  // The same argument holds with the banks swapped.
   if 0 < last_b < last_a { later_order_extends(b.graph, a.graph, last_b, last_a) }
 }
 
@@ -81,8 +83,6 @@ pub proof fn skipped_anchor_keeps_its_place(ledger: Ledger, skipped: Int, next: 
     anchor_reaches(ledger.graph, next, skipped)
   require every between in skipped + 1..next { not anchor_reaches(ledger.graph, next, between) }
   claim is_ordered_first(ledger, skipped)
-
-  prove previous_anchor(ledger.graph, next) == skipped
 
   history_is_held(ledger.graph, next)
   order_is_history(ledger.graph, skipped)

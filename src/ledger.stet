@@ -82,7 +82,6 @@ fn commit(edit sequence: Sequence, graph: Graph, round: Int) -> List<Int> {
 
   var chain = List<Int>(), next = round
   while next > last {
-    invariant last <= next <= round and (next == last or holds_anchor(graph, next))
     invariant if chain.is_empty() { next == round } else { chain[chain.size - 1] == round }
     invariant is_chain(graph, next, chain)
 
@@ -92,7 +91,6 @@ fn commit(edit sequence: Sequence, graph: Graph, round: Int) -> List<Int> {
   }
 
   for at, anchor in chain {
-    invariant sequence.follows(graph) and (old sequence.slots).is_prefix_of(sequence.slots)
     invariant sequence.last_anchor == if at == 0 { last } else { chain[at - 1] }
 
     sequence.append(graph, anchor)

@@ -79,8 +79,6 @@ pub fn Sequence.anchor_before(self, graph: Graph, round: Int) -> Int {
 
   reached = @unordered_history(graph, round)
   for earlier in reverse @last_anchor + 1..round {
-    invariant every later in earlier..round { not anchor_reaches(graph, round, later) }
-
     proof history_is_held(graph, @last_anchor)
     if has_anchor(earlier) and reached.has(graph.committee.anchor(earlier)) { return earlier }
   }

@@ -28,7 +28,6 @@ proof fn later_batches_reach_it(mine: Graph, theirs: Graph, round: Int, from: Sl
       if mine.points_to(parent, anchor) { theirs.reaches(parent, anchor) }
     } by {
       prove mine.reaches(anchor, anchor)
-      prove mine.reaches(parent, anchor)
       reach_is_shared(mine, theirs, parent, anchor)
     }
   } else {

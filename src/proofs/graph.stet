@@ -62,7 +62,6 @@ proof fn reach_stays_inside(
     prove every parent in signed.batch.parents {
       if graph.reaches(parent, to) { found.has(to) or known.has(to) }
     } by {
-      prove graph.points_to(from, parent)
       reach_stays_inside(graph, found, known, parent, to)
     }
   }

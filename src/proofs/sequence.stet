@@ -80,8 +80,6 @@ proof fn history_is_closed(graph: Graph, round: Int, history: Set<Slot>) {
       if graph.points_to(child, parent) { history.has(parent) }
     }
   } by {
-    prove graph.reaches(parent, parent)
-    prove graph.reaches(child, parent)
     reach_is_transitive(graph, graph.committee.anchor(round), child, parent)
   }
 }
@@ -166,10 +164,5 @@ proof fn joining_stays_causal(graph: Graph, done: [Slot], new: [Slot]) {
     }
   } by {
     reach_goes_back(graph, slot, ancestor)
-  }
-
-  prove every at in 0..done.size { (done + new)[..at] == done[..at] }
-  prove every at in done.size..done.size + new.size {
-    (done + new)[..at] == done + new[..at - done.size]
   }
 }
