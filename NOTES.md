@@ -14,3 +14,13 @@ The first two need fewer than a third of the banks to be dishonest.
 4. **No batch counts twice, or jumps the queue.** It appears at most once, after all its ancestors.
 5. **A skipped anchor keeps its place.** It's ordered first if the next committed anchor reaches it.
 6. **The issue is shared out as bid.** Nobody gets more than they asked for, no more is allotted than is issued, and nobody gets anything while an order ahead of theirs is short.
+
+## Other rules that a user would notice
+- An anchor's ancestors are ordered by round. Within a round the first place rotates, from B in round 1, so that no bank wins every tie.
+- A bank waits for an anchor, and then for its votes, until its timeout. It stops waiting early if more banks have moved on than could all be dishonest.
+- A bank signs a batch only once it holds all its ancestors, and asks the sender for any that it lacks.
+- Messages are never lost. One in ten stalls, and takes up to ten times `--delay`.
+- Investors' orders come from the seed, and arrive in the first half of the rounds. The last rounds' batches stay unordered, since no anchor follows them.
+- A dishonest bank can drop the orders that were placed with it, or add its own, which come from "Phantom Holdings". The banks agree on what was published, and don't judge it. The report counts the orders that are missing.
+- The graph and the book that are printed are those of the honest bank with the longest sequence.
+- A third or more may be dishonest, to show what breaks. The report warns of that, and one bank has to stay honest. A run that stalls still exits with 0, since nobody disagrees.
