@@ -6,9 +6,34 @@ import ./committee { Slot }
 pub data Bid { position: Int, batch: Slot, order: Order }
 
 // `allotted` has the millions that each bid gets.
-pub data Book { bids: List<Bid>, allotted: List<Int> }
+pub type Book { pub readonly bids: List<Bid>, pub readonly allotted: List<Int> }
+  // The lowest yields are first, and ties are in the order of the sequence.
+  claim every j, later in @bids {
+    every earlier in @bids[..j] {
+      (earlier.order.yield_basis_points, earlier.position)
+        <= (later.order.yield_basis_points, later.position)
+    }
+  }
+  // Nobody gets more than they asked for.
+  claim @allotted.size == @bids.size
+  claim every at, bid in @bids { 0 <= @allotted[at] <= bid.order.amount }
+  // Nobody gets anything while a bid ahead of theirs is short.
+  claim every j, share in @allotted {
+    share == 0 or every i in 0..j { @allotted[i] == @bids[i].order.amount }
+  }
+  // The best bid always gets something.
+  claim @bids.is_empty() or @allotted[0] > 0
+
+// Each order in the batches, in turn, with the slot of the batch that carries it.
+pub spec fn orders_in(batches: [Frozen<Batch>]) -> [(Slot, Order)] {
+  batches.flat_map(batch => batch.orders.map(order => (batch.slot, order)))
+}
 
 pub fn bids_in(batches: [Frozen<Batch>]) -> List<Bid> {
+  // No order is dropped, added, changed or moved, and the numbers have no gaps.
+  claim result.map(bid => (bid.batch, bid.order)) == orders_in(batches)
+  claim every at, bid in result { bid.position == at + 1 }
+
   var bids = List<Bid>()
   for batch in batches {
     for order in batch.orders {
@@ -20,23 +45,9 @@ pub fn bids_in(batches: [Frozen<Batch>]) -> List<Bid> {
 }
 
 pub fn Book.new(bids: [Bid], issue: Millions) -> Book {
-  // Every bid is there, with the lowest yields first, and ties in the order of the sequence.
-  claim is_permutation(result.bids, bids) and result.allotted.size == bids.size
-  claim every j, later in result.bids {
-    every earlier in result.bids[..j] {
-      (earlier.order.yield_basis_points, earlier.position)
-        <= (later.order.yield_basis_points, later.position)
-    }
-  }
-
-  // Nobody gets more than they asked for, and the issue is sold as far as there's demand.
-  claim every at, bid in result.bids { 0 <= result.allotted[at] <= bid.order.amount }
+  // Every bid is there, and the issue is sold as far as there's demand.
+  claim is_permutation(result.bids, bids)
   claim result.allotted.sum() == min(Int(issue), bids.sum(bid => bid.order.amount))
-
-  // Nobody gets anything while a bid ahead of theirs is short.
-  claim every j, share in result.allotted {
-    share == 0 or every i in 0..j { result.allotted[i] == result.bids[i].order.amount }
-  }
 
   ranked = bids.sorted_by(bid => (bid.order.yield_basis_points, bid.position))
   var allotted = List<Int>(), left = Int(issue)
@@ -55,5 +66,23 @@ pub fn Book.new(bids: [Bid], issue: Millions) -> Book {
 
 // The highest yield that's needed to sell what was allotted.
 pub fn Book.clearing_yield(self) -> u16? {
+  claim (result is none) == @bids.is_empty()
+
+  // Nobody has to buy at less than the yield that they asked for, and whoever asked for less than
+  // it is filled.
+  claim if result is some(clearing) {
+    every at, bid in @bids {
+      (if bid.order.yield_basis_points > clearing { @allotted[at] == 0 })
+        and if bid.order.yield_basis_points < clearing { @allotted[at] == bid.order.amount }
+    }
+  }
+
+  // The issuer pays no more than one of its buyers asked for.
+  claim if result is some(clearing) {
+    any at, bid in @bids {
+      @allotted[at] > 0 and bid.order.yield_basis_points == clearing
+    }
+  }
+
   @bids[try @allotted.find_last_where(share => share > 0)].order.yield_basis_points
 }
