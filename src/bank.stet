@@ -30,10 +30,11 @@ pub type Bank {
   waiting: WaitingRoom = WaitingRoom(),
   actions: List<Action> = [],
 }
-  // No event makes a bank take back an order, or forget what it signed.
+  // No event makes a bank take back an order, change a batch, or forget what it signed.
   claim every method {
     (old @ledger.sequence.slots).is_prefix_of(@ledger.sequence.slots)
   }
+  claim every method { @ledger.graph.extends(old @ledger.graph) }
   claim every method { @notary.remembers(old @notary) }
 
 pub fn Bank.new(committee: Committee, key: SigningKey, last_round: Int) -> Bank {

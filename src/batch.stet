@@ -34,3 +34,8 @@ pub fn Batch.is_well_formed(self, committee: Committee) -> Bool {
       or committee.count(author => @parents.has(Slot { round: round - 1, author }))
         >= committee.quorum())
 }
+
+// Unlike `is_prefix_of`, this ignores the order in which a batch's parents are stored.
+pub spec fn begins_with(batches: [Frozen<Batch>], first: [Frozen<Batch>]) -> Bool {
+  first.size <= batches.size and every at, batch in first { batch == batches[at] }
+}

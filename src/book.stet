@@ -1,5 +1,5 @@
 // The bond's order book, which each bank works out from its own sequence.
-import ./batch { Batch, Millions, Order }
+import ./batch { Batch, Millions, Order, begins_with }
 import ./committee { Slot }
 
 // `position` is the order's place in the common sequence, counting from 1.
@@ -25,14 +25,18 @@ pub type Book { pub readonly bids: List<Bid>, pub readonly allotted: List<Int> }
   claim @bids.is_empty() or @allotted[0] > 0
 
 // Each order in the batches, in turn, with the slot of the batch that carries it.
-pub spec fn orders_in(batches: [Frozen<Batch>]) -> [(Slot, Order)] {
+spec fn orders_in(batches: [Frozen<Batch>]) -> [(Slot, Order)] {
   batches.flat_map(batch => batch.orders.map(order => (batch.slot, order)))
 }
 
+// No order is dropped, added, changed or moved, and the numbers have no gaps.
+pub spec fn are_bids_of(bids: [Bid], batches: [Frozen<Batch>]) -> Bool {
+  bids.map(bid => (bid.batch, bid.order)) == orders_in(batches)
+    and every at, bid in bids { bid.position == at + 1 }
+}
+
 pub fn bids_in(batches: [Frozen<Batch>]) -> List<Bid> {
-  // No order is dropped, added, changed or moved, and the numbers have no gaps.
-  claim result.map(bid => (bid.batch, bid.order)) == orders_in(batches)
-  claim every at, bid in result { bid.position == at + 1 }
+  claim are_bids_of(result, batches)
 
   var bids = List<Bid>()
   for batch in batches {
@@ -42,6 +46,29 @@ pub fn bids_in(batches: [Frozen<Batch>]) -> List<Bid> {
   }
 
   bids
+}
+
+// More batches only add bids at the end.
+pub proof fn bids_keep_their_numbers(
+  first_batches: [Frozen<Batch>],
+  first_bids: [Bid],
+  batches: [Frozen<Batch>],
+  bids: [Bid],
+) {
+  require begins_with(batches, first_batches)
+  require are_bids_of(first_bids, first_batches), are_bids_of(bids, batches)
+  claim first_bids.is_prefix_of(bids)
+  claim if first_batches.size == batches.size { first_bids == bids }
+
+  count = first_batches.size
+  flat_map_same(
+    first_batches,
+    batch => batch.orders.map(order => (batch.slot, order)),
+    batches[..count],
+    batch => batch.orders.map(order => (batch.slot, order)),
+  )
+  prove orders_in(first_batches) == orders_in(batches[..count])
+  prove orders_in(batches) == orders_in(batches[..count]) + orders_in(batches[count..])
 }
 
 pub fn Book.new(bids: [Bid], issue: Millions) -> Book {

@@ -4,27 +4,76 @@ import ./anchors {
   anchor_reaches, history_is_held, holds_anchor, in_history, later_anchors_reach_a_supported_one,
   previous_anchor, supported, supported_anchor_is_held,
 }
+import ./batch { Millions, begins_with }
+import ./book { Book, bids_keep_their_numbers }
 import ./committee { BankId, Slot }
 import ./graph { Graph }
 import ./ledger { Ledger }
 import ./notary { Notary, one_batch_for_each_slot, under_a_third_dishonest, unforged }
 import ./sequence { is_causal, order_is_causal, order_is_history, order_is_shared, order_through }
 
-// With fewer than a third dishonest, one of any two sequences is a prefix of the other.
-pub proof fn there_is_one_book(honest: Map<BankId, Notary>, a: Ledger, b: Ledger) {
-  require a.graph.committee == b.graph.committee, under_a_third_dishonest(a.graph.committee, honest)
-  require every _, signed in a.graph.certificates { unforged(honest, signed.value) }
-  require every _, signed in b.graph.certificates { unforged(honest, signed.value) }
+// Fewer than a third of the banks are dishonest, and neither ledger has a forged signature.
+pub spec fn are_sound(honest: Map<BankId, Notary>, a: Ledger, b: Ledger) -> Bool {
+  a.graph.committee == b.graph.committee
+    and under_a_third_dishonest(a.graph.committee, honest)
+    and (every _, signed in a.graph.certificates { unforged(honest, signed.value) })
+    and every _, signed in b.graph.certificates { unforged(honest, signed.value) }
+}
+
+// The shorter sequence is a prefix of the longer, with the same batches, and so the same bids under
+// the same numbers. Sequences of one length give the same book.
+pub proof fn there_is_one_book(honest: Map<BankId, Notary>, a: Ledger, b: Ledger, issue: Millions) {
+  require are_sound(honest, a, b), a.sequence.slots.size <= b.sequence.slots.size
   claim a.sequence.slots.is_prefix_of(b.sequence.slots)
-    or b.sequence.slots.is_prefix_of(a.sequence.slots)
+  claim begins_with(b.batches_in_order(), a.batches_in_order())
+  claim a.bids().is_prefix_of(b.bids())
+  claim if a.sequence.slots.size == b.sequence.slots.size {
+    Book(a.bids(), issue) == Book(b.bids(), issue)
+  }
+
+  graphs_agree(honest, a, b)
+  graphs_agree(honest, b, a)
+  sequences_agree(a, b)
+  batches_agree(a, b)
+  bids_keep_their_numbers(a.batches_in_order(), a.bids(), b.batches_in_order(), b.bids())
+}
+
+// Whatever was in a bank's book is still there under the same number, once its ledger has grown.
+pub proof fn bids_stay_booked(earlier: Ledger, later: Ledger) {
+  require later.graph.extends(earlier.graph),
+    earlier.sequence.slots.is_prefix_of(later.sequence.slots)
+  claim earlier.bids().is_prefix_of(later.bids())
+
+  batches_agree(earlier, later)
+  bids_keep_their_numbers(
+    earlier.batches_in_order(),
+    earlier.bids(),
+    later.batches_in_order(),
+    later.bids(),
+  )
+}
+
+// No two banks hold different batches for a slot, whether or not it's ordered yet.
+pub proof fn graphs_agree(honest: Map<BankId, Notary>, a: Ledger, b: Ledger) {
+  require are_sound(honest, a, b)
+  claim a.graph.agrees_with(b.graph)
 
   prove every slot, mine in a.graph.certificates {
     if b.graph.certificates.get(slot) is some(theirs) { mine.batch == theirs.batch }
   } by {
     one_batch_for_each_slot(a.graph.committee, honest, mine.value, b.graph.certificates[slot].value)
   }
+}
 
-  prove a.graph.agrees_with(b.graph) and b.graph.agrees_with(a.graph)
+proof fn batches_agree(a: Ledger, b: Ledger) {
+  require a.graph.agrees_with(b.graph), a.sequence.slots.is_prefix_of(b.sequence.slots)
+  claim begins_with(b.batches_in_order(), a.batches_in_order())
+}
+
+proof fn sequences_agree(a: Ledger, b: Ledger) {
+  require a.graph.agrees_with(b.graph), b.graph.agrees_with(a.graph)
+  claim a.sequence.slots.is_prefix_of(b.sequence.slots)
+    or b.sequence.slots.is_prefix_of(a.sequence.slots)
 
   (last_a, last_b) = (a.sequence.last_anchor, b.sequence.last_anchor)
   if 0 < last_a <= last_b { later_order_extends(a.graph, b.graph, last_a, last_b) }

@@ -5,9 +5,10 @@ import ./anchors {
   votes_only_grow,
 }
 import ./batch { Batch }
+import ./book { Bid, are_bids_of, bids_in }
 import ./committee { Committee, Slot }
 import ./graph { Graph }
-import ./sequence { Sequence, order_through, sequence_survives_growth }
+import ./sequence { Sequence, order_is_history, order_through, sequence_survives_growth }
 import ./signing { Signed }
 
 // Banks may differ on whether they saw the votes for an anchor, or skipped it and reached it later.
@@ -24,15 +25,29 @@ pub type Ledger {
   claim every round: Int {
     if supported(@graph, round) { round <= @sequence.last_anchor }
   }
-  // What is ordered stays ordered.
+  claim every slot in @sequence.slots { @graph.has(slot) }
+  // What is ordered stays ordered, and no batch is dropped or replaced.
   claim every method { (old @sequence.slots).is_prefix_of(@sequence.slots) }
+  claim every method { @graph.extends(old @graph) }
 
 pub fn Ledger.new(committee: Committee) -> Ledger {
   Ledger { graph: Graph(committee), sequence: Sequence() }
 }
 
+pub spec fn Ledger.batches_in_order(self) -> [Frozen<Batch>] {
+  @sequence.slots.map(slot => @graph.certificates[slot].batch)
+}
+
 pub fn Ledger.ordered_batches(self) -> List<Frozen<Batch>> {
+  claim identical(result, @batches_in_order())
+
   @sequence.slots.map(slot => @graph.batch(slot))
+}
+
+pub fn Ledger.bids(self) -> List<Bid> {
+  claim are_bids_of(result, @batches_in_order())
+
+  bids_in(@ordered_batches())
 }
 
 // Returns false if the graph refuses the certificate.
@@ -60,6 +75,8 @@ pub fn Ledger.add(edit self, signed: Frozen<Signed>) -> Bool {
     }
   }
 
+  proof order_is_history(@graph, @sequence.last_anchor)
+  proof history_is_held(@graph, @sequence.last_anchor)
   true
 }
 

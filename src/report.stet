@@ -4,7 +4,7 @@ import ./anchors { votes }
 import ./audit { Violation }
 import ./bank { Bank }
 import ./batch { Millions }
-import ./book { Book, bids_in }
+import ./book { Book }
 import ./committee { Slot, bank_name }
 import ./drawing { draw_graph, legend }
 import ./ledger { Ledger }
@@ -15,7 +15,7 @@ pub fn describe(setup: Setup, outcome: Outcome, issue: Millions, violation: Viol
     bank => (bank.ledger.sequence.slots.size, bank.ledger.graph.certificates.size)
   ) else panic("there's always an honest bank")
   name = bank_name(longest.id)
-  book = Book(bids_in(longest.ledger.ordered_batches()), issue)
+  book = Book(longest.ledger.bids(), issue)
 
   var text = heading(setup)
   text += "\nGRAPH, as bank {name} holds it\n{draw_graph(longest.ledger)}{legend}\n"
