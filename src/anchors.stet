@@ -56,6 +56,15 @@ pub spec fn latest_reached(graph: Graph, round: Int, at_most: Int) -> Int {
   }
 }
 
+// Committing the anchor of `last` commits the latest one that it reaches, and so on back.
+pub spec fn commits(graph: Graph, last: Int, round: Int) -> Bool {
+  claim if result { round <= last and holds_anchor(graph, round) }
+  decreases max(last, 0)
+
+  holds_anchor(graph, last)
+    and (round == last or commits(graph, previous_anchor(graph, last), round))
+}
+
 // If any bank sees enough votes for an anchor, every later anchor reaches it, in every bank's
 // graph. That's why a bank can commit without hearing that the others have.
 pub proof fn later_anchors_reach_a_supported_one(

@@ -1,8 +1,8 @@
 // The spec's promises, proved of any ledgers that banks can have, whatever order their certificates
 // arrived in.
 import ./anchors {
-  anchor_reaches, history_is_held, holds_anchor, in_history, later_anchors_reach_a_supported_one,
-  previous_anchor, supported, supported_anchor_is_held,
+  anchor_reaches, commits_are_shared, commits_behind, later_anchors_commit_a_supported_one,
+  history_is_held, holds_anchor, in_history, previous_anchor, supported, supported_anchor_is_held,
 }
 import ./batch { Millions, begins_with }
 import ./book { Book, bids_keep_their_numbers }
@@ -10,7 +10,10 @@ import ./committee { BankId, Slot }
 import ./graph { Graph }
 import ./ledger { Ledger }
 import ./notary { Notary, one_batch_for_each_slot, under_a_third_dishonest, unforged }
-import ./sequence { is_causal, order_is_causal, order_is_history, order_is_shared, order_through }
+import ./sequence {
+  anchor_is_last, committed_order_is_prefix, is_causal, order_is_causal, order_is_history,
+  order_is_shared, order_through,
+}
 
 // Fewer than a third of the banks are dishonest, and neither ledger has a forged signature.
 pub spec fn are_sound(honest: Map<BankId, Notary>, a: Ledger, b: Ledger) -> Bool {
@@ -88,16 +91,11 @@ proof fn later_order_extends(mine: Graph, theirs: Graph, round: Int, later: Int)
     holds_anchor(theirs, later),
     round <= later
   claim order_through(mine, round).is_prefix_of(order_through(theirs, later))
-  decreases later
 
-  if later == round {
-    supported_anchor_is_held(mine, round)
-    order_is_shared(mine, theirs, round)
-  } else {
-    later_anchors_reach_a_supported_one(mine, theirs, round, later)
-    history_is_held(theirs, later)
-    later_order_extends(mine, theirs, round, previous_anchor(theirs, later))
-  }
+  later_anchors_commit_a_supported_one(mine, theirs, round, later)
+  committed_order_is_prefix(theirs, later, round)
+  supported_anchor_is_held(mine, round)
+  order_is_shared(mine, theirs, round)
 }
 
 // Every batch appears at most once, after all its ancestors, however many banks are dishonest.
@@ -119,7 +117,11 @@ pub spec fn is_ordered_first(ledger: Ledger, round: Int) -> Bool {
 pub proof fn enough_votes_commit(ledger: Ledger, round: Int) {
   require supported(ledger.graph, round)
   claim is_ordered_first(ledger, round)
+    and ledger.committed.has(ledger.graph.committee.anchor(round))
 
+  later_anchors_commit_a_supported_one(
+    ledger.graph, ledger.graph, round, ledger.sequence.last_anchor,
+  )
   supported_anchor_is_held(ledger.graph, round)
   order_is_history(ledger.graph, round)
   later_order_extends(ledger.graph, ledger.graph, round, ledger.sequence.last_anchor)
@@ -135,4 +137,55 @@ pub proof fn skipped_anchor_keeps_its_place(ledger: Ledger, skipped: Int, next: 
 
   history_is_held(ledger.graph, next)
   order_is_history(ledger.graph, skipped)
+}
+
+// The report brackets each committed anchor, and ends a line of the sequence there. That line and
+// those above it are just the anchor's history, with the anchor last.
+pub proof fn committed_anchor_ends_its_history(ledger: Ledger, anchor: Slot) {
+  require ledger.committed.has(anchor)
+  claim ledger.graph.committee.is_anchor(anchor) and is_ordered_first(ledger, anchor.round)
+  claim order_through(ledger.graph, anchor.round).last() == anchor
+
+  committed_order_is_prefix(ledger.graph, ledger.sequence.last_anchor, anchor.round)
+  order_is_history(ledger.graph, anchor.round)
+  anchor_is_last(ledger.graph, anchor.round)
+}
+
+// Nothing in the sequence comes after the last committed anchor.
+pub proof fn sequence_ends_with_a_committed_anchor(ledger: Ledger) {
+  claim if ledger.sequence.slots.last() is some(slot) { ledger.committed.has(slot) }
+
+  if ledger.sequence.last_anchor > 0 { anchor_is_last(ledger.graph, ledger.sequence.last_anchor) }
+}
+
+// An earlier anchor is committed if the next committed anchor reaches it, and otherwise it isn't.
+pub proof fn next_committed_anchor_decides(ledger: Ledger, earlier: Slot, next: Slot) {
+  require ledger.graph.committee.is_anchor(earlier),
+    ledger.committed.has(next),
+    earlier.round < next.round
+  require every between, _ in ledger.committed { not (earlier.round < between.round < next.round) }
+  claim ledger.committed.has(earlier) == ledger.graph.reaches(next, earlier)
+
+  commits_behind(ledger.graph, ledger.sequence.last_anchor, next.round)
+  history_is_held(ledger.graph, next.round)
+  previous = previous_anchor(ledger.graph, next.round)
+  prove previous == 0 or ledger.committed.has(ledger.graph.committee.anchor(previous))
+}
+
+// No anchor is committed by one honest bank and skipped by another.
+pub proof fn banks_commit_the_same_anchors(
+  honest: Map<BankId, Notary>,
+  a: Ledger,
+  b: Ledger,
+  anchor: Slot,
+) {
+  require are_sound(honest, a, b), anchor.round <= a.sequence.last_anchor <= b.sequence.last_anchor
+  claim a.committed.has(anchor) == b.committed.has(anchor)
+
+  last = a.sequence.last_anchor
+  if last == 0 { return }
+  graphs_agree(honest, a, b)
+  later_anchors_commit_a_supported_one(a.graph, b.graph, last, b.sequence.last_anchor)
+  commits_are_shared(a.graph, b.graph, last)
+  commits_behind(b.graph, b.sequence.last_anchor, last)
 }

@@ -1,6 +1,6 @@
 // The commit rule: a bank's graph, and the sequence that it derives from it.
 import ./anchors {
-  anchor_reaches, has_enough_votes, history_is_held, holds_anchor,
+  anchor_reaches, commits, commits_are_shared, has_enough_votes, history_is_held, holds_anchor,
   later_anchors_reach_a_supported_one, previous_anchor, supported, supported_anchor_is_held,
   votes_only_grow,
 }
@@ -26,6 +26,17 @@ pub type Ledger {
     if supported(@graph, round) { round <= @sequence.last_anchor }
   }
   claim every slot in @sequence.slots { @graph.has(slot) }
+  // `committed` has just the anchors that the sequence is built on.
+  claim every slot: Slot {
+    @committed.has(slot)
+      == (@graph.committee.is_anchor(slot) and commits(@graph, @sequence.last_anchor, slot.round))
+  }
+  claim every anchor, basis in @committed {
+    if basis is :votes { supported(@graph, anchor.round) }
+  }
+  claim every method {
+    every anchor, basis in old @committed { @committed.get(anchor) == basis }
+  }
   // What is ordered stays ordered, and no batch is dropped or replaced.
   claim every method { (old @sequence.slots).is_prefix_of(@sequence.slots) }
   claim every method { @graph.extends(old @graph) }
@@ -55,12 +66,18 @@ pub fn Ledger.add(edit self, signed: Frozen<Signed>) -> Bool {
   claim result == (old @graph).accepts(signed.value)
   claim @graph.extends(old @graph) and if result { @graph.has(signed.batch.slot) }
 
+  // An anchor is only said to be reached if it lacks the votes at the time.
+  claim every anchor, basis in @committed {
+    (old @committed).has(anchor) or (basis is :votes) == supported(@graph, anchor.round)
+  }
+
   spec earlier = @graph
   if not @graph.add(signed) { return false }
 
   // Only the previous round's anchor can have gained a vote.
   round = signed.batch.slot.round - 1
   proof sequence_survives_growth(@sequence, earlier, @graph)
+  proof commits_are_shared(earlier, @graph, @sequence.last_anchor)
   prove every other: Int {
     (if supported(earlier, other) { supported(@graph, other) })
       and if other != round and supported(@graph, other) { supported(earlier, other) }
@@ -70,7 +87,18 @@ pub fn Ledger.add(edit self, signed: Frozen<Signed>) -> Bool {
 
   if round > @sequence.last_anchor and has_enough_votes(@graph, round) {
     proof supported_anchor_is_held(@graph, round)
-    for anchor in commit(edit @sequence, @graph, round) {
+    spec before = @committed
+    anchors = commit(edit @sequence, @graph, round)
+    for at, anchor in anchors {
+      invariant every slot: Slot {
+        @committed.get(slot)
+          == if @graph.committee.is_anchor(slot) and anchors[..at].has(slot.round) {
+            some(if slot.round == round { Basis.votes } else { Basis.reached })
+          } else {
+            before.get(slot)
+          }
+      }
+
       @committed[@graph.committee.anchor(anchor)] = if anchor == round { :votes } else { :reached }
     }
   }
@@ -88,6 +116,11 @@ fn commit(edit sequence: Sequence, graph: Graph, round: Int) -> List<Int> {
   proved require sequence.last_anchor == 0 or supported(graph, sequence.last_anchor)
   claim sequence.follows(graph) and sequence.last_anchor == round
   claim (old sequence.slots).is_prefix_of(sequence.slots)
+  claim every anchor in result { anchor > old sequence.last_anchor }
+  claim every anchor: Int {
+    commits(graph, round, anchor)
+      == (commits(graph, old sequence.last_anchor, anchor) or result.has(anchor))
+  }
 
   // The walk back can't pass over the last anchor, because that one had enough votes.
   last = sequence.last_anchor
@@ -101,6 +134,10 @@ fn commit(edit sequence: Sequence, graph: Graph, round: Int) -> List<Int> {
   while next > last {
     invariant if chain.is_empty() { next == round } else { chain[chain.size - 1] == round }
     invariant is_chain(graph, next, chain)
+    invariant every anchor in chain { anchor > last }
+    invariant every anchor: Int {
+      commits(graph, round, anchor) == (commits(graph, next, anchor) or chain.has(anchor))
+    }
 
     proof history_is_held(graph, next)
     chain.insert(0, next)

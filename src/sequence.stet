@@ -1,6 +1,7 @@
 // The order that an anchor fixes: `order_through` defines it, and a Sequence builds it.
 import ./anchors {
-  anchor_reaches, history_is_held, history_is_shared, holds_anchor, in_history, previous_anchor,
+  anchor_reaches, commits, history_is_held, history_is_shared, holds_anchor, in_history,
+  previous_anchor,
 }
 import ./committee { Committee, Slot, has_anchor }
 import ./graph { Graph, reach_goes_back, reach_is_transitive }

@@ -75,3 +75,47 @@ pub proof fn votes_only_grow(earlier: Graph, graph: Graph, added: Slot, round: I
     }
   }
 }
+
+// An anchor commits the same ones in every graph that holds it.
+pub proof fn commits_are_shared(a: Graph, b: Graph, last: Int) {
+  require a.agrees_with(b), last == 0 or (holds_anchor(a, last) and holds_anchor(b, last))
+  claim every round: Int { commits(a, last, round) == commits(b, last, round) }
+  decreases last
+
+  if last == 0 { return }
+  history_is_shared(a, b, last)
+  history_is_held(a, last)
+  history_is_held(b, last)
+  commits_are_shared(a, b, previous_anchor(a, last))
+}
+
+// Behind a committed anchor, it makes no difference which later one committed it.
+pub proof fn commits_behind(graph: Graph, last: Int, middle: Int) {
+  require commits(graph, last, middle)
+  claim every round: Int {
+    if round <= middle { commits(graph, last, round) == commits(graph, middle, round) }
+  }
+
+  decreases last
+
+  if last != middle { commits_behind(graph, previous_anchor(graph, last), middle) }
+}
+
+pub proof fn later_anchors_commit_a_supported_one(
+  mine: Graph,
+  theirs: Graph,
+  round: Int,
+  later: Int,
+) {
+  require mine.agrees_with(theirs),
+    supported(mine, round),
+    holds_anchor(theirs, later),
+    round <= later
+  claim commits(theirs, later, round)
+  decreases later
+
+  if later == round { return }
+  later_anchors_reach_a_supported_one(mine, theirs, round, later)
+  history_is_held(theirs, later)
+  later_anchors_commit_a_supported_one(mine, theirs, round, previous_anchor(theirs, later))
+}

@@ -166,3 +166,27 @@ proof fn joining_stays_causal(graph: Graph, done: [Slot], new: [Slot]) {
     reach_goes_back(graph, slot, ancestor)
   }
 }
+
+pub proof fn committed_order_is_prefix(graph: Graph, last: Int, round: Int) {
+  require commits(graph, last, round)
+  claim order_through(graph, round).is_prefix_of(order_through(graph, last))
+  decreases last
+
+  if last != round {
+    committed_order_is_prefix(graph, previous_anchor(graph, last), round)
+  }
+}
+
+pub proof fn anchor_is_last(graph: Graph, round: Int) {
+  require holds_anchor(graph, round)
+  claim order_through(graph, round).last() == graph.committee.anchor(round)
+
+  anchor = graph.committee.anchor(round)
+  new = pulled_in(graph, round)
+  what_is_pulled_in(graph, round)
+  history_is_held(graph, round)
+  history_is_held(graph, previous_anchor(graph, round))
+  prove new.has(anchor)
+  reach_goes_back(graph, anchor, new[new.size - 1])
+  prove new[new.size - 1] == anchor
+}
