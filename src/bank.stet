@@ -3,10 +3,10 @@
 import ./batch { Batch, Order }
 import ./committee { BankId, Committee, Slot }
 import ./ledger { Ledger }
-import ./messages { Action, Envelope, Event }
+import ./messages { Action, Envelope, Event, is_received, is_sent }
 import ./notary { Notary }
 import ./rounds { choose_parents, may_leave }
-import ./signing { Signed, SigningKey }
+import ./signing { Signature, Signed, SigningKey }
 import ./waiting_room { WaitingRoom }
 
 // Counts of the messages that no honest bank would have sent.
@@ -30,6 +30,7 @@ pub type Bank {
   waiting: WaitingRoom = WaitingRoom(),
   actions: List<Action> = [],
 }
+  claim @notary.owner() == @id
   // No event makes a bank take back an order, change a batch, or forget what it signed.
   claim every method {
     (old @ledger.sequence.slots).is_prefix_of(@ledger.sequence.slots)
@@ -37,11 +38,34 @@ pub type Bank {
   claim every method { @ledger.graph.extends(old @ledger.graph) }
   claim every method { @notary.remembers(old @notary) }
 
+// The signature is on something that the bank keeps, or is about to send.
+pub spec fn Bank.holds(self, signature: Signature) -> Bool {
+  @ledger.graph.holds(signature)
+    or @waiting.holds(signature)
+    or is_sent(@actions, signature)
+    or any _, gathered in @uncertified { gathered.carries(signature) }
+}
+
+// It holds the signature now, but neither held it earlier nor made it through its notary.
+spec fn Bank.has_gained(self, earlier: Bank, signature: Signature) -> Bool {
+  @holds(signature) and not earlier.holds(signature) and not @notary.has_recorded(signature)
+}
+
 pub fn Bank.new(committee: Committee, key: SigningKey, last_round: Int) -> Bank {
+  claim result.id == key.owner and result.ledger.graph.committee == committee
+  claim every signature: Signature { not result.holds(signature) }
+
   Bank { id: key.owner, ledger: Ledger(committee), notary: Notary(key), last_round }
 }
 
 pub fn Bank.handle(edit self, event: Event) -> List<Action> {
+  // Each signature that it sends or keeps was given to it, or else is its own and on record.
+  claim every signature: Signature {
+    if is_sent(result, signature) or @holds(signature) {
+      (old self).holds(signature) or event.carries(signature) or @notary.has_recorded(signature)
+    }
+  }
+
   match event {
     :start => if @round == 0 { @propose() }
     :order(order) => @new_orders.push(order)
@@ -49,11 +73,20 @@ pub fn Bank.handle(edit self, event: Event) -> List<Action> {
     :timeout(round) => if round == @round { @timed_out = true }
   }
 
-  while @round < @last_round and may_leave(@ledger.graph, @round, @timed_out) { @propose() }
+  while @round < @last_round and may_leave(@ledger.graph, @round, @timed_out) {
+    invariant every signature: Signature {
+      if @has_gained(old self, signature) { event.carries(signature) }
+    }
+
+    @propose()
+  }
+
   replace(edit @actions, [])
 }
 
 fn Bank.propose(edit self) {
+  claim every signature: Signature { not @has_gained(old self, signature) }
+
   @round += 1
   @timed_out = false
   earlier = @unreached.filter(slot => slot.round < @round)
@@ -71,9 +104,21 @@ fn Bank.propose(edit self) {
 }
 
 fn Bank.receive(edit self, first: Envelope) {
+  claim every signature: Signature {
+    if @has_gained(old self, signature) { first.message.carries(signature) }
+  }
+
   // A certificate can release messages that were waiting for it, and those can release more.
   var inbox: List<Envelope> = [first]
   while inbox.pop() is some(envelope) {
+    invariant every signature: Signature {
+      if @holds(signature) or is_received(inbox, signature) {
+        (old self).holds(signature)
+          or first.message.carries(signature)
+          or @notary.has_recorded(signature)
+      }
+    }
+
     match envelope.message {
       :proposal(signed) => @on_proposal(envelope, signed.value)
       :signature(signed) => @on_signature(signed.value)
@@ -85,6 +130,10 @@ fn Bank.receive(edit self, first: Envelope) {
 
 // It signs only once it holds the batch's ancestors, so it can supply them to anyone who asks.
 fn Bank.on_proposal(edit self, envelope: Envelope, proposal: Signed) {
+  claim every signature: Signature {
+    if @has_gained(old self, signature) { envelope.message.carries(signature) }
+  }
+
   if not proposal.is_proposal(@ledger.graph.committee) {
     @refusals.invalid_proposals += 1
     return
@@ -97,17 +146,27 @@ fn Bank.on_proposal(edit self, envelope: Envelope, proposal: Signed) {
   }
 }
 
-fn Bank.on_signature(edit self, signature: Signed) {
-  edit gathered = @uncertified.get(signature.batch.slot) else return
-  gathered.add_signatures(signature)
+fn Bank.on_signature(edit self, signed: Signed) {
+  claim every signature: Signature {
+    if @has_gained(old self, signature) { signed.carries(signature) }
+  }
+
+  edit gathered = @uncertified.get(signed.batch.slot) else return
+  gathered.add_signatures(signed)
   if gathered.is_certificate(@ledger.graph.committee) {
     @actions.push(:broadcast(:certificate(Frozen.of(gathered))))
-    _ = @uncertified.swap_remove(signature.batch.slot)
+    _ = @uncertified.swap_remove(signed.batch.slot)
   }
 }
 
 // Returns the messages that were waiting for this batch.
 fn Bank.on_certificate(edit self, envelope: Envelope, signed: Frozen<Signed>) -> List<Envelope> {
+  claim every signature: Signature {
+    (if @has_gained(old self, signature) {
+      envelope.message.carries(signature) or signed.carries(signature)
+    }) and if is_received(result, signature) { (old self).holds(signature) }
+  }
+
   slot = signed.batch.slot
   if @ledger.graph.has(slot) { return [] }
   if not signed.is_certificate(@ledger.graph.committee) {
@@ -125,6 +184,8 @@ fn Bank.on_certificate(edit self, envelope: Envelope, signed: Frozen<Signed>) ->
 }
 
 fn Bank.on_request(edit self, from: BankId, slots: [Slot]) {
+  claim every signature: Signature { not @has_gained(old self, signature) }
+
   for slot in slots {
     if @ledger.graph.certificates.get(slot) is some(signed) {
       @actions.push(:send(from, :certificate(signed)))
@@ -134,6 +195,10 @@ fn Bank.on_request(edit self, from: BankId, slots: [Slot]) {
 
 // If any of the batch's parents are missing, this sets its message aside and asks the sender.
 fn Bank.hold_if_early(edit self, envelope: Envelope, batch: Batch) -> Bool {
+  claim every signature: Signature {
+    if @has_gained(old self, signature) { envelope.message.carries(signature) }
+  }
+
   missing = batch.parents.keys().filter(parent => not @ledger.graph.has(parent))
   if missing.is_empty() { return false }
 

@@ -1,7 +1,7 @@
 // One bank's copy of the graph: the certified batches that it holds.
 import ./batch { Batch }
 import ./committee { Committee, Slot }
-import ./signing { Signed, certified }
+import ./signing { Signature, Signed, certified }
 
 part proofs/graph
 
@@ -31,6 +31,10 @@ pub fn Graph.points_to(self, child: Slot, parent: Slot) -> Bool {
   @certificates.get(child) is some(signed) and signed.batch.parents.has(parent)
 }
 
+pub spec fn Graph.holds(self, signature: Signature) -> Bool {
+  any _, signed in @certificates { signed.carries(signature) }
+}
+
 // It's a certificate for an empty slot, and all its parents are here.
 pub spec fn Graph.accepts(self, signed: Signed) -> Bool {
   certified(@committee, signed)
@@ -48,6 +52,9 @@ pub fn Graph.add(edit self, signed: Frozen<Signed>) -> Bool {
   }
 
   claim @extends(old self)
+  claim every signature: Signature {
+    if @holds(signature) { (old self).holds(signature) or signed.carries(signature) }
+  }
 
   slot = signed.batch.slot
   if @has(slot) or not signed.is_certificate(@committee) { return false }

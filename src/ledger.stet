@@ -9,7 +9,7 @@ import ./book { Bid, are_bids_of, bids_in }
 import ./committee { Committee, Slot }
 import ./graph { Graph }
 import ./sequence { Sequence, order_is_history, order_through, sequence_survives_growth }
-import ./signing { Signed }
+import ./signing { Signature, Signed }
 
 // Banks may differ on whether they saw the votes for an anchor, or skipped it and reached it later.
 pub type Basis = votes | reached
@@ -65,6 +65,9 @@ pub fn Ledger.bids(self) -> List<Bid> {
 pub fn Ledger.add(edit self, signed: Frozen<Signed>) -> Bool {
   claim result == (old @graph).accepts(signed.value)
   claim @graph.extends(old @graph) and if result { @graph.has(signed.batch.slot) }
+  claim every signature: Signature {
+    if @graph.holds(signature) { (old @graph).holds(signature) or signed.carries(signature) }
+  }
 
   // An anchor is only said to be reached if it lacks the votes at the time.
   claim every anchor, basis in @committed {

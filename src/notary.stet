@@ -1,22 +1,39 @@
 // An honest bank's use of its key: it signs at most one batch for each slot.
 import ./batch { Batch }
 import ./committee { BankId, Committee, Slot }
-import ./signing { Signed, SigningKey, certified }
+import ./signing { Signature, Signed, SigningKey, certified }
 
 pub type Notary { key: SigningKey, pub readonly signed: Map<Slot, Frozen<Batch>> = Map() }
   claim every method { @remembers(old self) }
 
-// It hasn't forgotten or replaced anything that it had signed.
+pub spec fn Notary.owner(self) -> BankId { @key.owner }
+
+// It's the same bank's, and hasn't forgotten or replaced anything that it had signed.
 pub spec fn Notary.remembers(self, earlier: Notary) -> Bool {
-  every slot, batch in earlier.signed { @signed.get(slot) is some(now) and identical(now, batch) }
+  @owner() == earlier.owner() and every slot, batch in earlier.signed {
+    @signed.get(slot) is some(now) and identical(now, batch)
+  }
 }
 
-pub fn Notary.new(key: SigningKey) -> Notary { Notary { key } }
+pub fn Notary.new(key: SigningKey) -> Notary {
+  claim result.owner() == key.owner
+
+  Notary { key }
+}
 
 // Returns none if it has signed a different batch for that slot.
 pub fn Notary.sign(edit self, batch: Frozen<Batch>) -> Signed? {
   claim (result is none) == ((old @signed).get(batch.slot) is some(first) and first != batch)
-  claim if result is some(signature) { @has_signed(signature.batch.value) }
+  claim if result is some(signed) {
+    @has_signed(signed.batch.value) and identical(signed.batch, batch)
+  }
+
+  // It gives out its own signature, and none that it hasn't recorded.
+  claim if result is some(signed) {
+    signed.signers.has(@owner()) and every signature: Signature {
+      if signed.carries(signature) { @has_recorded(signature) }
+    }
+  }
 
   if @signed.get_or_insert(batch.slot, batch) != batch { return none }
   @key.sign(batch)
@@ -24,6 +41,10 @@ pub fn Notary.sign(edit self, batch: Frozen<Batch>) -> Signed? {
 
 pub spec fn Notary.has_signed(self, batch: Batch) -> Bool {
   @signed.get(batch.slot) is some(signed) and signed.value == batch
+}
+
+pub spec fn Notary.has_recorded(self, signature: Signature) -> Bool {
+  signature.bank == @owner() and @has_signed(signature.batch)
 }
 
 // `honest` has each honest bank's notary. The other banks may sign anything.

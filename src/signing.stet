@@ -9,9 +9,24 @@ pub type SigningKey { pub readonly owner: BankId }
 // A batch and the banks that have signed it, as an aggregate signature would show them.
 pub type Signed { pub readonly batch: Frozen<Batch>, pub readonly signers: Set<BankId> }
 
-pub fn issue_key(owner: BankId) -> SigningKey { SigningKey { owner } }
+// One bank's signature on one batch. Claims follow these from bank to bank.
+pub spec data Signature { bank: BankId, batch: Batch }
+
+pub spec fn Signed.carries(self, signature: Signature) -> Bool {
+  @signers.has(signature.bank) and @batch.value == signature.batch
+}
+
+pub fn issue_key(owner: BankId) -> SigningKey {
+  claim result.owner == owner
+
+  SigningKey { owner }
+}
 
 pub fn SigningKey.sign(self, batch: Frozen<Batch>) -> Signed {
+  // A key signs just this batch, in its own bank's name alone.
+  claim identical(result.batch, batch)
+  claim every bank: BankId { result.signers.has(bank) == (bank == @owner) }
+
   Signed { batch, signers: Set.of([@owner]) }
 }
 
@@ -22,6 +37,10 @@ pub fn Signed.add_signatures(edit self, other: Signed) {
   claim every bank: BankId {
     @signers.has(bank)
       == ((old @signers).has(bank) or (other.signers.has(bank) and other.batch == @batch))
+  }
+
+  claim every signature: Signature {
+    if @carries(signature) { (old self).carries(signature) or other.carries(signature) }
   }
 
   if other.batch == @batch { @signers.add_all(other.signers) }
