@@ -4,8 +4,8 @@ import random
 import ./bank { Bank }
 import ./batch { Batch, Order }
 import ./committee { BankId, Committee, Slot }
-import ./messages { Action, Envelope, Event, Message }
-import ./signing { Signed, SigningKey }
+import ./messages { Action, Envelope, Event, Message, is_sent }
+import ./signing { Signature, Signed, SigningKey }
 
 pub type Tactic =
   | silent      // sends nothing
@@ -29,6 +29,24 @@ pub type Cheat {
   snubs: List<Batch> = [],  // batches that are waiting for a quorum without the anchor
   actions: List<Action> = [],
 }
+  claim @follower.id == @key.owner
+  claim every method { @owner() == (old self).owner() }
+
+pub spec fn Cheat.owner(self) -> BankId { @key.owner }
+
+// The signature is another bank's, and is on something that this one keeps or is about to send.
+pub spec fn Cheat.holds(self, signature: Signature) -> Bool {
+  signature.bank != @key.owner
+    and (@follower.holds(signature)
+      or is_sent(@actions, signature)
+      or any _, versions in @uncertified {
+        any version in versions { version.carries(signature) }
+      })
+}
+
+spec fn Cheat.has_gained(self, earlier: Cheat, signature: Signature) -> Bool {
+  @holds(signature) and not earlier.holds(signature)
+}
 
 pub fn Cheat.new(
   key: SigningKey,
@@ -38,18 +56,36 @@ pub fn Cheat.new(
   rng: random.Rng,
 ) -> Cheat {
   require not tactics.is_empty()
+  proved require follower.id == key.owner
+  claim result.owner() == key.owner
+  claim every signature: Signature {
+    if result.holds(signature) { follower.holds(signature) }
+  }
 
   committee = follower.ledger.graph.committee
   Cheat { key, committee, follower, accomplices, tactics, tactic: tactics[0], rng }
 }
 
 pub fn Cheat.handle(edit self, event: Event) -> List<Action> {
+  // Whatever its tactic, it only has another bank's signature if it was given it.
+  claim every signature: Signature {
+    if signature.bank != @owner() and (is_sent(result, signature) or @holds(signature)) {
+      (old self).holds(signature) or event.carries(signature)
+    }
+  }
+
   match event {
     // It signs anything, so its accomplices can count on it for both their stories.
     :receive(Envelope { from, message: :proposal(signed) }) =>
       @send(from, :signature(Frozen.of(@key.sign(signed.batch))))
     :receive(Envelope { from, message: :signature(signed) }) => @on_signature(from, signed.value)
-    else => for action in @follower.handle(event) { @tamper_with(action) }
+    else => for action in @follower.handle(event) {
+      invariant every signature: Signature {
+        if @has_gained(old self, signature) { event.carries(signature) }
+      }
+
+      @tamper_with(action)
+    }
   }
 
   @offer_snubs()
@@ -57,6 +93,10 @@ pub fn Cheat.handle(edit self, event: Event) -> List<Action> {
 }
 
 fn Cheat.tamper_with(edit self, action: Action) {
+  claim every signature: Signature {
+    if @has_gained(old self, signature) { action.carries(signature) }
+  }
+
   match action {
     :broadcast(:proposal(signed)) => @propose(signed.batch.value)
     :broadcast(_) => panic("the follower gets no signatures, so it has no certificates to publish")
@@ -67,6 +107,8 @@ fn Cheat.tamper_with(edit self, action: Action) {
 }
 
 fn Cheat.propose(edit self, batch: Batch) {
+  claim every signature: Signature { not @has_gained(old self, signature) }
+
   @tactic = @tactics[@rng.below(@tactics.size)]
 
   // After a silent round, the quorum that a snub is waiting for may never come.
@@ -87,6 +129,8 @@ fn Cheat.propose(edit self, batch: Batch) {
 fn with_phantom(batch: Batch) -> Batch { Batch { ..batch, orders: batch.orders + [phantom_order] } }
 
 fn Cheat.equivocate(edit self, batch: Batch) {
+  claim every signature: Signature { not @has_gained(old self, signature) }
+
   versions = [@start_gathering(batch), @start_gathering(with_phantom(batch))]
   for to in 0..@committee.size {
     if @accomplices.has(to) {
@@ -106,6 +150,8 @@ fn Cheat.forge(edit self, batch: Batch) {
 }
 
 fn Cheat.offer_snubs(edit self) {
+  claim every signature: Signature { not @has_gained(old self, signature) }
+
   for batch in replace(edit @snubs, []) {
     previous =
       List.filled_by(@committee.size, author => Slot { round: batch.slot.round - 1, author })
@@ -116,11 +162,21 @@ fn Cheat.offer_snubs(edit self) {
   }
 }
 
-fn Cheat.on_signature(edit self, from: BankId, signature: Signed) {
-  slot = signature.batch.slot
+fn Cheat.on_signature(edit self, from: BankId, signed: Signed) {
+  claim every signature: Signature {
+    if @has_gained(old self, signature) { signed.carries(signature) }
+  }
+
+  slot = signed.batch.slot
   var versions = @uncertified.swap_remove(slot) else return
   for edit version in versions {
-    version.add_signatures(signature)
+    invariant every signature: Signature {
+      if @holds(signature) or versions.any(each => each.carries(signature)) {
+        signature.bank == @owner() or (old self).holds(signature) or signed.carries(signature)
+      }
+    }
+
+    version.add_signatures(signed)
     if version.is_certificate(@committee) {
       @publish(version)
     } else if not version.signers.has(from) {
@@ -133,6 +189,10 @@ fn Cheat.on_signature(edit self, from: BankId, signature: Signed) {
 }
 
 fn Cheat.publish(edit self, certificate: Signed) {
+  claim every signature: Signature {
+    if @has_gained(old self, signature) { certificate.carries(signature) }
+  }
+
   message: Message = :certificate(Frozen.of(certificate))
   match @tactic {
     :equivocate => for to in certificate.signers { @send(to, message) }
@@ -153,6 +213,10 @@ fn Cheat.start_gathering(edit self, batch: Batch) -> Message {
 fn Cheat.offer_to_all(edit self, batch: Batch) { @send_to_all(@start_gathering(batch)) }
 
 fn Cheat.send_to_all(edit self, message: Message) {
+  claim every signature: Signature {
+    if @has_gained(old self, signature) { message.carries(signature) }
+  }
+
   for to in 0..@committee.size { @send(to, message) }
 }
 
