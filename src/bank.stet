@@ -38,6 +38,9 @@ pub type Bank {
   claim every method { @ledger.graph.extends(old @ledger.graph) }
   claim every method { @notary.remembers(old @notary) }
 
+// Only proofs may see it, since code could sign with a copy.
+pub spec fn Bank.own_notary(self) -> Notary { @notary }
+
 // The signature is on something that the bank keeps, or is about to send.
 pub spec fn Bank.holds(self, signature: Signature) -> Bool {
   @ledger.graph.holds(signature)

@@ -2,6 +2,7 @@
 import random
 import ./committee { BankId }
 import ./messages { Envelope, Event, Message }
+import ./signing { Signature }
 
 pub type Milliseconds = u32
 
@@ -26,12 +27,23 @@ pub type Network {
   pub readonly messages_sent: Int = 0,
 }
 
+// The signature is on a message that hasn't arrived yet.
+pub spec fn Network.holds(self, signature: Signature) -> Bool {
+  any scheduled in @queue.items() { scheduled.delivery.event.carries(signature) }
+}
+
 // A message takes up to `delay`, unless it stalls, or goes to or from a slow bank.
 pub fn Network.new(delay: Milliseconds, slow: [BankId], rng: random.Rng) -> Network {
+  claim every signature: Signature { not result.holds(signature) }
+
   Network { delay, slow: Set.of(slow), rng }
 }
 
 pub fn Network.send(edit self, from: BankId, to: BankId, message: Message) {
+  claim every signature: Signature {
+    if @holds(signature) { (old self).holds(signature) or message.carries(signature) }
+  }
+
   event: Event = :receive(Envelope { from, message })
   if from == to { return @schedule(0, to, event) }
 
@@ -44,6 +56,9 @@ pub fn Network.send(edit self, from: BankId, to: BankId, message: Message) {
 
 pub fn Network.schedule(edit self, wait: Int, to: BankId, take event: Event) {
   require wait >= 0
+  claim every signature: Signature {
+    if @holds(signature) { (old self).holds(signature) or event.carries(signature) }
+  }
 
   @queue.push(
     Scheduled { time: @now + wait, serial: @next_serial, delivery: Delivery { to, event } },
@@ -54,6 +69,12 @@ pub fn Network.schedule(edit self, wait: Int, to: BankId, take event: Event) {
 
 // Moves the clock on to the next event.
 pub fn Network.next(edit self) -> Delivery? {
+  claim every signature: Signature {
+    if @holds(signature) or (result is some(delivery) and delivery.event.carries(signature)) {
+      (old self).holds(signature)
+    }
+  }
+
   scheduled = try @queue.pop(is_sooner)
   @now = scheduled.time
   scheduled.delivery

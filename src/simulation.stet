@@ -6,9 +6,10 @@ import ./batch { Order }
 import ./cheat { Cheat, Tactic }
 import ./committee { BankId, Committee, Slot }
 import ./investors { plan_orders }
-import ./messages { Action, Event }
+import ./messages { Action }
 import ./network { Milliseconds, Network }
-import ./signing { issue_key }
+import ./nodes { Node, Nodes }
+import ./signing { Signature, issue_key }
 
 pub type RoundCount = u32 where it >= 1
 
@@ -33,23 +34,24 @@ pub fn Outcome.violation(self) -> Violation? {
   }))
 }
 
-type Node = honest(Bank) | dishonest(Cheat)
+fn new_node(setup: Setup, id: BankId) -> Node {
+  claim result.is_member(setup.committee, id)
+    and (result is :dishonest(_)) == setup.dishonest.has(id)
+  claim every signature: Signature { not result.holds(signature) }
 
-fn Node.new(setup: Setup, id: BankId) -> Node {
   key = issue_key(id)
   bank = Bank(setup.committee, key, setup.rounds)
   if not setup.dishonest.has(id) { return :honest(bank) }
   :dishonest(Cheat(key, bank, setup.dishonest, setup.tactics, random.stream(setup.seed, 2 + id)))
 }
 
-fn Node.handle(edit self, event: Event) -> List<Action> {
-  match edit self {
-    :honest(bank) => bank.handle(event)
-    :dishonest(cheat) => cheat.handle(event)
+type World { setup: Setup, network: Network, planned_orders: Map<Slot, List<Order>> }
+
+spec fn is_unforged(network: Network, nodes: Nodes) -> Bool {
+  every signature: Signature {
+    if network.holds(signature) { nodes.is_genuine(signature) }
   }
 }
-
-type World { setup: Setup, network: Network, planned_orders: Map<Slot, List<Order>> }
 
 pub fn run(setup: Setup) -> Outcome {
   committee = setup.committee
@@ -64,25 +66,33 @@ pub fn run(setup: Setup) -> Outcome {
     ),
   }
 
-  var nodes = List.filled_by(committee.size, id => Node.new(setup, id))
+  var nodes = Nodes(committee, List.filled_by(committee.size, id => new_node(setup, id)))
   for id in 0..committee.size {
+    invariant every signature: Signature { not world.network.holds(signature) }
+
     world.place_orders(Slot { round: 1, author: id })
     world.network.schedule(0, id, :start)
   }
 
   while world.network.next() is some(delivery) {
-    for action in nodes[delivery.to].handle(delivery.event) { world.perform(delivery.to, action) }
+    invariant is_unforged(world.network, nodes)
+
+    for action in nodes.handle(delivery.to, delivery.event) {
+      invariant is_unforged(world.network, nodes)
+
+      world.perform(delivery.to, action)
+    }
   }
 
-  var honest = List<Bank>()
-  for node in take nodes {
-    if take node is :honest(bank) { honest.push(bank) }
-  }
-
+  honest = nodes.into_honest()
   Outcome { honest, orders: world.planned_orders, messages_sent: world.network.messages_sent }
 }
 
 fn World.perform(edit self, bank: BankId, action: Action) {
+  claim every signature: Signature {
+    if @network.holds(signature) { (old @network).holds(signature) or action.carries(signature) }
+  }
+
   match action {
     :send(to, message) => @network.send(bank, to, message)
     :broadcast(message) => for to in 0..@setup.committee.size { @network.send(bank, to, message) }
@@ -96,6 +106,10 @@ fn World.perform(edit self, bank: BankId, action: Action) {
 }
 
 fn World.place_orders(edit self, slot: Slot) {
+  claim every signature: Signature {
+    if @network.holds(signature) { (old @network).holds(signature) }
+  }
+
   orders = @planned_orders.get(slot) else return
   for order in orders { @network.schedule(0, slot.author, :order(order)) }
 }
