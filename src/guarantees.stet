@@ -4,29 +4,54 @@ import ./anchors {
   anchor_reaches, commits_are_shared, commits_behind, later_anchors_commit_a_supported_one,
   history_is_held, holds_anchor, in_history, previous_anchor, supported, supported_anchor_is_held,
 }
+import ./bank { Bank }
 import ./batch { Millions, begins_with }
 import ./book { Book, bids_keep_their_numbers }
-import ./committee { BankId, Slot }
+import ./committee { Slot }
 import ./graph { Graph }
 import ./ledger { Ledger }
+import ./nodes { Nodes, genuine_is_unforged, ledger_is_unforged }
 import ./notary { Notary, one_batch_for_each_slot, under_a_third_dishonest, unforged }
 import ./sequence {
   anchor_is_last, committed_order_is_prefix, is_causal, order_is_causal, order_is_history,
   order_is_shared, order_through,
 }
+import ./signing { Signed, certified }
 
-// Fewer than a third of the banks are dishonest, and neither ledger has a forged signature.
-pub spec fn are_sound(honest: Map<BankId, Notary>, a: Ledger, b: Ledger) -> Bool {
-  a.graph.committee == b.graph.committee
-    and under_a_third_dishonest(a.graph.committee, honest)
-    and (every _, signed in a.graph.certificates { unforged(honest, signed.value) })
-    and every _, signed in b.graph.certificates { unforged(honest, signed.value) }
+// The two ledgers have the same batch wherever both have one, whether or not it's ordered yet.
+pub spec fn agree(a: Ledger, b: Ledger) -> Bool {
+  a.graph.agrees_with(b.graph) and b.graph.agrees_with(a.graph)
+}
+
+// With fewer than a third dishonest, the honest banks agree after any events at all.
+pub proof fn honest_banks_agree(nodes: Nodes, a: Bank, b: Bank) {
+  require under_a_third_dishonest(nodes.committee, nodes.notaries())
+  require nodes.has_honest(a), nodes.has_honest(b)
+  claim agree(a.ledger, b.ledger)
+
+  ledger_is_unforged(nodes, a)
+  ledger_is_unforged(nodes, b)
+  graphs_agree(nodes.notaries(), a.ledger, b.ledger)
+  graphs_agree(nodes.notaries(), b.ledger, a.ledger)
+}
+
+// Nor can anyone put together certificates for two batches in one slot, out of all the signatures
+// that have been given out.
+pub proof fn no_bank_tells_two_stories(nodes: Nodes, a: Signed, b: Signed) {
+  require under_a_third_dishonest(nodes.committee, nodes.notaries())
+  require nodes.is_all_genuine(a), certified(nodes.committee, a)
+  require nodes.is_all_genuine(b), certified(nodes.committee, b), a.batch.slot == b.batch.slot
+  claim a.batch == b.batch
+
+  genuine_is_unforged(nodes, a)
+  genuine_is_unforged(nodes, b)
+  one_batch_for_each_slot(nodes.committee, nodes.notaries(), a, b)
 }
 
 // The shorter sequence is a prefix of the longer, with the same batches, and so the same bids under
 // the same numbers. Sequences of one length give the same book.
-pub proof fn there_is_one_book(honest: Map<BankId, Notary>, a: Ledger, b: Ledger, issue: Millions) {
-  require are_sound(honest, a, b), a.sequence.slots.size <= b.sequence.slots.size
+pub proof fn there_is_one_book(a: Ledger, b: Ledger, issue: Millions) {
+  require agree(a, b), a.sequence.slots.size <= b.sequence.slots.size
   claim a.sequence.slots.is_prefix_of(b.sequence.slots)
   claim begins_with(b.batches_in_order(), a.batches_in_order())
   claim a.bids().is_prefix_of(b.bids())
@@ -34,8 +59,6 @@ pub proof fn there_is_one_book(honest: Map<BankId, Notary>, a: Ledger, b: Ledger
     Book(a.bids(), issue) == Book(b.bids(), issue)
   }
 
-  graphs_agree(honest, a, b)
-  graphs_agree(honest, b, a)
   sequences_agree(a, b)
   batches_agree(a, b)
   bids_keep_their_numbers(a.batches_in_order(), a.bids(), b.batches_in_order(), b.bids())
@@ -56,15 +79,23 @@ pub proof fn bids_stay_booked(earlier: Ledger, later: Ledger) {
   )
 }
 
-// No two banks hold different batches for a slot, whether or not it's ordered yet.
-pub proof fn graphs_agree(honest: Map<BankId, Notary>, a: Ledger, b: Ledger) {
-  require are_sound(honest, a, b)
+// This holds for any banks whose signatures can't be forged, and not just for the simulated ones.
+pub proof fn graphs_agree(notaries: [Notary?], a: Ledger, b: Ledger) {
+  require a.graph.committee == b.graph.committee,
+    under_a_third_dishonest(a.graph.committee, notaries)
+  require every _, signed in a.graph.certificates { unforged(notaries, signed.value) }
+  require every _, signed in b.graph.certificates { unforged(notaries, signed.value) }
   claim a.graph.agrees_with(b.graph)
 
   prove every slot, mine in a.graph.certificates {
     if b.graph.certificates.get(slot) is some(theirs) { mine.batch == theirs.batch }
   } by {
-    one_batch_for_each_slot(a.graph.committee, honest, mine.value, b.graph.certificates[slot].value)
+    one_batch_for_each_slot(
+      a.graph.committee,
+      notaries,
+      mine.value,
+      b.graph.certificates[slot].value,
+    )
   }
 }
 
@@ -74,7 +105,7 @@ proof fn batches_agree(a: Ledger, b: Ledger) {
 }
 
 proof fn sequences_agree(a: Ledger, b: Ledger) {
-  require a.graph.agrees_with(b.graph), b.graph.agrees_with(a.graph)
+  require agree(a, b)
   claim a.sequence.slots.is_prefix_of(b.sequence.slots)
     or b.sequence.slots.is_prefix_of(a.sequence.slots)
 
@@ -173,18 +204,12 @@ pub proof fn next_committed_anchor_decides(ledger: Ledger, earlier: Slot, next: 
 }
 
 // No anchor is committed by one honest bank and skipped by another.
-pub proof fn banks_commit_the_same_anchors(
-  honest: Map<BankId, Notary>,
-  a: Ledger,
-  b: Ledger,
-  anchor: Slot,
-) {
-  require are_sound(honest, a, b), anchor.round <= a.sequence.last_anchor <= b.sequence.last_anchor
+pub proof fn banks_commit_the_same_anchors(a: Ledger, b: Ledger, anchor: Slot) {
+  require agree(a, b), anchor.round <= a.sequence.last_anchor <= b.sequence.last_anchor
   claim a.committed.has(anchor) == b.committed.has(anchor)
 
   last = a.sequence.last_anchor
   if last == 0 { return }
-  graphs_agree(honest, a, b)
   later_anchors_commit_a_supported_one(a.graph, b.graph, last, b.sequence.last_anchor)
   commits_are_shared(a.graph, b.graph, last)
   commits_behind(b.graph, b.sequence.last_anchor, last)

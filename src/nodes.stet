@@ -4,8 +4,10 @@ import ./bank { Bank }
 import ./cheat { Cheat }
 import ./committee { BankId, Committee }
 import ./messages { Action, Event, is_sent }
-import ./notary { Notary }
-import ./signing { Signature }
+import ./notary { Notary, unforged }
+import ./signing { Signature, Signed }
+
+part proofs/nodes
 
 pub type Node = honest(Bank) | dishonest(Cheat)
 
@@ -49,6 +51,12 @@ pub spec fn Nodes.is_genuine(self, signature: Signature) -> Bool {
   }
 }
 
+pub spec fn Nodes.is_all_genuine(self, signed: Signed) -> Bool {
+  every signature: Signature {
+    if signed.carries(signature) { @is_genuine(signature) }
+  }
+}
+
 pub fn Nodes.new(committee: Committee, take all: List<Node>) -> Nodes {
   proved require all.size == committee.size
   proved require every id, node in all {
@@ -77,16 +85,24 @@ pub fn Nodes.handle(edit self, id: BankId, event: Event) -> List<Action> {
 }
 
 pub fn Nodes.into_honest(take self) -> List<Bank> {
-  claim identical(result, @honest_banks())
+  claim every bank in result { @has_honest(bank) }
+  claim result.size == @all.count(node => node is :honest(_))
+  claim every at in 1..result.size { result[at - 1].id < result[at].id }
 
   var honest = List<Bank>()
-  for node in take @all {
+  for id, node in take @all {
+    invariant every bank in honest { bank.id < id }
+
     if take node is :honest(bank) { honest.push(bank) }
   }
 
   honest
 }
 
-pub spec fn Nodes.honest_banks(self) -> [Bank] {
-  @all.flat_map(node => if node is :honest(bank) { [bank] } else { [] })
+pub spec fn Nodes.has_honest(self, bank: Bank) -> Bool {
+  @all.get(bank.id) is some(:honest(member)) and identical(member, bank)
+}
+
+pub spec fn Nodes.notaries(self) -> [Notary?] {
+  @all.map(node => if node is :honest(bank) { some(bank.own_notary()) } else { none })
 }

@@ -47,37 +47,41 @@ pub spec fn Notary.has_recorded(self, signature: Signature) -> Bool {
   signature.bank == @owner() and @has_signed(signature.batch)
 }
 
-// `honest` has each honest bank's notary. The other banks may sign anything.
-pub spec fn under_a_third_dishonest(committee: Committee, honest: Map<BankId, Notary>) -> Bool {
-  3 * committee.banks().count(bank => not honest.has(bank)) < committee.size
+// `notaries` has an item for each bank. It's none for a dishonest one, which may sign anything.
+pub spec fn is_honest(notaries: [Notary?], bank: BankId) -> Bool {
+  notaries.get(bank) is some(some(_))
+}
+
+pub spec fn under_a_third_dishonest(committee: Committee, notaries: [Notary?]) -> Bool {
+  3 * committee.banks().count(bank => not is_honest(notaries, bank)) < committee.size
 }
 
 // Each honest bank's signature came from its notary.
-pub spec fn unforged(honest: Map<BankId, Notary>, signed: Signed) -> Bool {
-  every bank, notary in honest {
-    if signed.signers.has(bank) { notary.has_signed(signed.batch.value) }
+pub spec fn unforged(notaries: [Notary?], signed: Signed) -> Bool {
+  every bank, entry in notaries {
+    if entry is some(notary) and signed.signers.has(bank) { notary.has_signed(signed.batch.value) }
   }
 }
 
 // At most one batch is certified for a slot.
 pub proof fn one_batch_for_each_slot(
   committee: Committee,
-  honest: Map<BankId, Notary>,
+  notaries: [Notary?],
   a: Signed,
   b: Signed,
 ) {
-  require under_a_third_dishonest(committee, honest), unforged(honest, a), unforged(honest, b)
+  require under_a_third_dishonest(committee, notaries), unforged(notaries, a), unforged(notaries, b)
   require certified(committee, a), certified(committee, b), a.batch.slot == b.batch.slot
   claim a.batch == b.batch
 
   // The two quorums share an honest bank.
   banks = committee.banks()
   prove banks.count(bank => a.signers.has(bank))
-    <= banks.count(bank => a.signers.has(bank) and honest.has(bank))
-      + banks.count(bank => not honest.has(bank))
+    <= banks.count(bank => a.signers.has(bank) and is_honest(notaries, bank))
+      + banks.count(bank => not is_honest(notaries, bank))
   counts_overlap(
     banks,
-    bank => a.signers.has(bank) and honest.has(bank),
+    bank => a.signers.has(bank) and is_honest(notaries, bank),
     bank => b.signers.has(bank),
   )
 }

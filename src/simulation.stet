@@ -5,11 +5,15 @@ import ./bank { Bank }
 import ./batch { Order }
 import ./cheat { Cheat, Tactic }
 import ./committee { BankId, Committee, Slot }
+import ./guarantees { agree, honest_banks_agree }
 import ./investors { plan_orders }
 import ./messages { Action }
 import ./network { Milliseconds, Network }
 import ./nodes { Node, Nodes }
+import ./notary { is_honest, under_a_third_dishonest }
 import ./signing { Signature, issue_key }
+
+part proofs/simulation
 
 pub type RoundCount = u32 where it >= 1
 
@@ -23,6 +27,10 @@ pub data Setup {
   dishonest: List<BankId> = [],
   tactics: List<Tactic> = Tactic.all,
   seed: Int,
+}
+
+spec fn Setup.dishonest_count(self) -> Int {
+  @committee.banks().count(bank => @dishonest.has(bank))
 }
 
 pub data Outcome { honest: List<Bank>, orders: Map<Slot, List<Order>>, messages_sent: Int }
@@ -47,13 +55,17 @@ fn new_node(setup: Setup, id: BankId) -> Node {
 
 type World { setup: Setup, network: Network, planned_orders: Map<Slot, List<Order>> }
 
-spec fn is_unforged(network: Network, nodes: Nodes) -> Bool {
-  every signature: Signature {
-    if network.holds(signature) { nodes.is_genuine(signature) }
-  }
-}
-
 pub fn run(setup: Setup) -> Outcome {
+  claim result.honest.size == setup.committee.size - setup.dishonest_count()
+
+  // With fewer than a third dishonest, the honest banks agree, so `there_is_one_book` applies to
+  // them. This assumes nothing about signatures, delays or tactics.
+  claim if 3 * setup.dishonest_count() < setup.committee.size {
+    every a in result.honest {
+      every b in result.honest { agree(a.ledger, b.ledger) }
+    }
+  }
+
   committee = setup.committee
   var world = World {
     setup,
@@ -75,7 +87,7 @@ pub fn run(setup: Setup) -> Outcome {
   }
 
   while world.network.next() is some(delivery) {
-    invariant is_unforged(world.network, nodes)
+    invariant is_unforged(world.network, nodes) and setup.describes(nodes)
 
     for action in nodes.handle(delivery.to, delivery.event) {
       invariant is_unforged(world.network, nodes)
@@ -84,7 +96,9 @@ pub fn run(setup: Setup) -> Outcome {
     }
   }
 
+  spec ended = nodes
   honest = nodes.into_honest()
+  proof all_agree(setup, ended, honest)
   Outcome { honest, orders: world.planned_orders, messages_sent: world.network.messages_sent }
 }
 
