@@ -1,6 +1,8 @@
 // Reads the printed report back, and works out its other parts from the graph that it draws. The
 // rules are written out again here, so that a slip in the code isn't repeated.
 import random
+import ./bank { Refusals }
+import ./batch { Order }
 import ./cheat { Tactic }
 import ./committee { Committee }
 import ./helpers { slot_named }
@@ -15,6 +17,7 @@ fn print_run(seed: Int) -> Printed {
   var rng = random.new(seed)
   size = rng.choice([1, 2, 3, 4, 4, 4, 4, 5, 7]) else panic("there's a choice")
   banks = List.filled_by(size, bank => bank)
+  is_attack = rng.below(5) == 0
   setup = Setup {
     committee: Committee { size },
     rounds: u32(1 + rng.below(20)),
@@ -22,8 +25,12 @@ fn print_run(seed: Int) -> Printed {
     delay: 50,
     timeout: u32(rng.below(100)),
     slow: rng.sample(banks, rng.below(2)),
-    dishonest: rng.sample(banks, if rng.below(5) == 0 { rng.below(size) } else { (size - 1) / 3 }),
-    tactics: rng.sample(Tactic.all, 1 + rng.below(5)),
+    dishonest: rng.sample(banks, if is_attack { rng.below(size) } else { (size - 1) / 3 }),
+    tactics: if is_attack and rng.below(2) == 0 {
+      [:equivocate]
+    } else {
+      rng.sample(Tactic.all, 1 + rng.below(5))
+    },
     seed,
   }
 
@@ -215,10 +222,86 @@ fn check_anchors(printed: Printed) {
   }
 }
 
+// The orders in the sequence that the drawn graph leads to.
+fn Printed.booked(self) -> List<(Slot, Order)> {
+  held = @shown().ledger.graph.certificates
+  @model().sequence().flat_map(slot => held[slot].batch.orders.map(order => (slot, order)))
+}
+
+fn yield_of(order: Order) -> Text { "{(F64(order.yield_basis_points) / 100.0).to_fixed(2)}%" }
+
+fn expected_book(booked: [(Slot, Order)], issue: Int) -> List<Text> {
+  if booked.is_empty() { return ["No order is in the sequence."] }
+  var rows: List<Text> = ["yield|order|batch|investor|bid|allotted"], demand = 0, clearing = ""
+  for level in Set.of(booked.map(((_, order)) => order.yield_basis_points)).keys().sorted() {
+    for index, (slot, order) in booked {
+      if order.yield_basis_points != level { continue }
+      share = if demand < issue { "{min(Int(order.amount), issue - demand)}m" } else { "-" }
+      if demand < issue { clearing = yield_of(order) }
+      demand += order.amount
+      rows.push(
+        "{yield_of(order)}|{index + 1}|{name_of(slot)}|{order.investor}|{order.amount}m|{share}"
+      )
+    }
+  }
+
+  rows + ["Bid: {demand}m. Allotted: {min(demand, issue)}m, at {clearing}."]
+}
+
+fn check_book(printed: Printed) {
+  booked = printed.booked()
+  var expected = expected_book(booked, printed.issue)
+
+  // Each order was placed once, with the bank that published it, unless a dishonest one made it up.
+  var missing = printed.outcome.orders
+    .map((slot, orders) => orders.map(order => (slot, order)))
+    .flat_map(placed => copy placed)
+  expect missing.size == printed.setup.orders
+  dishonest = printed.setup.dishonest
+  for (slot, order) in booked {
+    if order.investor == "Phantom Holdings" and dishonest.has(slot.author) { continue }
+    at = missing.find_where(((_, placed)) => placed == order) else panic("nobody placed this order")
+    (earliest, _) = missing.remove(at)
+    expect earliest.author == slot.author and earliest.round <= slot.round
+  }
+
+  dropped = missing.count(((slot, _)) => dishonest.has(slot.author))
+  if not missing.is_empty() {
+    expected.push(
+      "Orders not in the book: {missing.size - dropped} placed with honest banks, {dropped} with dishonest ones."
+    )
+  }
+
+  title = "BOOK of bank {letter(printed.shown().id)}, for an issue of {printed.issue}m"
+  expect printed.rows(title) == expected
+}
+
+fn check_agreement(printed: Printed) {
+  (setup, banks) = (printed.setup, printed.outcome.honest)
+  rows = printed.rows("AGREEMENT, after {printed.outcome.messages_sent.with_commas()} message")
+  for index, bank in banks {
+    Refusals { rival_batches, invalid_proposals, false_certificates } = bank.refusals
+    sizes = "{bank.ledger.graph.certificates.size}|{bank.ledger.sequence.slots.size}"
+    expect rows[1 + index]
+      == "{letter(bank.id)}|{sizes}|{rival_batches}|{invalid_proposals + false_certificates}"
+  }
+
+  is_tolerated = 3 * setup.dishonest.size < setup.committee.size
+  expect printed.text.contains("A third or more are dishonest") == not is_tolerated
+
+  longest = printed.model().sequence().map(slot => printed.shown().ledger.graph.batch(slot))
+  agree =
+    banks.all(bank => bank.ledger.ordered_batches() == longest[..bank.ledger.sequence.slots.size])
+  expect agree or not is_tolerated
+  expect rows[1 + banks.size].starts_with(if agree { "OK: " } else { "BROKEN: banks " })
+}
+
 fn check_run(printed: Printed) {
   check_graph(printed)
   check_sequence(printed)
   check_anchors(printed)
+  check_book(printed)
+  check_agreement(printed)
 }
 
 test "the parts of a report agree with each other" (seed: Int) { check_run(print_run(seed)) }
@@ -231,16 +314,19 @@ test "those runs lead to everything that a report can say" {
     all += printed.text
   }
 
-  for words in [
-    " +",
-    "|  -",
-    "No batch was certified",
-    "No anchor has committed",
-    "committed  ",
-    "undecided",
-    "skipped  ",
-    "skipped, then reached",
+  for phrase in [
+    "+A", "No batch", "No anchor", "committed  ", "undecided", "skipped  ", "then reached",
+    "No order", "Phantom", "  -\nBid:", "book: 0", "book: 1", ", 1 with", "OK: ", "BROKEN: ",
   ] {
-    expect all.contains(words)
+    expect all.contains(phrase)
   }
+}
+
+expect [0, 5, 410, 1000, 65_535].map(points => percent(u16(points))).join(" ")
+  == "0.00% 0.05% 4.10% 10.00% 655.35%"
+
+test verdict {
+  :split(0, 2, 4)                       => "BROKEN: banks A and C have different batches at #5."
+  :repeated(1, slot_named("C3"))        => "BROKEN: bank B ordered C3 twice."
+  :ahead_of_parent(1, slot_named("C3")) => "BROKEN: bank B ordered C3 ahead of one of its parents."
 }
