@@ -54,6 +54,16 @@ spec fn Bank.has_gained(self, earlier: Bank, signature: Signature) -> Bool {
   @holds(signature) and not earlier.holds(signature) and not @notary.has_recorded(signature)
 }
 
+spec fn orders_proposed(actions: [Action]) -> [Order] {
+  actions.flat_map(action => if action is :broadcast(:proposal(signed)) {
+    signed.batch.orders
+  } else {
+    []
+  })
+}
+
+spec fn Bank.unsent_orders(self) -> [Order] { orders_proposed(@actions) + @new_orders }
+
 pub fn Bank.new(committee: Committee, key: SigningKey, last_round: Int) -> Bank {
   claim result.id == key.owner and result.ledger.graph.committee == committee
   claim every signature: Signature { not result.holds(signature) }
@@ -68,6 +78,10 @@ pub fn Bank.handle(edit self, event: Event) -> List<Action> {
       (old self).holds(signature) or event.carries(signature) or @notary.has_recorded(signature)
     }
   }
+
+  // An order that's placed with it waits for its next batch. None is lost, repeated or made up.
+  claim orders_proposed(result) + @unsent_orders()
+    == (old self).unsent_orders() + if event is :order(order) { [order] } else { [] }
 
   match event {
     :start => if @round == 0 { @propose() }
@@ -88,6 +102,7 @@ pub fn Bank.handle(edit self, event: Event) -> List<Action> {
 }
 
 fn Bank.propose(edit self) {
+  claim orders_proposed(@actions) == (old self).unsent_orders() and @new_orders.is_empty()
   claim every signature: Signature { not @has_gained(old self, signature) }
 
   @round += 1
@@ -107,6 +122,7 @@ fn Bank.propose(edit self) {
 }
 
 fn Bank.receive(edit self, first: Envelope) {
+  claim @unsent_orders() == (old self).unsent_orders()
   claim every signature: Signature {
     if @has_gained(old self, signature) { first.message.carries(signature) }
   }
@@ -114,6 +130,7 @@ fn Bank.receive(edit self, first: Envelope) {
   // A certificate can release messages that were waiting for it, and those can release more.
   var inbox: List<Envelope> = [first]
   while inbox.pop() is some(envelope) {
+    invariant @unsent_orders() == (old self).unsent_orders()
     invariant every signature: Signature {
       if @holds(signature) or is_received(inbox, signature) {
         (old self).holds(signature)
@@ -133,6 +150,7 @@ fn Bank.receive(edit self, first: Envelope) {
 
 // It signs only once it holds the batch's ancestors, so it can supply them to anyone who asks.
 fn Bank.on_proposal(edit self, envelope: Envelope, proposal: Signed) {
+  claim @unsent_orders() == (old self).unsent_orders()
   claim every signature: Signature {
     if @has_gained(old self, signature) { envelope.message.carries(signature) }
   }
@@ -150,6 +168,7 @@ fn Bank.on_proposal(edit self, envelope: Envelope, proposal: Signed) {
 }
 
 fn Bank.on_signature(edit self, signed: Signed) {
+  claim @unsent_orders() == (old self).unsent_orders()
   claim every signature: Signature {
     if @has_gained(old self, signature) { signed.carries(signature) }
   }
@@ -164,6 +183,7 @@ fn Bank.on_signature(edit self, signed: Signed) {
 
 // Returns the messages that were waiting for this batch.
 fn Bank.on_certificate(edit self, envelope: Envelope, signed: Frozen<Signed>) -> List<Envelope> {
+  claim @unsent_orders() == (old self).unsent_orders()
   claim every signature: Signature {
     (if @has_gained(old self, signature) {
       envelope.message.carries(signature) or signed.carries(signature)
@@ -187,6 +207,7 @@ fn Bank.on_certificate(edit self, envelope: Envelope, signed: Frozen<Signed>) ->
 }
 
 fn Bank.on_request(edit self, from: BankId, slots: [Slot]) {
+  claim @unsent_orders() == (old self).unsent_orders()
   claim every signature: Signature { not @has_gained(old self, signature) }
 
   for slot in slots {
@@ -198,6 +219,7 @@ fn Bank.on_request(edit self, from: BankId, slots: [Slot]) {
 
 // If any of the batch's parents are missing, this sets its message aside and asks the sender.
 fn Bank.hold_if_early(edit self, envelope: Envelope, batch: Batch) -> Bool {
+  claim @unsent_orders() == (old self).unsent_orders()
   claim every signature: Signature {
     if @has_gained(old self, signature) { envelope.message.carries(signature) }
   }

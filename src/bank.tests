@@ -38,6 +38,11 @@ fn signed(signers: [BankId], names: Str) -> Frozen<Signed> {
   Frozen.of(signed_by(signers, batch_of(names)))
 }
 
+test "a second start doesn't take a bank into the next round" {
+  var bank = started()
+  expect bank.handle(:start).is_empty()
+}
+
 test "a bank publishes its batch once, when a quorum has signed it" {
   var bank = started()
   expect bank.hears(0, :signature(signed([0], "B1"))) == ""
