@@ -35,6 +35,20 @@ test "the whole report of a run with a skipped anchor" with scenarios {
   })
 }
 
+test "the report is for the run and the issue that the options ask for" with scenarios {
+  with_tool(() => {
+    options = "--banks 7 --dishonest 2 --tactic snub --tactic forge --slow c --seed 5 --issue 45"
+    text = run_command(options).stdout
+    expect text.starts_with("""
+      Banks: 7. Quorum: 5. Votes to commit an anchor: 3. Seed: 5.
+      Dishonest: F, G (snub, forge).
+      Slow: C.
+
+      """)
+    expect text.contains("for an issue of 45m\n") and text.contains("Allotted: 45m,")
+  })
+}
+
 test "a run that's too short or has no quorum says what's missing" with scenarios {
   with_tool(() => {
     short = run_command("--rounds 2 --dishonest 0").stdout
