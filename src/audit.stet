@@ -10,6 +10,11 @@ pub type Violation =
   | repeated(bank: BankId, Slot)
   | ahead_of_parent(bank: BankId, Slot)
 
+// The first sequence is in order, and is a prefix of the other unless it's longer.
+pub spec fn is_consistent(batches: [Frozen<Batch>], other: [Frozen<Batch>]) -> Bool {
+  is_in_order(batches) and if batches.size <= other.size { begins_with(other, batches) }
+}
+
 // No slot is there twice, and each batch comes after its parents.
 spec fn is_in_order(batches: [Frozen<Batch>]) -> Bool {
   every at, batch in batches { fits_after(batches[..at], batch.value) }
@@ -26,9 +31,7 @@ spec fn has_slot(batches: [Frozen<Batch>], slot: Slot) -> Bool {
 pub fn find_violation(records: [Record]) -> Violation? {
   // It misses no violation, and raises no false alarm.
   claim (result is none) == every a in records {
-    is_in_order(a.batches) and every b in records {
-      if a.batches.size <= b.batches.size { begins_with(b.batches, a.batches) }
-    }
+    every b in records { is_consistent(a.batches, b.batches) }
   }
 
   longest = try records.max_by(record => record.batches.size)

@@ -11,9 +11,7 @@ import ./ledger { Ledger }
 import ./simulation { Outcome, Setup }
 
 pub fn describe(setup: Setup, outcome: Outcome, issue: Millions, violation: Violation?) -> Text {
-  longest = outcome.honest.max_by(
-    bank => (bank.ledger.sequence.slots.size, bank.ledger.graph.certificates.size)
-  ) else panic("there's always an honest bank")
+  longest = furthest_ahead(outcome.honest)
   name = bank_name(longest.id)
   book = Book(longest.ledger.bids(), issue)
 
@@ -27,6 +25,15 @@ pub fn describe(setup: Setup, outcome: Outcome, issue: Millions, violation: Viol
   text += book_table(book) + missing_orders(setup, outcome, book)
   text += "\nAGREEMENT, after {outcome.messages_sent.with_noun("message", "messages")}\n"
   text + bank_table(outcome.honest) + verdict(violation)
+}
+
+fn furthest_ahead(banks: [Bank]) -> read Bank {
+  claim every bank in banks {
+    bank.ledger.sequence.slots.size <= result.ledger.sequence.slots.size
+  }
+
+  banks.max_by(bank => (bank.ledger.sequence.slots.size, bank.ledger.graph.certificates.size))
+    else panic("there's always an honest bank")
 }
 
 fn heading(setup: Setup) -> Text {

@@ -1,6 +1,6 @@
 // Runs the banks on the simulated network, until no message or timer is left.
 import random
-import ./audit { Record, Violation, find_violation }
+import ./audit { Record, Violation, find_violation, is_consistent }
 import ./bank { Bank }
 import ./batch { Order }
 import ./cheat { Cheat, Tactic }
@@ -36,6 +36,13 @@ spec fn Setup.dishonest_count(self) -> Int {
 pub data Outcome { honest: List<Bank>, orders: Map<Slot, List<Order>>, messages_sent: Int }
 
 pub fn Outcome.violation(self) -> Violation? {
+  // The verdict covers every honest bank, and the whole of its sequence.
+  claim (result is none) == every a in @honest {
+    every b in @honest {
+      is_consistent(a.ledger.batches_in_order(), b.ledger.batches_in_order())
+    }
+  }
+
   find_violation(@honest.map(bank => Record {
     bank: bank.id,
     batches: bank.ledger.ordered_batches(),
