@@ -20,3 +20,15 @@ test "every message arrives once, though out of order, and a slow bank's take lo
   expect not arrived.is_sorted() and arrived.sorted() == List.filled_by(500, round => round)
   expect if to == 2 { 100 < network.now <= 500 } else { 10 < network.now <= 100 }
 }
+
+test "one message in ten stalls, and a slow bank is slow to send as well as to receive" {
+  (from, to, usual) = each((0, 1, 1000), (2, 1, 5000), (1, 2, 5000))
+  var network = Network(1000, [2], random.new(1)), late = 0
+  for _ in 0..20_000 { network.send(from, to, :request([])) }
+  while network.next() is not none {
+    if network.now > usual { late += 1 }
+  }
+
+  // A tenth of the stalled messages are on time anyway.
+  expect 1700 < late < 1900 and 9 * usual < network.now <= 10 * usual
+}
