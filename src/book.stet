@@ -67,6 +67,8 @@ pub proof fn bids_keep_their_numbers(
     batches[..count],
     batch => batch.orders.map(order => (batch.slot, order)),
   )
+
+  // The same orders come first, and the later batches' follow.
   prove orders_in(first_batches) == orders_in(batches[..count])
   prove orders_in(batches) == orders_in(batches[..count]) + orders_in(batches[count..])
 }

@@ -29,6 +29,7 @@ pub proof fn honest_banks_agree(nodes: Nodes, a: Bank, b: Bank) {
   require nodes.has_honest(a), nodes.has_honest(b)
   claim agree(a.ledger, b.ledger)
 
+  // Neither bank holds a forged signature.
   ledger_is_unforged(nodes, a)
   ledger_is_unforged(nodes, b)
   graphs_agree(nodes.notaries(), a.ledger, b.ledger)
@@ -43,6 +44,7 @@ pub proof fn no_bank_tells_two_stories(nodes: Nodes, a: Signed, b: Signed) {
   require nodes.is_all_genuine(b), certified(nodes.committee, b), a.batch.slot == b.batch.slot
   claim a.batch == b.batch
 
+  // Each honest signer of either one has it on record.
   genuine_is_unforged(nodes, a)
   genuine_is_unforged(nodes, b)
   one_batch_for_each_slot(nodes.committee, nodes.notaries(), a, b)
@@ -60,7 +62,6 @@ pub proof fn there_is_one_book(a: Ledger, b: Ledger, issue: Millions) {
   }
 
   sequences_agree(a, b)
-  batches_agree(a, b)
   bids_keep_their_numbers(a.batches_in_order(), a.bids(), b.batches_in_order(), b.bids())
 }
 
@@ -70,7 +71,6 @@ pub proof fn bids_stay_booked(earlier: Ledger, later: Ledger) {
     earlier.sequence.slots.is_prefix_of(later.sequence.slots)
   claim earlier.bids().is_prefix_of(later.bids())
 
-  batches_agree(earlier, later)
   bids_keep_their_numbers(
     earlier.batches_in_order(),
     earlier.bids(),
@@ -97,11 +97,6 @@ pub proof fn graphs_agree(notaries: [Notary?], a: Ledger, b: Ledger) {
       b.graph.certificates[slot].value,
     )
   }
-}
-
-proof fn batches_agree(a: Ledger, b: Ledger) {
-  require a.graph.agrees_with(b.graph), a.sequence.slots.is_prefix_of(b.sequence.slots)
-  claim begins_with(b.batches_in_order(), a.batches_in_order())
 }
 
 proof fn sequences_agree(a: Ledger, b: Ledger) {
@@ -153,7 +148,6 @@ pub proof fn enough_votes_commit(ledger: Ledger, round: Int) {
   later_anchors_commit_a_supported_one(
     ledger.graph, ledger.graph, round, ledger.sequence.last_anchor,
   )
-  supported_anchor_is_held(ledger.graph, round)
   order_is_history(ledger.graph, round)
   later_order_extends(ledger.graph, ledger.graph, round, ledger.sequence.last_anchor)
 }
@@ -166,7 +160,6 @@ pub proof fn skipped_anchor_keeps_its_place(ledger: Ledger, skipped: Int, next: 
   require every between in skipped + 1..next { not anchor_reaches(ledger.graph, next, between) }
   claim is_ordered_first(ledger, skipped)
 
-  history_is_held(ledger.graph, next)
   order_is_history(ledger.graph, skipped)
 }
 

@@ -137,7 +137,6 @@ fn commit(edit sequence: Sequence, graph: Graph, round: Int) -> List<Int> {
   while next > last {
     invariant if chain.is_empty() { next == round } else { chain[chain.size - 1] == round }
     invariant is_chain(graph, next, chain)
-    invariant every anchor in chain { anchor > last }
     invariant every anchor: Int {
       commits(graph, round, anchor) == (commits(graph, next, anchor) or chain.has(anchor))
     }

@@ -87,8 +87,6 @@ pub fn run(setup: Setup) -> Outcome {
 
   var nodes = Nodes(committee, List.filled_by(committee.size, id => new_node(setup, id)))
   for id in 0..committee.size {
-    invariant every signature: Signature { not world.network.holds(signature) }
-
     world.place_orders(Slot { round: 1, author: id })
     world.network.schedule(0, id, :start)
   }

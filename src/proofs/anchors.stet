@@ -32,6 +32,8 @@ proof fn later_batches_reach_it(mine: Graph, theirs: Graph, round: Int, from: Sl
     }
   } else {
     count_range(banks, author => parents.has(Slot { round: from.round - 1, author }))
+
+    // It has a parent in the round before, and that one reaches the anchor.
     prove any parent in parents { parent.round == from.round - 1 }
     prove every parent in parents {
       if parent.round == from.round - 1 { theirs.reaches(parent, anchor) }

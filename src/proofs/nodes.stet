@@ -16,10 +16,6 @@ pub proof fn ledger_is_unforged(nodes: Nodes, bank: Bank) {
   claim every _, signed in bank.ledger.graph.certificates {
     unforged(nodes.notaries(), signed.value)
   } by {
-    prove every signature: Signature {
-      if signed.carries(signature) { nodes.all[bank.id].holds(signature) }
-    }
-
     genuine_is_unforged(nodes, signed.value)
   }
 }

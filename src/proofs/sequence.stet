@@ -188,5 +188,4 @@ pub proof fn anchor_is_last(graph: Graph, round: Int) {
   history_is_held(graph, previous_anchor(graph, round))
   prove new.has(anchor)
   reach_goes_back(graph, anchor, new[new.size - 1])
-  prove new[new.size - 1] == anchor
 }

@@ -20,9 +20,6 @@ proof fn all_agree(setup: Setup, nodes: Nodes, honest: [Bank]) {
   }
 
   if 3 * setup.dishonest_count() >= setup.committee.size { return }
-  prove every id in 0..setup.committee.size {
-    is_honest(nodes.notaries(), id) == not setup.dishonest.has(id)
-  }
 
   prove under_a_third_dishonest(setup.committee, nodes.notaries())
   prove every a in honest {
