@@ -8,7 +8,7 @@
 ## Rules that always hold
 The first two need fewer than a third of the banks to be dishonest.
 
-1. **There is one book.** Each honest bank's sequence is a prefix of the longest.
+1. **There is one book.** Each honest bank's sequence is a prefix of the longest, with the same batches, and so the same bids under the same numbers.
 2. **No bank can tell two stories.** At most one batch is certified for a bank and a round.
 3. **What is ordered stays ordered.** A bank's sequence only grows at its end.
 4. **No batch counts twice, or jumps the queue.** It appears at most once, after all its ancestors.

@@ -50,20 +50,37 @@ A dishonest bank picks a tactic in each round, and `--tactic` narrows its choice
 | `forge` | sends uncertified and malformed batches, and some in other banks' names |
 
 ## What's proved
-These hold for any number of banks, and any order in which certificates arrive. The main statements are in src/guarantees.stet.
+These hold for any number of banks, and any order in which messages arrive. The main statements are in src/guarantees.stet. None of them says that a run ends, or that it doesn't panic.
 
-- With fewer than a third dishonest, at most one batch is certified for a bank and a round, and of any two honest banks' sequences, one is a prefix of the other. Both assume that an honest bank's signature is only on batches that it has recorded signing.
-- A bank's sequence only grows at its end, and a bank never forgets what it signed.
+With fewer than a third dishonest:
+- At most one batch can be certified for a bank and a round.
+- Of any two honest banks' sequences, the shorter is a prefix of the longer, with the same batches, and so the same bids under the same numbers. Sequences of one length give the same book. A bank that's behind has fewer bids, so its allotments may differ.
+- No anchor is committed by one honest bank and skipped by another.
+
+Those hold whatever the dishonest banks send, short of forging an honest bank's signature. In the simulation, that's proved never to happen, so agreement is proved of every run's result:
+- A key signs only in its own bank's name. Each signature that an honest bank sends is one that it was given, or else its own, which it has recorded. It records only one batch for a bank and a round, and never forgets one.
+- No tactic makes up another bank's signature, and nor does the network.
+
+However many are dishonest:
+- A bank's sequence only grows at its end. Its batches never change, and a bid keeps its number.
 - Every batch appears at most once, after all its ancestors.
-- An anchor is ordered as soon as a bank's graph has enough votes for it. The latest earlier anchor that a committed one reaches is ordered first, even if it was skipped, and so on back.
-- The book ranks every bid by yield and then by its number. Nobody gets more than they bid, or anything while a bid ahead is short, and the issue is sold as far as there's demand and no further. Collecting and numbering the bids from the sequence is only tested.
+- An anchor is committed as soon as a bank's graph has enough votes for it. An earlier one is committed if the next committed anchor reaches it, and otherwise it's skipped.
+- Up to a committed anchor, the sequence holds just that anchor and its ancestors, and nothing follows the last one. Each is recorded as committed by votes if it had enough at the time, and otherwise as reached.
+- An honest bank proposes each order that's placed with it once, in its next batch.
+- The rule for leaving a round always asks for a quorum, and for nothing more after the timeout. Before that, fewer than a third of the banks can't hurry it past an anchor, or past votes that could still commit one. That a bank follows this rule is only tested.
+- The bids are exactly the orders in the sequence's batches, numbered from 1 in that order.
+- The book ranks every bid by yield and then by its number. Nobody gets more than they bid, or anything while a bid ahead is short, and the issue is sold as far as there's demand and no further.
+- The clearing yield is one that a buyer asked for. Every bid below it is filled, and none above it gets anything.
+- The audit finds nothing if, and only if, the honest banks' final sequences are prefixes of each other, batch by batch, and have each batch once, after its parents.
 
 ## What's only tested or checked
-- Signatures are simulated, and aren't cryptography. Private types, and the limits in package.stet, keep the dishonest banks from forging them.
-- Progress is only tested, on generated runs against each tactic: rounds keep going, and with a long enough timeout honest banks' anchors commit and their orders reach the book. So are the network, the clearing yield and the printed report.
-- Every run checks the honest banks' final sequences again, batch by batch, and ends with the verdict.
+- Signatures are simulated, and aren't cryptography. The proofs follow them as values, and say nothing of stolen keys, or of a bank that restarts without its record.
+- Progress is only tested, on generated runs against each tactic: rounds keep going, and with a long enough timeout honest banks' anchors commit and their orders reach the book. So are a bank's choice of parents, and the turns that banks take at the anchors and at going first in a round.
+- The network's delays, and that it loses nothing, are only tested. So are the options, the exit codes and the investors' orders.
+- The proofs stop short of the printed text. On generated runs, src/report.tests reads the graph back from the report, and works out the anchors and the sequence from it by a separate model. It then checks the book, the count of missing orders and the verdict against that sequence and the run's batches.
+- Every run audits the honest banks' final sequences, and ends with the verdict.
 
 Time grows in step with the rounds, and at least with the cube of the banks. Four banks run 100,000 rounds in about 4 seconds. Eleven rounds take a second with 100 banks, and a minute with 300.
 
 ## The code
-src/bank.stet is an honest bank, which turns an event into actions and knows nothing of the simulation. It commits by src/ledger.stet, and src/sequence.stet defines the order. src/cheat.stet is a dishonest bank, and src/simulation.stet runs them all.
+src/bank.stet is an honest bank, which turns an event into actions and knows nothing of the simulation. It commits by src/ledger.stet, and src/sequence.stet defines the order. src/cheat.stet is a dishonest bank, src/nodes.stet holds them all, and src/simulation.stet runs them.
