@@ -45,3 +45,18 @@ test "every forgery is thrown away" {
     )
   }
 }
+
+test "a bank that's silent while its accomplice holds back a certificate publishes again" {
+  setup = Setup {
+    ..patient_setup(1),
+    committee: Committee { size: 7 },
+    rounds: 60,
+    dishonest: [5, 6],
+    tactics: [:silent, each(Tactic.withhold, Tactic.equivocate)],
+  }
+
+  held = run(setup).honest[0].ledger.graph.certificates.keys()
+  for author in setup.dishonest {
+    expect held.any(slot => slot.author == author and slot.round > 30)
+  }
+}
