@@ -1,6 +1,9 @@
 // Each tactic has to show in what the honest banks see, or the other tests would prove little.
 import ./anchors { votes }
 import ./helpers { patient_setup }
+import ./network { Delivery }
+import ./nodes { Node }
+import ./signing { issue_key }
 import ./simulation { Setup, run }
 
 fn honest_banks_against(tactic: Tactic) -> List<Bank> {
@@ -58,5 +61,59 @@ test "a bank that's silent while its accomplice holds back a certificate publish
   held = run(setup).honest[0].ledger.graph.certificates.keys()
   for author in setup.dishonest {
     expect held.any(slot => slot.author == author and slot.round > 30)
+  }
+}
+
+// What each bank did in a run, in order.
+type Transcript { dishonest: List<BankId>, actions: List<List<Action>> }
+
+type CheatedSize = Int where 4 <= it <= 10
+
+const last_round = 12
+
+// As many banks cheat as can be tolerated. Messages and timeouts come in any order at all.
+fn transcribe(seed: Int, size: CheatedSize, tactics: [Tactic]) -> Transcript {
+  var rng = random.new(seed)
+  banks = List.filled_by(size, id => id)
+  dishonest = rng.sample(banks, (size - 1) / 3)
+  var nodes = banks.map(id => {
+    bank = Bank(Committee { size }, issue_key(id), last_round)
+    if not dishonest.has(id) { return Node.honest(bank) }
+    Node.dishonest(Cheat(issue_key(id), bank, dishonest, tactics, random.stream(seed, id)))
+  })
+
+  var done = banks.map(_ => List<Action>())
+  var pending = banks.map(to => Delivery { to, event: :start })
+  while not pending.is_empty() {
+    Delivery { to: from, event } = pending.swap_remove(rng.below(pending.size))
+    actions = match edit nodes[from] {
+      :honest(bank) => bank.handle(event)
+      :dishonest(cheat) => cheat.handle(event)
+    }
+
+    done[from].extend(actions)
+    for action in actions {
+      match action {
+        :send(to, message) => pending.push(delivery_of(from, to, message))
+        :broadcast(message) => pending.extend(banks.map(to => delivery_of(from, to, message)))
+        :start_timer(round) => pending.push(Delivery { to: from, event: :timeout(round) })
+      }
+    }
+  }
+
+  Transcript { dishonest, actions: done }
+}
+
+fn delivery_of(from: BankId, to: BankId, message: Message) -> Delivery {
+  Delivery { to, event: :receive(Envelope { from, message }) }
+}
+
+test "no mix of tactics keeps any bank from a round, whether it's honest or not" (
+  seed: Int,
+  size: CheatedSize,
+  mix: [Tactic; 3],
+) {
+  for actions in transcribe(seed, size, mix).actions {
+    for round in 1..=last_round { expect actions.has(:start_timer(round)) }
   }
 }
