@@ -21,6 +21,7 @@ The first two need fewer than a third of the banks to be dishonest.
 - A bank signs a batch only once it holds all its ancestors, and asks the sender for any that it lacks.
 - Messages are never lost. One in ten stalls, and takes up to ten times `--delay`.
 - Investors' orders come from the seed, and arrive in the first half of the rounds. The last rounds' batches stay unordered, since no anchor follows them.
+- Dishonest banks work together. Unless they're silent, they sign all of each other's batches, and give each other every certificate that they publish. A tactic covers all that a bank sends until its next round, even for an earlier batch.
 - A dishonest bank can drop the orders that were placed with it, or add its own, which come from "Phantom Holdings". The banks agree on what was published, and don't judge it. The report counts the orders that are missing.
 - The graph and the book that are printed are those of the honest bank with the longest sequence.
 - A third or more may be dishonest, to show what breaks. The report warns of that, and one bank has to stay honest. A run that stalls still exits with 0, since nobody disagrees.

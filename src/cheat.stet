@@ -194,11 +194,14 @@ fn Cheat.publish(edit self, certificate: Signed) {
   }
 
   message: Message = :certificate(Frozen.of(certificate))
-  match @tactic {
-    :equivocate => for to in certificate.signers { @send(to, message) }
-    :withhold => for to in [@key.owner, @rng.below(@committee.size)] { @send(to, message) }
-    :silent | :snub | :forge => @send_to_all(message)
+  chosen = match @tactic {
+    :equivocate => certificate.signers
+    :withhold => Set.of([@rng.below(@committee.size)])
+    :silent | :snub | :forge => return @send_to_all(message)
   }
+
+  // Its accomplices always get a copy, since a silent one can't ask, and would be stuck without it.
+  for to in chosen.union(Set.of(@accomplices)) { @send(to, message) }
 }
 
 fn Cheat.sign(self, batch: Batch) -> Frozen<Signed> { Frozen.of(@key.sign(Frozen.of(batch))) }
