@@ -117,3 +117,8 @@ test "no mix of tactics keeps any bank from a round, whether it's honest or not"
     for round in 1..=last_round { expect actions.has(:start_timer(round)) }
   }
 }
+
+test "with no later round to spread it, just one honest bank has a withheld batch" {
+  setup = Setup { ..patient_setup(each(0..20)), rounds: 1, dishonest: [3], tactics: [:withhold] }
+  expect run(setup).honest.sum(batches_from_d) == 1
+}
