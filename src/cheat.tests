@@ -122,3 +122,54 @@ test "with no later round to spread it, just one honest bank has a withheld batc
   setup = Setup { ..patient_setup(each(0..20)), rounds: 1, dishonest: [3], tactics: [:withhold] }
   expect run(setup).honest.sum(batches_from_d) == 1
 }
+
+// A proposal or a certificate that went to an honest bank.
+type Told { to: BankId, batch: Batch }
+
+test "each tactic does to the honest banks what the README says" (seed: Int, size: CheatedSize) {
+  tactic = each(Tactic.all)
+  committee = Committee { size }
+  Transcript { dishonest, actions } = transcribe(seed, size, [tactic])
+  for cheat in dishonest {
+    var proposals = List<Told>(), certificates = List<Told>(), uncertified = List<Told>()
+    for action in actions[cheat] {
+      :send(to, message) = action else continue
+      if dishonest.has(to) { continue }
+      match message {
+        :proposal(signed) => proposals.push(Told { to, batch: signed.batch.value })
+        :certificate(signed) if signed.is_certificate(committee) =>
+          certificates.push(Told { to, batch: signed.batch.value })
+        :certificate(signed) => uncertified.push(Told { to, batch: signed.batch.value })
+        else => {}
+      }
+    }
+
+    each_in_each_round = (size - dishonest.size) * last_round
+    match tactic {
+      :silent => expect actions[cheat].all(action => action is :start_timer(_))
+      :equivocate => for round in 1..=last_round {
+        versions = proposals.filter(told => told.batch.slot == Slot { round, author: cheat })
+        expect versions.any(told => told.batch != versions[0].batch)
+      }
+      :withhold => {
+        // Each certificate that it keeps for itself goes out once, and no other goes out at all.
+        kept = actions[cheat].filter_map(action => {
+          :send(to, :certificate(signed)) = action else return none
+          if to == cheat { some(signed.batch.slot) } else { none }
+        })
+
+        expect not kept.is_empty() and certificates.map(told => told.batch.slot) == kept
+      }
+      :snub => {
+        expect proposals.size == each_in_each_round
+        expect proposals.all(told => not told.batch.parents.any(slot => committee.is_anchor(slot)))
+      }
+      :forge => {
+        expect uncertified.size == each_in_each_round
+        expect proposals.count(told => not told.batch.is_well_formed(committee))
+          == each_in_each_round
+        expect proposals.count(told => told.batch.slot.author != cheat) == each_in_each_round
+      }
+    }
+  }
+}
