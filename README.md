@@ -18,26 +18,27 @@ Of *n* banks, *f* may be dishonest, where *f* is the largest number under a thir
 2. Each even round has an anchor, and the banks take turns to publish it. It commits once *f + 1* batches of the next round point to it.
 3. A bank that commits an anchor walks back through the skipped anchors that it reaches, each from the one after. It orders them oldest first, each after its remaining ancestors.
 
-Here is part of `tmp/main --seed 60 --rounds 7 --orders 8`. `AB.D` points to A, B and D in the round before, and `#4` is fourth in the sequence. Only C5 points to the anchor B4, so it's skipped. But C6 reaches it through C5, so it's ordered first.
+Here is part of `tmp/main --seed 256 --rounds 7 --orders 8`. `AB.D` points to A, B and D in the round before, and `#4` is fourth in the sequence. Only B5 points to the anchor B4, so it's skipped. But C6 reaches it through B5, so it's ordered first.
 
-    |  A1  .... #3   |  B1  .... #1   |  C1  .... #5   |  D1  .... #2
-    | [A2] AB.D #4   |  B2  A.CD #8   |  C2  A.CD #6   |  D2  A.CD #7
-    |  A3  ABC. #9   |  B3  AB.D #10  |  C3  ABCD #11  |  D3  ABCD #13
-    |  A4  AB.D #14  | [B4] ABC. #12  |  C4  ABC. #15  |  D4  A.CD #16
-    |  A5  A.CD #19  |  B5  A.CD #17  |  C5  ABC. #18  |  -
-    |  A6  ABC.      |  B6  ABC.      | [C6] ABC. #20  |  -
-    |  A7  ABC.      |  B7  ABC.      |  C7  ABC.      |  D7  ABC.
+    |  A1  .... #3   |  B1  .... #1   |  C1  .... #2   |  D1  .... #5
+    | [A2] ABC. #4   |  B2  ABC. #8   |  C2  .BCD #6   |  D2  .BCD #7
+    |  A3  AB.D #9   |  B3  ABC. #10  |  C3  .BCD #11  |  -
+    |  A4  ABC. #13  | [B4] ABC. #12  |  C4  ABC. #14  |  D4  ABC. #15
+    |  A5  A.CD #18  |  B5  ABCD #16  |  C5  A.CD #17  |  -
+    |  A6  ABC.      |  B6  ABC.      | [C6] ABC. #19  |  D6  ABC.
+    |  A7  ABCD      |  B7  .BCD      |  C7  ABC.      |  D7  ABCD
 
-    B1 D1 A1 [A2]
-    C1 C2 D2 B2 A3 B3 C3 [B4]
-    D3 A4 C4 D4 B5 C5 A5 [C6]
+    B1 C1 A1 [A2]
+    D1 C2 D2 B2 A3 B3 C3 [B4]
+    A4 C4 D4 B5 C5 A5 [C6]
 
-    yield  order  batch  investor         bid  allotted
-    4.10%      2  C2     Dogwood Mutual   90m       90m
-    4.15%      1  C1     Elm Assurance    90m       90m
-    4.15%      5  B2     Cedar Capital    75m       75m
-    4.15%      7  C3     Hazel Savings   100m       45m
-    4.15%      8  B4     Fir Partners     25m         -
+    yield  order  batch  investor           bid  allotted
+    4.10%      2  C1     Elm Assurance      65m       65m
+    4.10%      4  D1     Cedar Capital      80m       80m
+    4.10%      5  D2     Alder Pension      15m       15m
+    4.10%      6  D2     Phantom Holdings   50m       50m
+    4.10%      8  C3     Birch Life        100m       90m
+    4.20%      3  C1     Gorse Trust        25m         -
 
 A dishonest bank picks a tactic in each round, and `--tactic` narrows its choice:
 
@@ -45,7 +46,7 @@ A dishonest bank picks a tactic in each round, and `--tactic` narrows its choice
 |-|-|
 | `silent` | sends nothing |
 | `equivocate` | shows two different batches, and tries to have both certified |
-| `withhold` | gives its certificate to just one bank, and ignores requests |
+| `withhold` | gives its certificate to just one honest bank, and ignores requests |
 | `snub` | won't point to an anchor |
 | `forge` | sends uncertified and malformed batches, and some in other banks' names |
 

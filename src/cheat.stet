@@ -10,7 +10,7 @@ import ./signing { Signature, Signed, SigningKey }
 pub type Tactic =
   | silent      // sends nothing
   | equivocate  // shows two different batches, and tries to have both certified
-  | withhold    // gives its certificate to just one bank, and ignores requests
+  | withhold    // gives its certificate to just one honest bank, and ignores requests
   | snub        // won't vote for an anchor
   | forge       // sends uncertified and malformed batches, and some in other banks' names
 
@@ -196,12 +196,17 @@ fn Cheat.publish(edit self, certificate: Signed) {
   message: Message = :certificate(Frozen.of(certificate))
   chosen = match @tactic {
     :equivocate => certificate.signers
-    :withhold => Set.of([@rng.below(@committee.size)])
+    :withhold => Set.of([@draw_honest_bank()])
     :silent | :snub | :forge => return @send_to_all(message)
   }
 
   // Its accomplices always get a copy, since a silent one can't ask, and would be stuck without it.
   for to in chosen.union(Set.of(@accomplices)) { @send(to, message) }
+}
+
+fn Cheat.draw_honest_bank(edit self) -> BankId {
+  honest = List.filled_by(@committee.size, id => id).filter(id => not @accomplices.has(id))
+  @rng.choice(honest) else panic("there's always an honest bank")
 }
 
 fn Cheat.sign(self, batch: Batch) -> Frozen<Signed> { Frozen.of(@key.sign(Frozen.of(batch))) }

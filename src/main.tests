@@ -30,7 +30,7 @@ const skipped_anchor_report: [u8] = embed "../test/skipped_anchor.out"
 
 test "the whole report of a run with a skipped anchor" with scenarios {
   with_tool(() => {
-    expect run_command("--seed 60 --rounds 7 --orders 8")
+    expect run_command("--seed 256 --rounds 7 --orders 8")
       == CommandResult { stdout: skipped_anchor_report.utf8_lossy() }
   })
 }

@@ -98,7 +98,9 @@ test "two equivocating banks out of four do split the book, and the audit sees i
 
 test "the hostile runs include banks that are behind, and banks that differ on an anchor's votes" {
   var lengths_differ = false, bases_differ = false
-  for seed in 0..200 {
+
+  // Only about one run in a hundred ends with one of these banks behind.
+  for seed in 0..600 {
     outcome = run(hostile_setup(seed, 4, 20, Tactic.all))
     expect outcome.violation() is none
 
