@@ -99,3 +99,10 @@ test "whatever a dishonest bank signs alone, the graph stays empty" (batches: Li
 
   expect bank.ledger.graph.certificates.is_empty()
 }
+
+test "a false certificate is counted even if the true one came first" {
+  var bank = started()
+  expect bank.is_given("D1") == ""
+  expect bank.hears(3, :certificate(signed([3], "D1"))) == ""
+  expect bank.refusals == Refusals { false_certificates: 1 }
+}
