@@ -155,6 +155,13 @@ fn Bank.on_proposal(edit self, envelope: Envelope, proposal: Signed) {
     if @has_gained(old self, signature) { envelope.message.carries(signature) }
   }
 
+  // Every forgery is counted, and nothing else is.
+  claim if not proposal.is_proposal(@ledger.graph.committee) {
+    @refusals.invalid_proposals == old @refusals.invalid_proposals + 1
+  } else {
+    @refusals.invalid_proposals == old @refusals.invalid_proposals
+  }
+
   if not proposal.is_proposal(@ledger.graph.committee) {
     @refusals.invalid_proposals += 1
     return
@@ -188,6 +195,13 @@ fn Bank.on_certificate(edit self, envelope: Envelope, signed: Frozen<Signed>) ->
     (if @has_gained(old self, signature) {
       envelope.message.carries(signature) or signed.carries(signature)
     }) and if is_received(result, signature) { (old self).holds(signature) }
+  }
+
+  // Every forgery is counted, and nothing else is.
+  claim if not signed.is_certificate(@ledger.graph.committee) {
+    @refusals.false_certificates == old @refusals.false_certificates + 1
+  } else {
+    @refusals == old @refusals
   }
 
   slot = signed.batch.slot

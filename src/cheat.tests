@@ -42,7 +42,7 @@ test "a snubbing bank publishes in every round, but never votes" {
 
 test "every forgery is thrown away" {
   for bank in honest_banks_against(:forge) {
-    expect bank.refusals.invalid_proposals == 2 * 15 and bank.refusals.false_certificates > 0
+    expect bank.refusals.invalid_proposals == 2 * 15 and bank.refusals.false_certificates == 15
     expect bank.ledger.graph.certificates.all(
       (_, signed) => not signed.batch.orders.has(phantom_order)
     )
