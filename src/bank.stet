@@ -13,7 +13,7 @@ import ./waiting_room { WaitingRoom }
 pub data Refusals {
   rival_batches: Int = 0,
   invalid_proposals: Int = 0,
-  false_certificates: Int = 0,  // One for a slot that's already filled is dropped uncounted.
+  false_certificates: Int = 0,
 }
 
 pub type Bank {
@@ -204,13 +204,13 @@ fn Bank.on_certificate(edit self, envelope: Envelope, signed: Frozen<Signed>) ->
     @refusals == old @refusals
   }
 
-  slot = signed.batch.slot
-  if @ledger.graph.has(slot) { return [] }
   if not signed.is_certificate(@ledger.graph.committee) {
     @refusals.false_certificates += 1
     return []
   }
 
+  slot = signed.batch.slot
+  if @ledger.graph.has(slot) { return [] }
   if @hold_if_early(envelope, signed.batch.value) { return [] }
   if not @ledger.add(signed) {
     panic("the ledger takes any new certificate whose parents it has")
