@@ -70,3 +70,12 @@ test "options at the ends of their ranges" with scenarios {
     }
   })
 }
+
+test "a refused number isn't answered with a range that begins too low" with scenarios {
+  with_tool(() => {
+    for option in ["--rounds", "--issue"] {
+      expect run_command("{option} 0").exit_code == 2
+      expect not run_command("{option} -1").stderr.contains(" 0 to ")
+    }
+  })
+}
