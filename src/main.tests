@@ -79,3 +79,17 @@ test "a refused number isn't answered with a range that begins too low" with sce
     }
   })
 }
+
+test "each option accepts the lowest number that its error offers" with scenarios {
+  with_tool(() => {
+    var tried = 0
+    for option in run_command("--help").stdout.words().filter(word => word.starts_with("--")) {
+      offered = run_command("{option} -1").stderr.words().filter_map(word => word.to_u64())
+      lowest = offered.min() else continue
+      expect run_command("{option} {lowest}").exit_code == 0
+      tried += 1
+    }
+
+    expect tried >= 7
+  })
+}
