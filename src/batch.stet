@@ -1,7 +1,7 @@
 // What a bank publishes in a round.
 import ./committee { Committee, Slot }
 
-pub type Millions = u32 where it >= 1
+pub type Millions = Int where 1 <= it <= 4_294_967_295
 
 // An investor's offer to buy some of the issue, if it pays at least this yield.
 pub data Order { investor: Text, amount: Millions, yield_basis_points: u16 }

@@ -76,13 +76,13 @@ pub proof fn bids_keep_their_numbers(
 pub fn Book.new(bids: [Bid], issue: Millions) -> Book {
   // Every bid is there, and the issue is sold as far as there's demand.
   claim is_permutation(result.bids, bids)
-  claim result.allotted.sum() == min(Int(issue), bids.sum(bid => bid.order.amount))
+  claim result.allotted.sum() == min(issue, bids.sum(bid => bid.order.amount))
 
   ranked = bids.sorted_by(bid => (bid.order.yield_basis_points, bid.position))
-  var allotted = List<Int>(), left = Int(issue)
+  var allotted = List<Int>(), left = issue
   for at, bid in ranked {
     invariant allotted.size == at and left >= 0 and allotted.sum() + left == issue
-    invariant allotted.sum() == min(Int(issue), ranked[..at].sum(each => each.order.amount))
+    invariant allotted.sum() == min(issue, ranked[..at].sum(each => each.order.amount))
     invariant every i in 0..at { 0 <= allotted[i] <= ranked[i].order.amount }
 
     share = min(left, bid.order.amount)

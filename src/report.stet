@@ -56,7 +56,7 @@ fn heading(setup: Setup) -> Text {
 fn anchor_table(setup: Setup, banks: [Bank], shown: Ledger) -> Text {
   titles: List<Text> = ["anchor", "votes"]
   var rows: List<List<Text>> = [titles + banks.map(bank => bank_name(bank.id))]
-  for round in 2..=Int(setup.rounds) by 2 {
+  for round in 2..=setup.rounds by 2 {
     anchor = setup.committee.anchor(round)
     start: List<Text> = [anchor.name(), "{votes(shown.graph, round)}"]
     rows.push(start + banks.map(bank => fate(bank.ledger, anchor)))
@@ -100,7 +100,7 @@ fn book_table(book: Book) -> Text {
     ])
   }
 
-  demand = book.bids.sum(bid => Int(bid.order.amount))
+  demand = book.bids.sum(bid => bid.order.amount)
   unicode.format_table(rows, [:right, :right, :left, :left, :right, :right])
     + "Bid: {demand}m. Allotted: {book.allotted.sum()}m, at {percent(clearing_yield)}.\n"
 }

@@ -20,7 +20,7 @@ fn print_run(seed: Int) -> Printed {
   is_attack = rng.below(5) == 0
   setup = Setup {
     committee: Committee { size },
-    rounds: u32(1 + rng.below(20)),
+    rounds: 1 + rng.below(20),
     orders: u32(rng.below(30)),
     delay: 50,
     timeout: u32(rng.below(100)),
@@ -236,7 +236,7 @@ fn expected_book(booked: [(Slot, Order)], issue: Int) -> List<Text> {
   for level in Set.of(booked.map(((_, order)) => order.yield_basis_points)).keys().sorted() {
     for index, (slot, order) in booked {
       if order.yield_basis_points != level { continue }
-      share = if demand < issue { "{min(Int(order.amount), issue - demand)}m" } else { "-" }
+      share = if demand < issue { "{min(order.amount, issue - demand)}m" } else { "-" }
       if demand < issue { clearing = yield_of(order) }
       demand += order.amount
       rows.push(

@@ -15,7 +15,7 @@ import ./signing { Signature, issue_key }
 
 part proofs/simulation
 
-pub type RoundCount = u32 where it >= 1
+pub type RoundCount = Int where 1 <= it <= 4_294_967_295
 
 pub data Setup {
   committee: Committee,
