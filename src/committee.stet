@@ -36,6 +36,9 @@ pub fn Committee.quorum(self) -> Int {
   // The honest banks can make a quorum by themselves.
   claim result <= @size - @tolerated()
 
+  // It takes more than two thirds of the banks.
+  claim 3 * result > 2 * @size
+
   // Two quorums share more banks than can be dishonest.
   claim 2 * result - @size > @tolerated()
 
@@ -46,6 +49,9 @@ pub fn Committee.quorum(self) -> Int {
 pub fn Committee.votes_needed(self) -> Int {
   // Every quorum includes one of the voters.
   claim result + @quorum() > @size
+
+  // A third of the banks are always enough.
+  claim 3 * (result - 1) < @size
 
   @tolerated() + 1
 }
