@@ -83,6 +83,11 @@ pub fn Bank.handle(edit self, event: Event) -> List<Action> {
   claim orders_proposed(result) + @unsent_orders()
     == (old self).unsent_orders() + if event is :order(order) { [order] } else { [] }
 
+  // It moves on as soon as it may, and only a round's own timer ends its wait there.
+  claim @round >= @last_round or not may_leave(@ledger.graph, @round, @timed_out)
+  claim @timed_out
+    == (@round == old @round and (old @timed_out or (event is :timeout(round) and round == @round)))
+
   match event {
     :start => if @round == 0 { @propose() }
     :order(order) => @new_orders.push(order)
@@ -102,6 +107,8 @@ pub fn Bank.handle(edit self, event: Event) -> List<Action> {
 }
 
 fn Bank.propose(edit self) {
+  require @round == 0 or may_leave(@ledger.graph, @round, @timed_out)
+  claim @round == old @round + 1 and not @timed_out
   claim orders_proposed(@actions) == (old self).unsent_orders() and @new_orders.is_empty()
   claim every signature: Signature { not @has_gained(old self, signature) }
 
