@@ -106,3 +106,28 @@ test "a false certificate is counted even if the true one came first" {
   expect bank.hears(3, :certificate(signed([3], "D1"))) == ""
   expect bank.refusals == Refusals { false_certificates: 1 }
 }
+
+test "however late a batch is, a bank signs it for its author, and then points to it once" (
+  rounds_late: u8,
+) {
+  var bank = Bank(four_banks, issue_key(1), last_round: 1000)
+  _ = bank.handle(:start)
+  now = Int(rounds_late) + 2
+  for round in 1..now { _ = bank.finishes(round) }
+
+  expect bank.hears(2, :proposal(signed([3], "D1"))) == "3: signature D1"
+  expect bank.is_given("D1") == ""
+  expect bank.finishes(now) == "all: proposal B{now + 1} D1 {all_but_d(now)}, timer {now + 1}"
+  expect bank.finishes(now + 1) == "all: proposal B{now + 2} {all_but_d(now + 1)}, timer {now + 2}"
+}
+
+fn all_but_d(round: Int) -> Text {
+  if round == 0 { "" } else { "A{round} B{round} C{round}" }
+}
+
+// Gives the bank a quorum of the round, once its timer has run out.
+fn Bank.finishes(edit self, round: Int) -> Text {
+  var said = describe(@handle(:timeout(round)))
+  for name in all_but_d(round).words() { said += @is_given("{name} {all_but_d(round - 1)}") }
+  said
+}
