@@ -113,3 +113,24 @@ test "the hostile runs include banks that are behind, and banks that differ on a
 
   expect lengths_differ and bases_differ
 }
+
+// How many batches point to one of D's in the round before theirs.
+fn links_to_d(setup: Setup) -> Int {
+  graph = run(setup).honest[0].ledger.graph
+  graph.certificates.count((slot, _) => graph.points_to(slot, Slot {
+    round: slot.round - 1,
+    author: 3,
+  }))
+}
+
+test "a slow bank's batches often miss the next round" {
+  setup = Setup { ..patient_setup(each(0..5)), rounds: 61, timeout: 0 }
+  expect 2 * links_to_d(Setup { ..setup, slow: [3] }) < links_to_d(setup)
+}
+
+test "one timeout is enough for every anchor with short delays, but not with long ones" {
+  delay = each(1, 1000)
+  setup = Setup { ..patient_setup(each(0..5)), rounds: 201, timeout: 50, delay: u32(delay) }
+  committed = run(setup).honest[0].ledger.committed
+  expect (committed.count((_, basis) => basis is :votes) == 100) == (delay == 1)
+}
