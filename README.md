@@ -9,7 +9,7 @@ Several banks collect orders for one bond issue, and each derives the same book 
     tmp/main --dishonest 2 --tactic equivocate    # too many cheats: the book splits
     tmp/main --help
 
-It exits with 0 if the honest banks agree, 1 if they don't, and 2 for a wrong option.
+It exits with 0 if the honest banks agree, 1 if they don't, 2 for a wrong option, and 101 if the report can't be written.
 
 ## How the order is found
 Of *n* banks, *f* may be dishonest, where *f* is the largest number under a third of *n*. A quorum is *n − f*.
@@ -69,6 +69,7 @@ However many are dishonest:
 - Up to a committed anchor, the sequence holds just that anchor and its ancestors, and nothing follows the last one. Each is recorded as committed by votes if it had enough at the time, and otherwise as reached.
 - An honest bank proposes each order that's placed with it once, in its next batch.
 - The rule for leaving a round always asks for a quorum, and for nothing more after the timeout. Before that, fewer than a third of the banks can't hurry it past an anchor, or past votes that could still commit one. A bank moves on as soon as this rule lets it, and only a round's own timer ends its wait. That it never moves on sooner is checked on every call.
+- A bank counts each invalid proposal and false certificate that it examines as a forgery, and no sound one.
 - The bids are exactly the orders in the sequence's batches, numbered from 1 in that order.
 - The book ranks every bid by yield and then by its number. Nobody gets more than they bid, or anything while a bid ahead is short, and the issue is sold as far as there's demand and no further.
 - The clearing yield is one that a buyer asked for. Every bid below it is filled, and none above it gets anything.
@@ -76,12 +77,13 @@ However many are dishonest:
 
 ## What's only tested or checked
 - Signatures are simulated, and aren't cryptography. The proofs follow them as values, and say nothing of stolen keys, or of a bank that restarts without its record.
-- Progress is only tested, on generated runs against each tactic: rounds keep going, and with a long enough timeout honest banks' anchors commit and their orders reach the book. So are a bank's choice of parents, and the turns that banks take at the anchors and at going first in a round.
+- Progress is only tested, on generated runs against each tactic: every bank reaches every round, and with a long enough timeout and enough rounds, honest banks' anchors commit and their orders reach the book. So are a bank's choice of parents, which rounds have anchors, and the turns that banks take at the anchors and at going first in a round.
+- That each tactic does what the table above says is only tested, on generated runs.
 - The network's delays, and that it loses nothing, are only tested. So are the options, the exit codes and the investors' orders.
 - The proofs stop short of the printed text. On generated runs, src/report.tests reads the graph back from the report, and works out the anchors and the sequence from it by a separate model. It then checks the book, the count of missing orders and the verdict against that sequence and the run's batches.
 - Every run audits the honest banks' final sequences, and ends with the verdict.
 
-Time grows in step with the rounds, and at least with the cube of the banks. Four banks run 100,000 rounds in about 4 seconds. Eleven rounds take a second with 100 banks, and a minute with 300.
+Time grows in step with the rounds, and at least with the cube of the banks. Four banks run 100,000 rounds in about 5 seconds and 400 MB. Eleven rounds take about 7 seconds with 100 banks, and a minute with 180.
 
 ## The code
 src/bank.stet is an honest bank, which turns an event into actions and knows nothing of the simulation. It commits by src/ledger.stet, and src/sequence.stet defines the order. src/cheat.stet is a dishonest bank, src/nodes.stet holds them all, and src/simulation.stet runs them.
