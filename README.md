@@ -69,7 +69,7 @@ However many are dishonest:
 - Up to a committed anchor, the sequence holds just that anchor and its ancestors, and nothing follows the last one. Each is recorded as committed by votes if it had enough at the time, and otherwise as reached.
 - An honest bank proposes each order that's placed with it once, in its next batch.
 - The rule for leaving a round always asks for a quorum, and for nothing more after the timeout. Before that, fewer than a third of the banks can't hurry it past an anchor, or past votes that could still commit one. A bank moves on as soon as this rule lets it, and only a round's own timer ends its wait. That it never moves on sooner is checked on every call.
-- A bank counts each invalid proposal and false certificate that it examines as a forgery, and no sound one.
+- A bank counts a forgery for each false certificate or invalid proposal that it examines, and for no other. Which proposals are invalid, and the total in the report, are only tested.
 - The bids are exactly the orders in the sequence's batches, numbered from 1 in that order.
 - The book ranks every bid by yield and then by its number. Nobody gets more than they bid, or anything while a bid ahead is short, and the issue is sold as far as there's demand and no further.
 - The clearing yield is one that a buyer asked for. Every bid below it is filled, and none above it gets anything.
