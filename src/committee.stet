@@ -3,6 +3,7 @@
 // Banks are numbered from 0, and shown as letters.
 pub type BankId = Int
 pub type BankCount = Int where 1 <= it <= 65_535
+pub type RoundCount = Int where 1 <= it <= 4_294_967_295
 
 // A place in the graph. Each bank has one in every round, and rounds count from 1.
 pub data Slot { round: Int, author: BankId }
@@ -76,5 +77,7 @@ pub fn bank_name(bank: BankId) -> Text {
   letter = Char(u8('A' + bank % 26))
   if bank < 26 { "{letter}" } else { "{bank_name(bank / 26 - 1)}{letter}" }
 }
+
+pub fn Committee.names(self) -> List<Text> { List.filled_by(@size, bank_name) }
 
 pub fn Slot.name(self) -> Text { "{bank_name(@author)}{@round}" }

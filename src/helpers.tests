@@ -6,6 +6,7 @@ import ./signing { Signed, issue_key }
 import ./simulation { Setup }
 
 pub const four_banks = Committee { size: 4 }
+pub const book_header = "round,banks,order,investor,amount,yield\n"
 
 // Reads a name such as "B2".
 pub fn slot_named(name: Str) -> Slot {

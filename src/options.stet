@@ -2,9 +2,9 @@
 import cli
 import ./batch { Millions }
 import ./cheat { Tactic }
-import ./committee { BankCount, BankId, Committee, bank_name }
+import ./committee { BankCount, BankId, Committee, RoundCount, bank_name }
 import ./network { Milliseconds }
-import ./simulation { RoundCount, Setup }
+import ./simulation { Setup }
 
 // Simulates banks that derive one bond order book from a graph of batches.
 pub data Options {
@@ -49,7 +49,7 @@ pub fn Options.setup(self) -> Setup {
 }
 
 fn slow_bank(committee: Committee, name: Str) -> BankId {
-  List.filled_by(committee.size, bank_name).find(name.upper_ascii()) else fail cli.invalid(
+  committee.names().find(name.upper_ascii()) else fail cli.invalid(
     "bondbook",
     "--slow takes a bank from A to {bank_name(committee.size - 1)}",
   )

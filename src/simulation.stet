@@ -4,7 +4,7 @@ import ./audit { Record, Violation, find_violation, is_consistent }
 import ./bank { Bank }
 import ./batch { Order }
 import ./cheat { Cheat, Tactic }
-import ./committee { BankId, Committee, Slot }
+import ./committee { BankId, Committee, RoundCount, Slot }
 import ./guarantees { agree, honest_banks_agree }
 import ./investors { plan_orders }
 import ./messages { Action }
@@ -14,8 +14,6 @@ import ./notary { is_honest, under_a_third_dishonest }
 import ./signing { Signature, issue_key }
 
 part proofs/simulation
-
-pub type RoundCount = Int where 1 <= it <= 4_294_967_295
 
 pub data Setup {
   committee: Committee,

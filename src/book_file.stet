@@ -1,0 +1,107 @@
+// Reads a desk's file of instructions.
+import csv
+import ./batch { Millions }
+import ./committee { BankId, Committee, RoundCount }
+import ./instruction { Instruction, Terms }
+
+const header: List<Text> = ["round", "banks", "order", "investor", "amount", "yield"]
+
+// An instruction, and the banks that are given it for their batches of this round.
+pub data Line { round: RoundCount, banks: Set<BankId>, instruction: Instruction }
+
+pub table Problem  | message: LogLine {
+  not_utf8         | "the text isn't UTF-8"
+  not_csv          | "a quote or a carriage return is out of place"
+  wrong_header     | "the header has to be round,banks,order,investor,amount,yield"
+  wrong_size       | "there have to be six fields"
+  bad_round        | "the round has to be a whole number from 1 to 4294967295"
+  no_banks         | "no bank is named"
+  unknown_bank     | "a bank is named that isn't in this run"
+  no_order         | "the order is empty"
+  no_investor      | "the investor is empty"
+  bad_amount       | "the amount has to be whole millions, from 0 to 4294967295"
+  bad_yield        | "the yield has to be from 0 to 99.99, with two decimals at most"
+  changed_investor | "an earlier line has this order under another investor"
+}
+
+pub data BadLine { line: Int, problem: Problem }
+
+// Fails at the first line that's wrong in any way.
+pub fn read_lines(file: [u8], committee: Committee) -> List<Line> {
+  var rows = csv.line_reader(','), at = 0
+  rows.max_row_bytes = file.size
+  if not (next_row(edit rows, first_line(file), edit at) and rows.row == header) {
+    fail BadLine { line: 1, problem: :wrong_header }
+  }
+
+  bank_names = committee.names()
+  var lines = List<Line>(), investors = Map<Text, Text>()
+  while next_row(edit rows, file, edit at) {
+    // A spreadsheet saves an empty row as a line of commas.
+    if rows.row.all(field => field.is_blank()) { continue }
+
+    line = parse_line(rows.line, rows.row, bank_names) catch problem {
+      fail BadLine { line: rows.line, problem }
+    }
+
+    Instruction { order, investor, .. } = line.instruction
+    if investors.get_or_insert(order, investor) != investor {
+      fail BadLine { line: rows.line, problem: :changed_investor }
+    }
+
+    lines.push(line)
+  }
+
+  lines
+}
+
+fn first_line(text: [u8]) -> [u8] { text.first_items(text.find_or_end('\n') + 1) }
+
+// Reading bytes a line at a time lets an error name the line that isn't UTF-8.
+fn next_row(edit rows: csv.LineReader, file: [u8], edit at: Int) -> Bool {
+  while at < file.size or rows.is_mid_row() {
+    line = first_line(file[at..])
+    at += line.size
+    step = if line.is_empty() { rows.end() } else { rows.add_line(line) }
+    match step {
+      :row => return true
+      :need_input => {}
+      :invalid(:invalid_utf8) => fail BadLine { line: rows.line, problem: :not_utf8 }
+      :invalid(_) => fail BadLine { line: rows.line, problem: :not_csv }
+    }
+  }
+
+  false
+}
+
+fn parse_line(line: Int, fields: [Text], bank_names: [Text]) -> Line {
+  [digits, names, order, investor, amount, percentage] = fields else fail Problem.wrong_size
+  round = RoundCount.of(digits.to_u64() else fail Problem.bad_round) else fail Problem.bad_round
+  banks =
+    names.words().map(name => bank_names.find(name.upper_ascii()) else fail Problem.unknown_bank)
+  if banks.is_empty() { fail Problem.no_banks }
+  if order.is_blank() { fail Problem.no_order }
+  if investor.is_blank() { fail Problem.no_investor }
+
+  terms = parse_terms(amount, percentage)
+  Line { round, banks: Set.of(banks), instruction: Instruction { line, order, investor, terms } }
+}
+
+// Returns none for a withdrawal.
+fn parse_terms(digits: Str, percentage: Str) -> Terms? {
+  amount = u32.of(digits.to_u64() else fail Problem.bad_amount) else fail Problem.bad_amount
+  if amount == 0 and percentage.is_empty() { return none }
+
+  yield_basis_points = parse_yield(percentage) else fail Problem.bad_yield
+  if amount == 0 { none } else { Terms { amount: Millions(amount), yield_basis_points } }
+}
+
+fn parse_yield(percentage: Str) -> u16? {
+  (digits, after_point) = percentage.cut('.')
+  whole = try digits.to_u64()
+  decimals = after_point else "0"
+  if whole > 99 or decimals.size > 2 { return none }
+
+  fraction = try decimals.to_u64()
+  u16(100 * whole + if decimals.size == 1 { 10 * fraction } else { fraction })
+}

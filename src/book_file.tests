@@ -1,0 +1,90 @@
+import ./helpers { book_header, four_banks }
+
+fn read(body: Str) -> List<Line> { read_lines("{book_header}{body}", four_banks) }
+
+fn refusal(file: [u8]) -> Text {
+  _ = read_lines(file, four_banks) catch e { return "{e.line} {e.problem.name}" }
+  "accepted"
+}
+
+test "each field reaches the instruction" {
+  terms = Terms { amount: 65, yield_basis_points: 415 }
+  instruction = Instruction { line: 2, order: "X1", investor: "Elm Assurance", terms }
+  expect read("3,{each("A D", " d  A a")},X1,Elm Assurance,65,4.15{each("", "\n", "\r\n")}")
+    == [Line { round: 3, banks: Set.of([0, 3]), instruction }]
+}
+
+test "amount 0 withdraws, with or without a yield" {
+  expect read("1,A,X1,Elm,0,{each("", "4.15")}")[0].instruction.terms is none
+}
+
+test "a spreadsheet's mark, quotes and empty rows are read, and every line is counted" {
+  body = "\r\n1,A,X1,\"Fir, \"\"G\"\"\r\n& Cö\",1,1\r\n,,,,,\r\n \n\"2\",B,X2,Ivy,1,1\r\n\r\n"
+  lines = read_lines("\u{feff}\"round\",banks,order,investor,amount,yield\r\n{body}", four_banks)
+  expect lines.map(line => line.instruction.line) == [3, 7]
+  expect lines[0].instruction.investor == "Fir, \"G\"\r\n& Cö"
+}
+
+test "a file may have no instructions, but its first line is the header" {
+  expect refusal(each(book_header, book_header.trim())) == "accepted"
+  for file in [
+    "",
+    "\u{feff}",
+    "\n{book_header}",
+    "\n\"",
+    "1,A,X1,Elm,1,1\n",
+    book_header.upper_ascii(),
+    "banks,round,order,investor,amount,yield\n",
+    "{book_header.trim()},note\n",
+  ] {
+    expect refusal(file) == "1 wrong_header"
+  }
+}
+
+// The line after it is wrong too.
+fn refusal_of_third(line: Str) -> Text { refusal("{book_header}1,A,X1,Elm,1,1\n{line}\n\"") }
+
+test refusal_of_third {
+  "4294967295,A,X1,Elm,4294967295,99.99" => "4 not_csv"
+  "1,A,X2,E\"l\"m,1,1"                   => "3 not_csv"
+  "1,A,X2,Elm,0"                         => "3 wrong_size"
+  "1,A,X2,Elm,1,1,"                      => "3 wrong_size"
+  "0,A,X2,Elm,1,1"                       => "3 bad_round"
+  "1, ,X2,Elm,1,1"                       => "3 no_banks"
+  "1,A E,X2,Elm,1,1"                     => "3 unknown_bank"
+  "1,AB,X2,Elm,1,1"                      => "3 unknown_bank"
+  "1,A,,Elm,1,1"                         => "3 no_order"
+  "1,A,X2, ,1,1"                         => "3 no_investor"
+  "1,A,X2,Elm,1,"                        => "3 bad_yield"
+  "1,A,X1,Ivy,1,1"                       => "3 changed_investor"
+  "1,A,X1,Ivy,0,"                        => "3 changed_investor"
+}
+
+test "rounds and amounts are plain whole numbers" {
+  number = each("", "-1", "+1", "1.0", "1e3", " 1", "x", "4294967296", "99999999999999999999")
+  expect refusal_of_third("{number},A,X2,Elm,1,1") == "3 bad_round"
+  expect refusal_of_third("1,A,X2,Elm,{number},1") == "3 bad_amount"
+}
+
+test "a bad yield is refused, even on a withdrawal" {
+  wrong = each("100", "4.125", "4.150", "-0", "+4", "4.-1", "4.", ".5", "4.1.", "4%", "1e1", " 4")
+  expect refusal_of_third("1,A,X2,Elm,{each(0, 1)},{wrong}") == "3 bad_yield"
+}
+
+test "every yield is read exactly, with or without its last zeros" {
+  for points in 0..10_000 {
+    full = (F64(points) / 100.0).to_fixed(2)
+    expect parse_yield(full) == u16(points)
+    expect parse_yield(full.without_trailing_zeros()) == u16(points)
+  }
+}
+
+test "text that isn't UTF-8 is refused in its turn" {
+  expect refusal(concat([book_header, "\n1,A,X1,Caf", [0xe9], ",1,1\n"])) == "3 not_utf8"
+  expect refusal(concat([book_header, "0\n1,A,X1,Caf", [0xe9], ",1,1\n"])) == "2 wrong_size"
+}
+
+test "whatever follows a good line, the error isn't put on that one" (rest: List<u8>) {
+  said = refusal(concat([book_header, "1,A,X1,Elm,1,1\n", rest]))
+  expect not said.starts_with("1 ") and not said.starts_with("2 ")
+}
