@@ -6,3 +6,5 @@ limits src/main.stet
   // Only the simulation hands out keys, and an honest bank signs through its notary alone.
   only src/simulation may use src/signing.issue_key
   only src/notary, src/cheat may use src/signing.SigningKey.sign
+  // No bank can sign for an investor.
+  only src/investors may use src/instruction.sign

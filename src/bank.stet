@@ -2,6 +2,7 @@
 // nothing of the network or the clock.
 import ./batch { Batch, Order }
 import ./committee { BankId, Committee, Slot }
+import ./instruction { SignedInstruction }
 import ./ledger { Ledger }
 import ./messages { Action, Envelope, Event, is_received, is_sent }
 import ./notary { Notary }
@@ -22,7 +23,8 @@ pub type Bank {
   pub readonly refusals: Refusals = Refusals {},
   notary: Notary,
   last_round: Int,
-  round: Int = 0,  // the latest in which it has proposed a batch
+  instructions: Map<Int, List<SignedInstruction>>,  // by the round whose batch carries them
+  round: Int = 0,                                   // the latest in which it has proposed a batch
   timed_out: Bool = false,
   new_orders: List<Order> = [],
   uncertified: Map<Slot, Signed> = Map(),  // its own batches, while they gather signatures
@@ -64,11 +66,21 @@ spec fn orders_proposed(actions: [Action]) -> [Order] {
 
 spec fn Bank.unsent_orders(self) -> [Order] { orders_proposed(@actions) + @new_orders }
 
-pub fn Bank.new(committee: Committee, key: SigningKey, last_round: Int) -> Bank {
+// It gets all its instructions at the start, since one event can take it through several rounds.
+pub fn Bank.new(
+  committee: Committee,
+  key: SigningKey,
+  last_round: Int,
+  take instructions: Map<Int, List<SignedInstruction>> = Map(),
+) -> Bank {
   claim result.id == key.owner and result.ledger.graph.committee == committee
   claim every signature: Signature { not result.holds(signature) }
 
-  Bank { id: key.owner, ledger: Ledger(committee), notary: Notary(key), last_round }
+  Bank { id: key.owner, ledger: Ledger(committee), notary: Notary(key), last_round, instructions }
+}
+
+fn Bank.instructions_for(self, round: Int) -> List<SignedInstruction> {
+  @instructions.get(round) else []
 }
 
 pub fn Bank.handle(edit self, event: Event) -> List<Action> {
@@ -120,6 +132,7 @@ fn Bank.propose(edit self) {
     slot: Slot { round: @round, author: @id },
     parents: choose_parents(@ledger.graph, earlier),
     orders: replace(edit @new_orders, []),
+    instructions: @instructions_for(@round),
   })
 
   proposal = @notary.sign(batch) else panic("only this bank proposes in its slots")

@@ -1,5 +1,6 @@
 // What a bank publishes in a round.
 import ./committee { Committee, Slot }
+import ./instruction { SignedInstruction }
 
 pub type Millions = Int where 1 <= it <= 4_294_967_295
 
@@ -7,7 +8,12 @@ pub type Millions = Int where 1 <= it <= 4_294_967_295
 pub data Order { investor: Text, amount: Millions, yield_basis_points: u16 }
 
 // A parent is named by its slot alone, since only one batch can be certified for a slot.
-pub data Batch { slot: Slot, parents: Set<Slot>, orders: List<Order> }
+pub data Batch {
+  slot: Slot,
+  parents: Set<Slot>,
+  orders: List<Order>,  // unsigned, so they count for nothing in a real book
+  instructions: List<SignedInstruction> = [],
+}
 
 // After the first round, a batch points to a quorum of the previous round. It may point to older
 // batches too.

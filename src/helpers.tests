@@ -1,7 +1,10 @@
 // A short way to write batches in tests.
+import random
 import ./batch { Batch }
+import ./book_file { Line }
 import ./committee { BankId, Committee, Slot }
 import ./graph { Graph }
+import ./instruction { Instruction, Terms }
 import ./signing { Signed, issue_key }
 import ./simulation { Setup }
 
@@ -44,4 +47,24 @@ pub fn graph_of(batches: [Str]) -> Graph {
 // The timeout is so long that no bank gives up on an anchor that's on its way.
 pub fn patient_setup(seed: Int) -> Setup {
   Setup { committee: four_banks, rounds: 15, orders: 30, delay: 50, timeout: 100_000, seed }
+}
+
+// A few orders with tied yields, which are amended, withdrawn and revived in any of 12 rounds.
+pub fn random_lines(committee: Committee, seed: Int) -> List<Line> {
+  var rng = random.new(seed)
+  banks = List.filled_by(committee.size, bank => bank)
+  List.filled_by(rng.below(25), index => {
+    order = rng.below(6)
+    terms = Terms { amount: 1 + rng.below(90), yield_basis_points: u16(400 + 5 * rng.below(3)) }
+    Line {
+      round: 1 + rng.below(12),
+      banks: Set.of(rng.sample(banks, 1 + rng.below(min(3, banks.size)))),
+      instruction: Instruction {
+        line: 2 * index + 2,
+        order: "X{order}",
+        investor: "Fund {order / 2}",
+        terms: if rng.below(4) == 0 { none } else { terms },
+      },
+    }
+  })
 }

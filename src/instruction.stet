@@ -6,3 +6,18 @@ pub data Terms { amount: Millions, yield_basis_points: u16 }
 // `line` is its line in the desk's file, which identifies it, and says which of an order's
 // instructions is the latest. One with no terms withdraws its order.
 pub data Instruction { line: Int, order: Text, investor: Text, terms: Terms? }
+
+// A simulated signature. Only `sign` can make one, and package.stet keeps that from the banks.
+pub type InvestorSignature { pub readonly covers: Frozen<Instruction> }
+
+// A bank can put any instruction beside a signature that it has seen.
+pub data SignedInstruction { instruction: Frozen<Instruction>, signature: InvestorSignature }
+
+pub fn sign(instruction: Instruction) -> SignedInstruction {
+  claim result.instruction.value == instruction and result.signature.covers.value == instruction
+
+  frozen = Frozen.of(instruction)
+  SignedInstruction { instruction: frozen, signature: InvestorSignature { covers: frozen } }
+}
+
+pub fn SignedInstruction.is_genuine(self) -> Bool { @instruction == @signature.covers }

@@ -1,7 +1,9 @@
-// Made-up demand for the issue.
+// Demand for the issue, which is either made up or from a desk's file.
 import random
 import ./batch { Millions, Order }
-import ./committee { Committee, Slot }
+import ./book_file { Line }
+import ./committee { BankId, Committee, Slot }
+import ./instruction { SignedInstruction, sign }
 
 const names: List<Text> = [
   "Alder Pension", "Birch Life", "Cedar Capital", "Dogwood Mutual", "Elm Assurance", "Fir Partners",
@@ -30,4 +32,15 @@ pub fn plan_orders(
   }
 
   plan
+}
+
+// The signed instructions that each bank is given for each round, in the order of the file.
+pub fn hand_out(committee: Committee, lines: [Line]) -> List<Map<Int, List<SignedInstruction>>> {
+  var given = List.filled(committee.size, Map<Int, List<SignedInstruction>>())
+  for line in lines {
+    signed = sign(line.instruction)
+    for bank in line.banks { given[bank].get_or_insert(line.round, []).push(signed) }
+  }
+
+  given
 }

@@ -3,10 +3,12 @@ import random
 import ./audit { Record, Violation, find_violation, is_consistent }
 import ./bank { Bank }
 import ./batch { Order }
+import ./book_file { Line }
 import ./cheat { Cheat, Tactic }
 import ./committee { BankId, Committee, RoundCount, Slot }
 import ./guarantees { agree, honest_banks_agree }
-import ./investors { plan_orders }
+import ./instruction { SignedInstruction }
+import ./investors { hand_out, plan_orders }
 import ./messages { Action }
 import ./network { Milliseconds, Network }
 import ./nodes { Node, Nodes }
@@ -14,6 +16,8 @@ import ./notary { is_honest, under_a_third_dishonest }
 import ./signing { Signature, issue_key }
 
 part proofs/simulation
+
+pub data RealBook { lines: List<Line> }
 
 pub data Setup {
   committee: Committee,
@@ -25,6 +29,7 @@ pub data Setup {
   dishonest: List<BankId> = [],
   tactics: List<Tactic> = Tactic.all,
   seed: Int,
+  book: RealBook? = none,
 }
 
 spec fn Setup.dishonest_count(self) -> Int {
@@ -47,13 +52,13 @@ pub fn Outcome.violation(self) -> Violation? {
   }))
 }
 
-fn new_node(setup: Setup, id: BankId) -> Node {
+fn new_node(setup: Setup, id: BankId, instructions: Map<Int, List<SignedInstruction>>) -> Node {
   claim result.is_member(setup.committee, id)
     and (result is :dishonest(_)) == setup.dishonest.has(id)
   claim every signature: Signature { not result.holds(signature) }
 
   key = issue_key(id)
-  bank = Bank(setup.committee, key, setup.rounds)
+  bank = Bank(setup.committee, key, setup.rounds, instructions)
   if not setup.dishonest.has(id) { return :honest(bank) }
   :dishonest(Cheat(key, bank, setup.dishonest, setup.tactics, random.stream(setup.seed, 2 + id)))
 }
@@ -83,7 +88,8 @@ pub fn run(setup: Setup) -> Outcome {
     ),
   }
 
-  var nodes = Nodes(committee, List.filled_by(committee.size, id => new_node(setup, id)))
+  given = hand_out(committee, setup.book?.lines else [])
+  var nodes = Nodes(committee, List.filled_by(committee.size, id => new_node(setup, id, given[id])))
   for id in 0..committee.size {
     world.place_orders(Slot { round: 1, author: id })
     world.network.schedule(0, id, :start)

@@ -1,4 +1,4 @@
-import ./helpers { patient_setup }
+import ./helpers { patient_setup, random_lines }
 
 fn investors_ordered(bank: Bank) -> List<Text> {
   bank.ledger.sequence.slots.flat_map(
@@ -133,4 +133,20 @@ test "one timeout is enough for every anchor with short delays, but not with lon
   setup = Setup { ..patient_setup(each(0..5)), rounds: 201, timeout: 50, delay: u32(delay) }
   committed = run(setup).honest[0].ledger.committed
   expect (committed.count((_, basis) => basis is :votes) == 100) == (delay == 1)
+}
+
+test "an honest bank carries each instruction in exactly its round, in the file's order" (
+  seed: Int,
+  size: SmallCount,
+  timeout: u8,
+) {
+  lines = random_lines(Committee { size }, seed)
+  setup = Setup { ..hostile_setup(seed, size, timeout, Tactic.all), book: RealBook { lines } }
+  for slot, signed in run(setup).honest[0].ledger.graph.certificates {
+    if setup.dishonest.has(slot.author) { continue }
+    given = lines.filter(line => line.round == slot.round and line.banks.has(slot.author))
+    carried = signed.batch.instructions
+    expect carried.map(each => each.instruction.value) == given.map(line => line.instruction)
+    expect carried.all(each => each.is_genuine())
+  }
 }
