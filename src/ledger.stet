@@ -8,6 +8,7 @@ import ./batch { Batch }
 import ./book { Bid, are_bids_of, bids_in }
 import ./committee { Committee, Slot }
 import ./graph { Graph }
+import ./register { Register, genuine_copies }
 import ./sequence { Sequence, order_is_history, order_through, sequence_survives_growth }
 import ./signing { Signature, Signed }
 
@@ -59,6 +60,25 @@ pub fn Ledger.bids(self) -> List<Bid> {
   claim are_bids_of(result, @batches_in_order())
 
   bids_in(@ordered_batches())
+}
+
+// A real book closes with the first committed anchor of the round `close` or later.
+pub fn Ledger.closing_anchor(self, close: Int) -> Slot? {
+  @committed.keys().filter(anchor => anchor.round >= close).min_by(anchor => anchor.round)
+}
+
+pub fn Ledger.has_closed(self, close: Int) -> Bool { @sequence.last_anchor >= close }
+
+// The sequence as far as the closing anchor, or all of it while the book is open.
+pub fn Ledger.counted_batches(self, close: Int) -> List<Frozen<Batch>> {
+  batches = @ordered_batches()
+  anchor = @closing_anchor(close) else return batches
+  at = @sequence.slots.find(anchor) else panic("a committed anchor is in the sequence")
+  batches[..at + 1]
+}
+
+pub fn Ledger.register(self, close: Int) -> Register {
+  Register(genuine_copies(@counted_batches(close)))
 }
 
 // Returns false if the graph refuses the certificate.

@@ -84,6 +84,10 @@ pub fn Nodes.handle(edit self, id: BankId, event: Event) -> List<Action> {
   @all[id].handle(event)
 }
 
+pub fn Nodes.have_closed(self, close: Int) -> Bool {
+  @all.all(node => if node is :honest(bank) { bank.ledger.has_closed(close) } else { true })
+}
+
 pub fn Nodes.into_honest(take self) -> List<Bank> {
   claim every bank in result { @has_honest(bank) }
   claim result.size == @all.count(node => node is :honest(_))

@@ -1,4 +1,4 @@
-// Runs the banks on the simulated network, until no message or timer is left.
+// Runs the banks on the simulated network, until the book closes, or no message or timer is left.
 import random
 import ./audit { Record, Violation, find_violation, is_consistent }
 import ./bank { Bank }
@@ -17,7 +17,8 @@ import ./signing { Signature, issue_key }
 
 part proofs/simulation
 
-pub data RealBook { lines: List<Line> }
+// `close` is the first round whose anchor can close the book.
+pub data RealBook { lines: List<Line>, close: Int }
 
 pub data Setup {
   committee: Committee,
@@ -103,6 +104,8 @@ pub fn run(setup: Setup) -> Outcome {
 
       world.perform(delivery.to, action)
     }
+
+    if setup.book is some(book) and nodes.have_closed(book.close) { break }
   }
 
   spec ended = nodes

@@ -141,7 +141,11 @@ test "an honest bank carries each instruction in exactly its round, in the file'
   timeout: u8,
 ) {
   lines = random_lines(Committee { size }, seed)
-  setup = Setup { ..hostile_setup(seed, size, timeout, Tactic.all), book: RealBook { lines } }
+  setup = Setup {
+    ..hostile_setup(seed, size, timeout, Tactic.all),
+    book: RealBook { lines, close: 14 },
+  }
+
   for slot, signed in run(setup).honest[0].ledger.graph.certificates {
     if setup.dishonest.has(slot.author) { continue }
     given = lines.filter(line => line.round == slot.round and line.banks.has(slot.author))
@@ -149,4 +153,51 @@ test "an honest bank carries each instruction in exactly its round, in the file'
     expect carried.map(each => each.instruction.value) == given.map(line => line.instruction)
     expect carried.all(each => each.is_genuine())
   }
+}
+
+fn hostile_book(seed: Int, size: SmallCount, timeout: Milliseconds, close: Int) -> Setup {
+  book = RealBook { lines: random_lines(Committee { size }, seed), close }
+  Setup { ..hostile_setup(seed, size, timeout, Tactic.all), rounds: close + 100, orders: 0, book }
+}
+
+test "honest banks close on one book, which stays the same if they go on" (
+  seed: Int,
+  size: SmallCount,
+  timeout: u8,
+  close: SmallCount,
+) {
+  setup = hostile_book(seed, size, timeout, close)
+  stopped = run(setup).honest.filter(bank => bank.ledger.has_closed(close))
+  went_on = run(hostile_book(seed, size, timeout, close + 8)).honest
+  for bank in stopped {
+    for later in went_on {
+      expect bank.ledger.closing_anchor(close) == later.ledger.closing_anchor(close)
+      expect bank.ledger.register(close) == later.ledger.register(close)
+    }
+  }
+}
+
+test "the run stops once every honest bank has closed, and no sooner" (
+  seed: Int,
+  close: SmallCount,
+) {
+  for bank in run(hostile_book(seed, each(1, 4, 7), 1_000_000, close)).honest {
+    expect bank.ledger.closing_anchor(close) is some(anchor) and close <= anchor.round <= close + 5
+    expect bank.ledger.sequence.last_anchor < close + 50
+  }
+}
+
+test "an anchor that's only reached closes the book, and one that's skipped doesn't" {
+  var reached = false, skipped = false
+  for seed in 0..60 {
+    ledger = run(hostile_book(seed, 4, 0, 4)).honest[0].ledger
+    anchor = ledger.closing_anchor(4) else panic("these runs close")
+    basis = ledger.committed.get(Slot { round: 4, author: 1 })
+    expect (anchor.round == 4) == (basis is not none)
+    expect ledger.counted_batches(4).last()?.slot == anchor
+    if basis == :reached { reached = true }
+    if basis is none { skipped = true }
+  }
+
+  expect reached and skipped
 }
