@@ -14,8 +14,7 @@ pub fn draw_graph(ledger: Ledger) -> Text {
   var places = Map<Slot, Int>()
   for index, slot in ledger.sequence.slots { places[slot] = index + 1 }
 
-  last_round =
-    graph.certificates.map((slot, _) => slot.round).max() else return "No batch was certified.\n"
+  last_round = graph.last_round() else return "No batch was certified.\n"
 
   rows = List.filled_by(last_round, row => List.filled_by(graph.committee.size, author => {
     slot = Slot { round: row + 1, author }

@@ -27,6 +27,8 @@ pub fn Graph.batch(self, slot: Slot) -> Frozen<Batch> {
   @certificates[slot].batch
 }
 
+pub fn Graph.last_round(self) -> Int? { @certificates.map((slot, _) => slot.round).max() }
+
 pub fn Graph.points_to(self, child: Slot, parent: Slot) -> Bool {
   @certificates.get(child) is some(signed) and signed.batch.parents.has(parent)
 }

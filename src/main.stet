@@ -1,4 +1,5 @@
-// Exits with 0 if the honest banks agree, 1 if they don't, and 2 for a wrong option.
+// Exits with 0 if the honest banks agree, 1 if they don't, 2 for a wrong option or file, and 3 if
+// a real book doesn't close.
 import cli
 import ./options { Options }
 import ./report
@@ -8,7 +9,11 @@ fn main() -> u8 {
   options = cli.read<Options>("bondbook") catch e { return cli.report(e) }
   setup = options.setup() catch e { return cli.report(e) }
   outcome = simulation.run(setup)
-  violation = outcome.violation()
-  Console.print(report.describe(setup, outcome, options.issue, violation))
-  if violation is none { 0 } else { 1 }
+  verdict = outcome.verdict(setup)
+  Console.print(report.describe(setup, outcome, options.issue, verdict))
+  match verdict {
+    :agreed => 0
+    :broken(_) => 1
+    :not_closed(_) => 3
+  }
 }

@@ -1,4 +1,5 @@
-import server/scenarios { CommandResult, run_command }
+import server/scenarios { CommandResult, run_command, write_file }
+import ./helpers { book_header }
 
 fn with_tool(scene: fn()) { scenarios.run(main, autostart: false, scene) }
 
@@ -82,14 +83,97 @@ test "a refused number isn't answered with a range that begins too low" with sce
 
 test "each option accepts the lowest number that its error offers" with scenarios {
   with_tool(() => {
+    write_file("book.csv", book_header)
     var tried = 0
     for option in run_command("--help").stdout.words().filter(word => word.starts_with("--")) {
       offered = run_command("{option} -1").stderr.words().filter_map(word => word.to_u64())
       lowest = offered.min() else continue
-      expect run_command("{option} {lowest}").exit_code == 0
+      needed = if option == "--close" { " --book book.csv" } else { "" }
+      expect run_command("{option} {lowest}{needed}").exit_code == 0
       tried += 1
     }
 
-    expect tried >= 7
+    expect tried >= 8
+  })
+}
+
+fn run_book(options: Str, body: Str) -> CommandResult {
+  write_file("book.csv", "{book_header}{body}\n")
+  run_command("--book book.csv {options}")
+}
+
+const one_order = "1,A,X1,Elm Assurance,65,4.15"
+
+fn expect_refusal(result: CommandResult, exit_code: Int, reason: Str) {
+  expect result.exit_code == exit_code and result.stdout == ""
+  expect result.stderr.contains(reason)
+}
+
+test "options that need a book, or can't go with one, are refused" with scenarios {
+  with_tool(() => {
+    for option in ["--close 5"] { expect_refusal(run_command(option), 2, "needs --book") }
+    expect_refusal(run_book("--rounds 11", one_order), 2, "--rounds can't go")
+    expect_refusal(run_book("--orders 12", one_order), 2, "--orders can't go")
+    expect_refusal(run_book("--close 0", one_order), 2, "--close")
+  })
+}
+
+test "a file that's missing or wrong is refused, at its first bad line" with scenarios {
+  with_tool(() => {
+    expect_refusal(run_command("--book missing.csv"), 2, "missing.csv")
+    body = "{one_order}\n2,B,X1,Birch Life,65,4.15\n2,E,X2,Birch Life,10,4.125"
+    expect_refusal(run_book("", body), 2, "line 3:")
+  })
+}
+
+const amended_at_the_close = """
+  1,A,X1,Elm Assurance,60,4.10
+  1,A,X2,Birch Life,60,4.10
+  4,A,X1,Elm Assurance,70,4.10
+  5,A,X2,Birch Life,0,
+  """
+
+test "the report names the closing anchor, and what became of each line" with scenarios {
+  with_tool(() => {
+    result = run_book("--banks 1 --close 3 --issue 100", amended_at_the_close)
+    expect result.exit_code == 0 and not result.stdout.contains("undecided")
+    expect result.stdout.contains("""
+      BOOK of bank A, for an issue of 100m
+      Closed with A4, the first committed anchor of round 3 or later.
+      yield  order  batch  investor       bid  allotted
+      4.10%      2  A1     Birch Life     60m       60m
+      4.10%      3  A4     Elm Assurance  70m       40m
+      Bid: 130m. Allotted: 100m, at 4.10%.
+
+      INSTRUCTIONS, with the batch of each one's first copy
+      line  order  investor       status    batch
+         2  X1     Elm Assurance  replaced  A1
+         3  X2     Birch Life     live      A1
+         4  X1     Elm Assurance  live      A4
+         5  X2     Birch Life     missed    -
+
+      AGREEMENT
+      """)
+  })
+}
+
+test "by default a book closes 20 rounds after its highest" with scenarios {
+  with_tool(() => {
+    expect run_book("--banks 1", "").stdout.contains(
+      "Closed with A20, the first committed anchor of round 20 or later.\nNo order is live.\n"
+    )
+    expect run_book("--banks 1", "7,A,X2,Ivy,0,\n{one_order}").stdout
+      .contains("Closed with A28, the first committed anchor of round 27 or later.")
+  })
+}
+
+test "a book that stalls exits with 3, and one that splits with 1" with scenarios {
+  with_tool(() => {
+    stalled = run_book("--dishonest 2 --tactic silent --close 4294967295", one_order)
+    expect stalled.exit_code == 3 and stalled.stdout.contains("\nStill open, ")
+    expect stalled.stdout.ends_with("\nNOT CLOSED: the book is still open at A, B.\n")
+
+    split = run_book("--dishonest 2 --tactic equivocate", one_order)
+    expect split.exit_code == 1 and split.stdout.contains("\nBROKEN: ")
   })
 }

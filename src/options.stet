@@ -1,23 +1,30 @@
 // The command line.
 import cli
+import io
 import ./batch { Millions }
+import ./book_file { read_lines }
 import ./cheat { Tactic }
 import ./committee { BankCount, BankId, Committee, RoundCount, bank_name }
 import ./network { Milliseconds }
-import ./simulation { Setup }
+import ./simulation { RealBook, Setup }
+
+const rounds_to_close = 20     // after the file's highest round, by default
+const rounds_to_give_up = 100  // after the close
 
 // Simulates banks that derive one bond order book from a graph of batches.
 pub data Options {
   banks: BankCount = 4,  // how many banks share the book
-  rounds: RoundCount = 11,  // how many batches each publishes
+  rounds: RoundCount? = none,  // how many batches each publishes (default: 11)
   dishonest: u16?,  // how many of the last banks cheat (default: 1, or 0 with under 4 banks)
   tactics: List<Tactic>,  // what they choose from in each round (default: all)
   delay: Milliseconds = 50,  // the longest that a message usually takes
   timeout: Milliseconds = 150,  // how long a bank waits for an anchor or its votes
   slow: List<Text>,  // a bank whose messages take five times as long
-  orders: u32 = 12,  // how many orders investors place
+  orders: u32? = none,  // how many orders investors place (default: 12)
   issue: Millions = 300,  // the size of the issue
   seed: Int = 1,  // the same seed repeats the same run
+  book: cli.File? = none,  // a CSV file of instructions, in place of made-up orders
+  close: RoundCount? = none,  // the round from which that book closes (default: its highest + 20)
 }
 
 pub Options is cli.Cli {
@@ -25,7 +32,9 @@ pub Options is cli.Cli {
   delay as "--delay MS",
   timeout as "--timeout MS",
   slow as "--slow BANK",
-  issue as "--issue MILLIONS"
+  issue as "--issue MILLIONS",
+  book as "--book FILE",
+  close as "--close ROUND"
 }
 
 pub fn Options.setup(self) -> Setup {
@@ -35,17 +44,42 @@ pub fn Options.setup(self) -> Setup {
     fail cli.invalid("bondbook", "--dishonest has to leave an honest bank")
   }
 
+  book = @real_book(committee)
   Setup {
     committee,
-    rounds: @rounds,
-    orders: @orders,
+    rounds: if book is some(real) { real.close + rounds_to_give_up } else { @rounds else 11 },
+    orders: if book is none { @orders else 12 } else { 0 },
     delay: @delay,
     timeout: @timeout,
     slow: @slow.map(name => slow_bank(committee, name)),
     dishonest: List.filled_by(dishonest, index => @banks - dishonest + index),
     tactics: if @tactics.is_empty() { Tactic.all } else { @tactics },
     seed: @seed,
+    book,
   }
+}
+
+fn Options.real_book(self, committee: Committee) -> RealBook? {
+  file = @book else {
+    if @close is not none { fail cli.invalid("bondbook", "--close needs --book") }
+    return none
+  }
+
+  if @rounds is not none {
+    fail cli.invalid("bondbook", "--rounds can't go with --book")
+  }
+
+  if @orders is not none {
+    fail cli.invalid("bondbook", "--orders can't go with --book")
+  }
+
+  contents = io.read(file.path()) catch e { fail cli.invalid("bondbook", "--book: {e}") }
+  lines = read_lines(contents, committee) catch e {
+    fail cli.invalid("bondbook", "--book: line {e.line}: {e.problem.message}")
+  }
+
+  highest: Int = lines.map(line => line.round).max() else 0
+  RealBook { lines, close: if @close is some(round) { round } else { highest + rounds_to_close } }
 }
 
 fn slow_bank(committee: Committee, name: Str) -> BankId {

@@ -1,19 +1,19 @@
 // What the command prints about a run.
 import unicode
 import ./anchors { votes }
-import ./audit { Violation }
 import ./bank { Bank }
 import ./batch { Millions }
 import ./book { Book }
 import ./committee { Slot, bank_name }
 import ./drawing { draw_graph, legend }
+import ./instruction { Instruction }
 import ./ledger { Ledger }
-import ./simulation { Outcome, Setup }
+import ./register { Register }
+import ./simulation { Outcome, RealBook, Setup, Verdict }
 
-pub fn describe(setup: Setup, outcome: Outcome, issue: Millions, violation: Violation?) -> Text {
+pub fn describe(setup: Setup, outcome: Outcome, issue: Millions, verdict: Verdict) -> Text {
   longest = furthest_ahead(outcome.honest)
   name = bank_name(longest.id)
-  book = Book(longest.ledger.bids(), issue)
 
   var text = heading(setup)
   text += "\nGRAPH, as bank {name} holds it\n{draw_graph(longest.ledger)}{legend}\n"
@@ -22,9 +22,13 @@ pub fn describe(setup: Setup, outcome: Outcome, issue: Millions, violation: Viol
   text += "\nSEQUENCE of bank {name}, with a line for each committed anchor\n"
   text += sequence_lines(longest.ledger)
   text += "\nBOOK of bank {name}, for an issue of {issue}m\n"
-  text += book_table(book) + missing_orders(setup, outcome, book)
+  text += match setup.book {
+    some(real) => real_book(real, longest.ledger, issue)
+    none => made_up_book(setup, outcome, Book(longest.ledger.bids(), issue))
+  }
+
   text += "\nAGREEMENT, after {outcome.messages_sent.with_noun("message", "messages")}\n"
-  text + bank_table(outcome.honest) + verdict(violation)
+  text + bank_table(outcome.honest) + verdict_text(verdict)
 }
 
 fn furthest_ahead(banks: [Bank]) -> read Bank {
@@ -56,13 +60,19 @@ fn heading(setup: Setup) -> Text {
 fn anchor_table(setup: Setup, banks: [Bank], shown: Ledger) -> Text {
   titles: List<Text> = ["anchor", "votes"]
   var rows: List<List<Text>> = [titles + banks.map(bank => bank_name(bank.id))]
-  for round in 2..=setup.rounds by 2 {
+  for round in 2..=last_round(setup, banks) by 2 {
     anchor = setup.committee.anchor(round)
     start: List<Text> = [anchor.name(), "{votes(shown.graph, round)}"]
     rows.push(start + banks.map(bank => fate(bank.ledger, anchor)))
   }
 
   unicode.format_table(rows, [:left, :right])
+}
+
+// A real book seldom takes all the rounds that it may.
+fn last_round(setup: Setup, banks: [Bank]) -> Int {
+  if setup.book is none { return setup.rounds }
+  banks.filter_map(bank => bank.ledger.graph.last_round()).max() else 0
 }
 
 fn fate(ledger: Ledger, anchor: Slot) -> Text {
@@ -85,8 +95,37 @@ fn sequence_lines(ledger: Ledger) -> Text {
 
 fn percent(basis_points: u16) -> Text { "{basis_points / 100}.{(basis_points % 100).zero_pad(2)}%" }
 
-fn book_table(book: Book) -> Text {
-  clearing_yield = book.clearing_yield() else return "No order is in the sequence.\n"
+fn made_up_book(setup: Setup, outcome: Outcome, book: Book) -> Text {
+  (book_table(book) else "No order is in the sequence.\n") + missing_orders(setup, outcome, book)
+}
+
+fn real_book(real: RealBook, ledger: Ledger, issue: Millions) -> Text {
+  register = ledger.register(real.close)
+  var text = match ledger.closing_anchor(real.close) {
+    some(anchor) =>
+      "Closed with {anchor.name()}, the first committed anchor of round {real.close} or later.\n"
+    none =>
+      "Still open, with no committed anchor of round {real.close} or later. Nothing is final.\n"
+  }
+
+  text += book_table(Book(register.bids(), issue)) else "No order is live.\n"
+  text
+    + "\nINSTRUCTIONS, with the batch of each one's first copy\n{instruction_table(real, register)}"
+}
+
+fn instruction_table(real: RealBook, register: Register) -> Text {
+  var rows: List<List<Text>> = [["line", "order", "investor", "status", "batch"]]
+  for given in real.lines {
+    Instruction { line, order, investor, .. } = given.instruction
+    batch = register.first_batch(line)?.name() else "-"
+    rows.push(["{line}", order, investor, register.status(line).name, batch])
+  }
+
+  unicode.format_table(rows, [:right])
+}
+
+fn book_table(book: Book) -> Text? {
+  clearing_yield = try book.clearing_yield()
   var rows: List<List<Text>> = [["yield", "order", "batch", "investor", "bid", "allotted"]]
   for index, bid in book.bids {
     share = book.allotted[index]
@@ -135,15 +174,16 @@ fn bank_table(banks: [Bank]) -> Text {
   unicode.format_table(rows, [:left, :right, :right, :right, :right])
 }
 
-fn verdict(violation: Violation?) -> Text {
-  match violation {
-    none => """
+fn verdict_text(verdict: Verdict) -> Text {
+  match verdict {
+    :agreed => """
       OK: each honest bank's sequence is a prefix of the longest,
       and has each batch at most once, after all its ancestors.
       """
-    some(:split(bank, longest, index)) => "BROKEN: banks {bank_name(bank)} and {bank_name(longest)} have different batches at #{index + 1}."
-    some(:repeated(bank, slot)) => "BROKEN: bank {bank_name(bank)} ordered {slot.name()} twice."
-    some(:ahead_of_parent(bank, slot)) =>
+    :broken(:split(bank, longest, index)) => "BROKEN: banks {bank_name(bank)} and {bank_name(longest)} have different batches at #{index + 1}."
+    :broken(:repeated(bank, slot)) => "BROKEN: bank {bank_name(bank)} ordered {slot.name()} twice."
+    :broken(:ahead_of_parent(bank, slot)) =>
       "BROKEN: bank {bank_name(bank)} ordered {slot.name()} ahead of one of its parents."
+    :not_closed(banks) => "NOT CLOSED: the book is still open at {banks.map(bank_name).join(", ")}."
   }
 }

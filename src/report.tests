@@ -36,7 +36,7 @@ fn print_run(seed: Int) -> Printed {
 
   outcome = run(setup)
   issue = Millions(1 + rng.below(900))
-  Printed { setup, outcome, issue, text: describe(setup, outcome, issue, outcome.violation()) }
+  Printed { setup, outcome, issue, text: describe(setup, outcome, issue, outcome.verdict(setup)) }
 }
 
 // The lines of a section, beginning with its title.
@@ -325,8 +325,8 @@ test "those runs lead to everything that a report can say" {
 expect [0, 5, 410, 1000, 65_535].map(points => percent(u16(points))).join(" ")
   == "0.00% 0.05% 4.10% 10.00% 655.35%"
 
-test verdict {
-  :split(0, 2, 4)                       => "BROKEN: banks A and C have different batches at #5."
-  :repeated(1, slot_named("C3"))        => "BROKEN: bank B ordered C3 twice."
-  :ahead_of_parent(1, slot_named("C3")) => "BROKEN: bank B ordered C3 ahead of one of its parents."
+test verdict_text {
+  :broken(:split(0, 2, 4))                       => "BROKEN: banks A and C have different batches at #5."
+  :broken(:repeated(1, slot_named("C3")))        => "BROKEN: bank B ordered C3 twice."
+  :broken(:ahead_of_parent(1, slot_named("C3"))) => "BROKEN: bank B ordered C3 ahead of one of its parents."
 }

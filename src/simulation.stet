@@ -5,7 +5,7 @@ import ./bank { Bank }
 import ./batch { Order }
 import ./book_file { Line }
 import ./cheat { Cheat, Tactic }
-import ./committee { BankId, Committee, RoundCount, Slot }
+import ./committee { BankId, Committee, Slot }
 import ./guarantees { agree, honest_banks_agree }
 import ./instruction { SignedInstruction }
 import ./investors { hand_out, plan_orders }
@@ -22,7 +22,7 @@ pub data RealBook { lines: List<Line>, close: Int }
 
 pub data Setup {
   committee: Committee,
-  rounds: RoundCount,
+  rounds: Int,  // the last in which a bank publishes
   orders: u32,
   delay: Milliseconds,
   timeout: Milliseconds,
@@ -51,6 +51,21 @@ pub fn Outcome.violation(self) -> Violation? {
     bank: bank.id,
     batches: bank.ledger.ordered_batches(),
   }))
+}
+
+pub type Verdict = agreed | broken(Violation) | not_closed(List<BankId>)
+
+pub fn Outcome.verdict(self, setup: Setup) -> Verdict {
+  if @violation() is some(violation) { return :broken(violation) }
+
+  book = setup.book else return :agreed
+  open = @honest.filter_map(bank => if bank.ledger.has_closed(book.close) {
+    none
+  } else {
+    some(bank.id)
+  })
+
+  if open.is_empty() { :agreed } else { :not_closed(open) }
 }
 
 fn new_node(setup: Setup, id: BankId, instructions: Map<Int, List<SignedInstruction>>) -> Node {

@@ -201,3 +201,12 @@ test "an anchor that's only reached closes the book, and one that's skipped does
 
   expect reached and skipped
 }
+
+test "one honest bank that hasn't closed is enough for that verdict" {
+  // This run ends with C at the anchor of round 6, and A and B behind it.
+  setup = Setup { ..patient_setup(162), rounds: 7, orders: 12, timeout: 150, dishonest: [3] }
+  outcome = run(setup)
+  expect outcome.verdict(Setup { ..setup, book: RealBook { lines: [], close: 2 } }) == :agreed
+  expect outcome.verdict(Setup { ..setup, book: RealBook { lines: [], close: 3 } })
+    == :not_closed([0, 1])
+}
