@@ -115,3 +115,7 @@ pub fn Book.clearing_yield(self) -> u16? {
 
   @bids[try @allotted.find_last_where(share => share > 0)].order.yield_basis_points
 }
+
+pub fn format_yield(basis_points: u16) -> Text {
+  "{basis_points / 100}.{(basis_points % 100).zero_pad(2)}"
+}

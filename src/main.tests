@@ -111,7 +111,10 @@ fn expect_refusal(result: CommandResult, exit_code: Int, reason: Str) {
 
 test "options that need a book, or can't go with one, are refused" with scenarios {
   with_tool(() => {
-    for option in ["--close 5"] { expect_refusal(run_command(option), 2, "needs --book") }
+    for option in ["--close 5", "--allotments"] {
+      expect_refusal(run_command(option), 2, "needs --book")
+    }
+
     expect_refusal(run_book("--rounds 11", one_order), 2, "--rounds can't go")
     expect_refusal(run_book("--orders 12", one_order), 2, "--orders can't go")
     expect_refusal(run_book("--close 0", one_order), 2, "--close")
@@ -176,4 +179,66 @@ test "a book that stalls exits with 3, and one that splits with 1" with scenario
     split = run_book("--dishonest 2 --tactic equivocate", one_order)
     expect split.exit_code == 1 and split.stdout.contains("\nBROKEN: ")
   })
+}
+
+test "banks give up 100 rounds after the close" with scenarios {
+  with_tool(() => {
+    result = run_book("--dishonest 3 --tactic snub --close 5", one_order)
+    expect result.exit_code == 3
+    expect result.stdout.contains(" A105 ") and not result.stdout.contains("A106")
+  })
+}
+
+test "a book that stalls or splits has no allotments, and its verdict is an error" with scenarios {
+  with_tool(() => {
+    options = "--allotments --dishonest 2 --tactic"
+    expect_refusal(run_book("{options} silent", one_order), 3, "NOT CLOSED")
+    expect_refusal(run_book("{options} equivocate", one_order), 1, "BROKEN")
+  })
+}
+
+fn expect_allotments(options: Str, body: Str, rows: [Str]) {
+  stdout = "line,order,investor,status,allotted,yield\n" + rows.map(row => "{row}\n").join("")
+  expect run_book("--allotments {options}", body) == CommandResult { stdout }
+}
+
+test "allotments are at the clearing yield, and quoted only where needed" with scenarios {
+  body = """
+    1,A D,X1,Elm Assurance,65,4.15
+    1,B C,X2,Birch Life,50,4.1
+    2,A B C D,X3,"Fir, Gorse & Co",40,4.20
+    """
+  with_tool(() => {
+    expect_allotments("--issue 100", "", [])
+    expect_allotments("--issue 100", body, [
+      "2,X1,Elm Assurance,live,50,4.15",
+      "3,X2,Birch Life,live,50,4.15",
+      `4,X3,"Fir, Gorse & Co",live,0,`,
+    ])
+  })
+}
+
+test "lines that only a silent bank was given are missed, but not a slow bank's" with scenarios {
+  body = """
+    1,A D,X1,Elm Assurance,65,4.15
+    1,D,X2,Birch Life,50,4.10
+    3,D,X1,Elm Assurance,0,
+    6,A,X3,Elm Assurance,10,4.30
+    """
+  with_tool(() => expect_allotments("--tactic silent --slow A", body, [
+    "2,X1,Elm Assurance,live,65,4.30",
+    "3,X2,Birch Life,missed,0,",
+    "4,X1,Elm Assurance,missed,0,",
+    "5,X3,Elm Assurance,live,10,4.30",
+  ]))
+}
+
+test "an amendment in the closing anchor goes to the back, and a later one is missed"
+    with scenarios {
+  with_tool(() => expect_allotments("--banks 1 --close 3 --issue 100", amended_at_the_close, [
+    "2,X1,Elm Assurance,replaced,0,",
+    "3,X2,Birch Life,live,60,4.10",
+    "4,X1,Elm Assurance,live,40,4.10",
+    "5,X2,Birch Life,missed,0,",
+  ]))
 }

@@ -25,6 +25,7 @@ pub data Options {
   seed: Int = 1,  // the same seed repeats the same run
   book: cli.File? = none,  // a CSV file of instructions, in place of made-up orders
   close: RoundCount? = none,  // the round from which that book closes (default: its highest + 20)
+  allotments: Bool = false,  // print that book's result as CSV, in place of the report
 }
 
 pub Options is cli.Cli {
@@ -62,6 +63,7 @@ pub fn Options.setup(self) -> Setup {
 fn Options.real_book(self, committee: Committee) -> RealBook? {
   file = @book else {
     if @close is not none { fail cli.invalid("bondbook", "--close needs --book") }
+    if @allotments { fail cli.invalid("bondbook", "--allotments needs --book") }
     return none
   }
 

@@ -47,6 +47,10 @@ pub fn Register.status(self, line: Int) -> Status {
   if instruction.terms is none { :withdrawn } else { :live }
 }
 
+pub fn Register.instruction_of(self, bid: Bid) -> read Instruction {
+  @entries[bid.position - 1].instruction
+}
+
 // The live instructions, each under its own number.
 pub fn Register.bids(self) -> List<Bid> {
   var bids = List<Bid>()

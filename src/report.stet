@@ -3,7 +3,7 @@ import unicode
 import ./anchors { votes }
 import ./bank { Bank }
 import ./batch { Millions }
-import ./book { Book }
+import ./book { Book, format_yield }
 import ./committee { Slot, bank_name }
 import ./drawing { draw_graph, legend }
 import ./instruction { Instruction }
@@ -93,7 +93,7 @@ fn sequence_lines(ledger: Ledger) -> Text {
   text
 }
 
-fn percent(basis_points: u16) -> Text { "{basis_points / 100}.{(basis_points % 100).zero_pad(2)}%" }
+fn percent(basis_points: u16) -> Text { "{format_yield(basis_points)}%" }
 
 fn made_up_book(setup: Setup, outcome: Outcome, book: Book) -> Text {
   (book_table(book) else "No order is in the sequence.\n") + missing_orders(setup, outcome, book)
@@ -174,7 +174,7 @@ fn bank_table(banks: [Bank]) -> Text {
   unicode.format_table(rows, [:left, :right, :right, :right, :right])
 }
 
-fn verdict_text(verdict: Verdict) -> Text {
+pub fn verdict_text(verdict: Verdict) -> Text {
   match verdict {
     :agreed => """
       OK: each honest bank's sequence is a prefix of the longest,

@@ -1,0 +1,90 @@
+// The rules of a real book are written out again here, so that a slip in the code isn't repeated.
+// This model ignores signatures, and counts only what it finds in the file.
+import random
+import ./cheat { Tactic }
+import ./committee { Committee }
+import ./helpers { patient_setup, random_lines }
+import ./simulation { Setup, run }
+
+// The instructions that were ordered by the close, in the order of their first copies.
+fn ordered_by_close(real: RealBook, ledger: Ledger) -> List<Instruction> {
+  var ordered = List<Instruction>()
+  for slot in ledger.sequence.slots {
+    for signed in ledger.graph.batch(slot).instructions {
+      carried = signed.instruction.value
+      if real.lines.any(line => line.instruction == carried) { ordered.push_unique(carried) }
+    }
+
+    if slot.round >= real.close and ledger.committed.has(slot) { break }
+  }
+
+  ordered
+}
+
+fn status_of(given: Instruction, ordered: [Instruction]) -> Text {
+  if not ordered.has(given) { return "missed" }
+  if ordered.any(other => other.order == given.order and other.line > given.line) {
+    return "replaced"
+  }
+
+  if given.terms is none { "withdrawn" } else { "live" }
+}
+
+fn expected_csv(real: RealBook, ledger: Ledger, issue: Int) -> Text {
+  ordered = ordered_by_close(real, ledger)
+  var shares = Map<Int, Int>(), left = issue, clearing = ""
+  for (points, percentage) in [(400, "4.00"), (405, "4.05"), (410, "4.10")] {
+    for given in ordered {
+      terms = given.terms else continue
+      if left == 0 or terms.yield_basis_points != points { continue }
+      if status_of(given, ordered) != "live" { continue }
+      shares[given.line] = min(left, terms.amount)
+      left -= shares[given.line]
+      clearing = percentage
+    }
+  }
+
+  var text = "line,order,investor,status,allotted,yield\n"
+  for given in real.lines.map(line => line.instruction) {
+    text += "{given.line},{given.order},{given.investor},{status_of(given, ordered)},"
+    text += if shares.get(given.line) is some(share) { "{share},{clearing}\n" } else { "0,\n" }
+  }
+
+  text
+}
+
+// The close often comes before the last instructions. Returns the CSV.
+fn check_run(seed: Int) -> Text {
+  var rng = random.new(seed)
+  size = rng.choice([1, 3, 4, 4, 4, 7]) else panic("there's a choice")
+  banks = List.filled_by(size, bank => bank)
+  real = RealBook { lines: random_lines(Committee { size }, seed), close: 1 + rng.below(18) }
+  setup = Setup {
+    ..patient_setup(seed),
+    committee: Committee { size },
+    rounds: real.close + 100,
+    orders: 0,
+    timeout: u32(rng.below(200)),
+    slow: rng.sample(banks, rng.below(2)),
+    dishonest: rng.sample(banks, (size - 1) / 3),
+    tactics: rng.sample(Tactic.all, 1 + rng.below(3)),
+    book: real,
+  }
+
+  outcome = run(setup)
+  expect outcome.verdict(setup) == :agreed
+
+  issue = Millions(1 + rng.below(300))
+  expected = expected_csv(real, outcome.honest[0].ledger, issue)
+  for bank in outcome.honest { expect allotments_csv(real, bank.ledger, issue) == expected }
+  expected
+}
+
+test "every honest bank's allotments are those of a plain model" (seed: Int) { _ = check_run(seed) }
+
+test "those runs lead to every kind of row" {
+  all = List.filled_by(60, check_run).join("")
+  for ending in ["missed,0,", "replaced,0,", "withdrawn,0,", "live,0,", ",4.00", ",4.10"] {
+    expect all.contains("{ending}\n")
+  }
+}
