@@ -4,6 +4,7 @@ import random
 import ./bank { Bank }
 import ./batch { Batch, Order }
 import ./committee { BankId, Committee, Slot }
+import ./instruction { Instruction, SignedInstruction, Terms }
 import ./messages { Action, Envelope, Event, Message, is_sent }
 import ./signing { Signature, Signed, SigningKey }
 
@@ -13,6 +14,9 @@ pub type Tactic =
   | withhold    // gives its certificate to just one honest bank, and ignores requests
   | snub        // won't vote for an anchor
   | forge       // sends uncertified and malformed batches, and some in other banks' names
+  | replay      // adds instructions that it has seen, both unchanged and with altered terms
+
+pub const default_tactics: List<Tactic> = [:silent, :equivocate, :withhold, :snub, :forge]
 
 // The order that it would like only some of the banks to see.
 const phantom_order = Order { investor: "Phantom Holdings", amount: 50, yield_basis_points: 410 }
@@ -26,7 +30,10 @@ pub type Cheat {
   tactic: Tactic,  // drawn afresh in each round
   rng: random.Rng,
   uncertified: Map<Slot, List<Signed>> = Map(),
-  snubs: List<Batch> = [],  // batches that are waiting for a quorum without the anchor
+  snubs: List<Batch> = [],             // batches that are waiting for a quorum without the anchor
+  seen: List<SignedInstruction> = [],  // each genuine one, in the order that it saw them
+  seen_lines: Set<Int> = Set(),
+  replayed: Size = 0,  // how many of `seen` it has replayed
   actions: List<Action> = [],
 }
   claim @follower.id == @key.owner
@@ -74,6 +81,10 @@ pub fn Cheat.handle(edit self, event: Event) -> List<Action> {
     }
   }
 
+  if event is :receive(Envelope { message: :proposal(signed) | :certificate(signed), .. }) {
+    @see(signed.batch.value)
+  }
+
   match event {
     // It signs anything, so its accomplices can count on it for both their stories.
     :receive(Envelope { from, message: :proposal(signed) }) =>
@@ -109,6 +120,7 @@ fn Cheat.tamper_with(edit self, action: Action) {
 fn Cheat.propose(edit self, batch: Batch) {
   claim every signature: Signature { not @has_gained(old self, signature) }
 
+  @see(batch)
   @tactic = @tactics[@rng.below(@tactics.size)]
 
   // After a silent round, the quorum that a snub is waiting for may never come.
@@ -123,6 +135,7 @@ fn Cheat.propose(edit self, batch: Batch) {
       @forge(batch)
       @offer_to_all(batch)
     }
+    :replay => @offer_to_all(Batch { ..batch, instructions: batch.instructions + @next_replays() })
   }
 }
 
@@ -147,6 +160,41 @@ fn Cheat.forge(edit self, batch: Batch) {
   @send_to_all(:certificate(@sign(fake)))
   @send_to_all(:proposal(@sign(Batch { ..fake, slot: Slot { ..fake.slot, author: victim } })))
   @send_to_all(:proposal(@sign(Batch { ..fake, parents: Set.of([fake.slot]) })))
+}
+
+fn Cheat.see(edit self, batch: Batch) {
+  for signed in batch.instructions {
+    if signed.is_genuine() and @seen_lines.add(signed.instruction.line) { @seen.push(signed) }
+  }
+}
+
+// All that it hasn't replayed yet, and a stale one. Replaying everything every time would take
+// memory in step with the rounds times the instructions.
+fn Cheat.next_replays(edit self) -> List<SignedInstruction> {
+  var chosen = copy @seen[@replayed..]
+  if @replayed > 0 { chosen.push(@seen[@rng.below(@replayed)]) }
+  @replayed = @seen.size
+  chosen.flat_map(signed => [with_altered_terms(signed, edit @rng), signed])
+}
+
+// It can't sign for the investor, so it keeps the signature that it saw.
+fn with_altered_terms(signed: SignedInstruction, edit rng: random.Rng) -> SignedInstruction {
+  terms = match signed.instruction.terms {
+    none => Terms {
+      amount: phantom_order.amount,
+      yield_basis_points: phantom_order.yield_basis_points,
+    }
+    some(given) if given.yield_basis_points > 0 and rng.below(2) == 0 => Terms {
+      ..given,
+      yield_basis_points: given.yield_basis_points / 2,
+    }
+    some(given) => Terms { ..given, amount: if given.amount == 1 { 2 } else { given.amount / 2 } }
+  }
+
+  SignedInstruction {
+    ..signed,
+    instruction: Frozen.of(Instruction { ..signed.instruction.value, terms }),
+  }
 }
 
 fn Cheat.offer_snubs(edit self) {
@@ -197,7 +245,7 @@ fn Cheat.publish(edit self, certificate: Signed) {
   chosen = match @tactic {
     :equivocate => certificate.signers
     :withhold => Set.of([@draw_honest_bank()])
-    :silent | :snub | :forge => return @send_to_all(message)
+    :silent | :snub | :forge | :replay => return @send_to_all(message)
   }
 
   // Its accomplices always get a copy, since a silent one can't ask, and would be stuck without it.

@@ -1,6 +1,8 @@
 // Each tactic has to show in what the honest banks see, or the other tests would prove little.
 import ./anchors { votes }
-import ./helpers { patient_setup }
+import ./helpers { batch_of, certificate_of, four_banks, patient_setup, random_lines, signed_by }
+import ./instruction { sign }
+import ./investors { hand_out }
 import ./network { Delivery }
 import ./nodes { Node }
 import ./signing { issue_key }
@@ -76,8 +78,9 @@ fn transcribe(seed: Int, size: CheatedSize, tactics: [Tactic]) -> Transcript {
   var rng = random.new(seed)
   banks = List.filled_by(size, id => id)
   dishonest = rng.sample(banks, (size - 1) / 3)
+  given = hand_out(Committee { size }, random_lines(Committee { size }, seed))
   var nodes = banks.map(id => {
-    bank = Bank(Committee { size }, issue_key(id), last_round)
+    bank = Bank(Committee { size }, issue_key(id), last_round, given[id])
     if not dishonest.has(id) { return Node.honest(bank) }
     Node.dishonest(Cheat(issue_key(id), bank, dishonest, tactics, random.stream(seed, id)))
   })
@@ -170,6 +173,46 @@ test "each tactic does to the honest banks what the README says" (seed: Int, siz
           == each_in_each_round
         expect proposals.count(told => told.batch.slot.author != cheat) == each_in_each_round
       }
+      :replay => for told in proposals {
+        // Each line that it carries is there both as it was given and with other terms.
+        carried = told.batch.instructions.map(signed => signed.instruction.value)
+        for line in random_lines(committee, seed) {
+          given = line.instruction
+          expect carried.has(given)
+            == carried.any(other => other.line == given.line and other.terms != given.terms)
+          if line.banks.has(cheat) and line.round == told.batch.slot.round {
+            expect carried.has(given)
+          }
+        }
+      }
     }
+  }
+}
+
+// Takes D from one round to the next, and returns the instructions in its new batch.
+fn Cheat.carries_after(edit self, round: [Str]) -> List<SignedInstruction> {
+  actions =
+    round.flat_map(names => @handle(delivery_of(0, 3, :certificate(certificate_of(names))).event))
+  :send(_, :proposal(signed)) = actions[0] else panic("it should propose")
+  signed.batch.instructions
+}
+
+test "what a cheat sees in a proposal or a certificate is replayed, and again when it's stale" (
+  given: Instruction,
+) {
+  follower = Bank(four_banks, issue_key(3), last_round)
+  var cheat = Cheat(issue_key(3), follower, [3], [:replay], random.new(each(0..4)))
+  _ = cheat.handle(:start)
+
+  // This batch never gets into its graph.
+  shown = Frozen.of(signed_by([0], Batch { ..batch_of("A1"), instructions: [sign(given)] }))
+  _ = cheat.handle(
+    delivery_of(0, 3, each(Message.proposal(shown), Message.certificate(shown))).event
+  )
+
+  for round in [["A1", "B1", "C1"], ["A2 A1 B1 C1", "B2 A1 B1 C1", "C2 A1 B1 C1"]] {
+    [altered, unchanged] = cheat.carries_after(round) else panic("there should be two")
+    expect unchanged == sign(given) and not altered.is_genuine()
+    expect Instruction { ..altered.instruction.value, terms: given.terms } == given
   }
 }

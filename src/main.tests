@@ -111,7 +111,7 @@ fn expect_refusal(result: CommandResult, exit_code: Int, reason: Str) {
 
 test "options that need a book, or can't go with one, are refused" with scenarios {
   with_tool(() => {
-    for option in ["--close 5", "--allotments"] {
+    for option in ["--close 5", "--allotments", "--tactic replay"] {
       expect_refusal(run_command(option), 2, "needs --book")
     }
 
@@ -241,4 +241,40 @@ test "an amendment in the closing anchor goes to the back, and a later one is mi
     "4,X1,Elm Assurance,live,40,4.10",
     "5,X2,Birch Life,missed,0,",
   ]))
+}
+
+test "replays don't undo an amendment, a withdrawal or a revival" with scenarios {
+  body = """
+    9,A,X1,Elm Assurance,100,4.10
+    1,B D,X1,Elm Assurance,30,4.20
+    1,A D,X2,Birch Life,80,4.05
+    4,C,X2,Birch Life,0,
+    2,C,X3,Cedar Capital,20,4
+    3,C,X3,Cedar Capital,0,
+    5,B,X3,Cedar Capital,25,4.25
+    """
+  with_tool(() => expect_allotments("--tactic replay", body, [
+    "2,X1,Elm Assurance,replaced,0,",
+    "3,X1,Elm Assurance,live,30,4.25",
+    "4,X2,Birch Life,replaced,0,",
+    "5,X2,Birch Life,withdrawn,0,",
+    "6,X3,Cedar Capital,replaced,0,",
+    "7,X3,Cedar Capital,replaced,0,",
+    "8,X3,Cedar Capital,live,25,4.25",
+  ]))
+}
+
+test "a spreadsheet's file is allotted despite two cheats" with scenarios {
+  with_tool(() => {
+    file = "\u{feff}{book_header}1,A F G,X1,Hazel Savings,45,5\n\n2,E G,X2,Ivy Endowment,45,4.5\n"
+    write_file("book.csv", file.replace("\n", "\r\n"))
+    options = "--banks 7 --dishonest 2 --tactic equivocate --tactic replay --seed 5 --issue 60"
+    stdout = """
+      line,order,investor,status,allotted,yield
+      2,X1,Hazel Savings,live,15,5.00
+      4,X2,Ivy Endowment,live,45,5.00
+
+      """
+    expect run_command("--book book.csv --allotments {options}") == CommandResult { stdout }
+  })
 }

@@ -3,7 +3,7 @@ import cli
 import io
 import ./batch { Millions }
 import ./book_file { read_lines }
-import ./cheat { Tactic }
+import ./cheat { Tactic, default_tactics }
 import ./committee { BankCount, BankId, Committee, RoundCount, bank_name }
 import ./network { Milliseconds }
 import ./simulation { RealBook, Setup }
@@ -16,7 +16,7 @@ pub data Options {
   banks: BankCount = 4,  // how many banks share the book
   rounds: RoundCount? = none,  // how many batches each publishes (default: 11)
   dishonest: u16?,  // how many of the last banks cheat (default: 1, or 0 with under 4 banks)
-  tactics: List<Tactic>,  // what they choose from in each round (default: all)
+  tactics: List<Tactic>,  // what they choose from in each round (default: all but replay)
   delay: Milliseconds = 50,  // the longest that a message usually takes
   timeout: Milliseconds = 150,  // how long a bank waits for an anchor or its votes
   slow: List<Text>,  // a bank whose messages take five times as long
@@ -54,7 +54,7 @@ pub fn Options.setup(self) -> Setup {
     timeout: @timeout,
     slow: @slow.map(name => slow_bank(committee, name)),
     dishonest: List.filled_by(dishonest, index => @banks - dishonest + index),
-    tactics: if @tactics.is_empty() { Tactic.all } else { @tactics },
+    tactics: if @tactics.is_empty() { default_tactics } else { @tactics },
     seed: @seed,
     book,
   }
@@ -64,6 +64,7 @@ fn Options.real_book(self, committee: Committee) -> RealBook? {
   file = @book else {
     if @close is not none { fail cli.invalid("bondbook", "--close needs --book") }
     if @allotments { fail cli.invalid("bondbook", "--allotments needs --book") }
+    if @tactics.has(:replay) { fail cli.invalid("bondbook", "--tactic replay needs --book") }
     return none
   }
 

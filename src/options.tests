@@ -28,5 +28,5 @@ test "by default the last bank cheats, unless it would be a third of them" {
   banks = each(1..=8)
   setup = Options { banks: BankCount(banks), dishonest: none, tactics: [], slow: [] }.setup()
   expect setup.dishonest == if banks < 4 { [] } else { [banks - 1] }
-  expect setup.tactics == Tactic.all
+  expect setup.tactics == [:silent, :equivocate, :withhold, :snub, :forge]
 }

@@ -4,7 +4,7 @@ import ./audit { Record, Violation, find_violation, is_consistent }
 import ./bank { Bank }
 import ./batch { Order }
 import ./book_file { Line }
-import ./cheat { Cheat, Tactic }
+import ./cheat { Cheat, Tactic, default_tactics }
 import ./committee { BankId, Committee, Slot }
 import ./guarantees { agree, honest_banks_agree }
 import ./instruction { SignedInstruction }
@@ -28,7 +28,7 @@ pub data Setup {
   timeout: Milliseconds,
   slow: List<BankId> = [],
   dishonest: List<BankId> = [],
-  tactics: List<Tactic> = Tactic.all,
+  tactics: List<Tactic> = default_tactics,
   seed: Int,
   book: RealBook? = none,
 }

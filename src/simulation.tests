@@ -101,7 +101,7 @@ test "the hostile runs include banks that are behind, and banks that differ on a
 
   // Only about one run in a hundred ends with one of these banks behind.
   for seed in 0..600 {
-    outcome = run(hostile_setup(seed, 4, 20, Tactic.all))
+    outcome = run(hostile_setup(seed, 4, 20, default_tactics))
     expect outcome.violation() is none
 
     (a, b) = (outcome.honest[0].ledger, outcome.honest[1].ledger)
