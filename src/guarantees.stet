@@ -3,6 +3,7 @@
 import ./anchors {
   anchor_reaches, commits_are_shared, commits_behind, later_anchors_commit_a_supported_one,
   history_is_held, holds_anchor, in_history, previous_anchor, supported, supported_anchor_is_held,
+  votes_are_kept,
 }
 import ./bank { Bank }
 import ./batch { Millions, begins_with }
@@ -12,6 +13,7 @@ import ./graph { Graph }
 import ./ledger { Ledger }
 import ./nodes { Nodes, genuine_is_unforged, ledger_is_unforged }
 import ./notary { Notary, one_batch_for_each_slot, under_a_third_dishonest, unforged }
+import ./register { same_batches_carry_the_same }
 import ./sequence {
   anchor_is_last, committed_order_is_prefix, is_causal, order_is_causal, order_is_history,
   order_is_shared, order_through,
@@ -206,4 +208,45 @@ pub proof fn banks_commit_the_same_anchors(a: Ledger, b: Ledger, anchor: Slot) {
   later_anchors_commit_a_supported_one(a.graph, b.graph, last, b.sequence.last_anchor)
   commits_are_shared(a.graph, b.graph, last)
   commits_behind(b.graph, b.sequence.last_anchor, last)
+}
+
+// Honest banks that close do so with the same anchor, and have the same book.
+pub proof fn there_is_one_closed_book(a: Ledger, b: Ledger, close: Int, issue: Millions) {
+  require agree(a, b), close >= 1, a.has_closed(close), b.has_closed(close)
+  claim a.closing_anchor(close) == b.closing_anchor(close)
+  claim if a.register(close) returns mine and b.register(close) returns theirs {
+    identical(mine, theirs) and Book(mine.bids(), issue) == Book(theirs.bids(), issue)
+  }
+
+  closing_anchor_is_shared(a, b, close)
+  closing_anchor_is_shared(b, a, close)
+  sequences_agree(a, b)
+  same_batches_carry_the_same(a.counted_batches(close), b.counted_batches(close))
+}
+
+proof fn closing_anchor_is_shared(a: Ledger, b: Ledger, close: Int) {
+  require agree(a, b), close >= 1, a.has_closed(close), b.has_closed(close)
+  claim if a.sequence.last_anchor <= b.sequence.last_anchor {
+    a.closing_anchor(close) == b.closing_anchor(close)
+  }
+
+  if a.sequence.last_anchor > b.sequence.last_anchor { return }
+  prove every anchor: Slot {
+    if anchor.round <= a.sequence.last_anchor { a.committed.has(anchor) == b.committed.has(anchor) }
+  } by {
+    banks_commit_the_same_anchors(a, b, anchor)
+  }
+}
+
+// No event does more than extend a bank's graph, so its closed book never changes, however many
+// banks are dishonest.
+pub proof fn closed_book_is_final(earlier: Ledger, later: Ledger, close: Int, issue: Millions) {
+  require later.graph.extends(earlier.graph), close >= 1, earlier.has_closed(close)
+  claim later.has_closed(close) and later.closing_anchor(close) == earlier.closing_anchor(close)
+  claim if earlier.register(close) returns first and later.register(close) returns now {
+    identical(first, now) and Book(first.bids(), issue) == Book(now.bids(), issue)
+  }
+
+  votes_are_kept(earlier.graph, later.graph, earlier.sequence.last_anchor)
+  there_is_one_closed_book(earlier, later, close, issue)
 }

@@ -8,7 +8,7 @@ import ./batch { Batch }
 import ./book { Bid, are_bids_of, bids_in }
 import ./committee { Committee, Slot }
 import ./graph { Graph }
-import ./register { Register, genuine_copies }
+import ./register { Register, first_copies, genuine_copies, signed_in }
 import ./sequence { Sequence, order_is_history, order_through, sequence_survives_growth }
 import ./signing { Signature, Signed }
 
@@ -64,13 +64,28 @@ pub fn Ledger.bids(self) -> List<Bid> {
 
 // A real book closes with the first committed anchor of the round `close` or later.
 pub fn Ledger.closing_anchor(self, close: Int) -> Slot? {
+  claim if result is some(first) { @committed.has(first) and first.round >= close }
+  claim every anchor, _ in @committed {
+    if anchor.round >= close { result is some(first) and first.round <= anchor.round }
+  }
+
   @committed.keys().filter(anchor => anchor.round >= close).min_by(anchor => anchor.round)
 }
 
-pub fn Ledger.has_closed(self, close: Int) -> Bool { @sequence.last_anchor >= close }
+pub fn Ledger.has_closed(self, close: Int) -> Bool {
+  claim if close >= 1 { result == (@closing_anchor(close) is not none) }
+
+  @sequence.last_anchor >= close
+}
 
 // The sequence as far as the closing anchor, or all of it while the book is open.
 pub fn Ledger.counted_batches(self, close: Int) -> List<Frozen<Batch>> {
+  claim result.is_prefix_of(@batches_in_order())
+  claim match @closing_anchor(close) {
+    some(anchor) => @sequence.slots.find(anchor) is some(last) and result.size == last + 1
+    none => result.size == @sequence.slots.size
+  }
+
   batches = @ordered_batches()
   anchor = @closing_anchor(close) else return batches
   at = @sequence.slots.find(anchor) else panic("a committed anchor is in the sequence")
@@ -78,6 +93,8 @@ pub fn Ledger.counted_batches(self, close: Int) -> List<Frozen<Batch>> {
 }
 
 pub fn Ledger.register(self, close: Int) -> Register {
+  claim result.entries == first_copies(signed_in(@counted_batches(close)))
+
   Register(genuine_copies(@counted_batches(close)))
 }
 

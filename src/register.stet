@@ -1,8 +1,8 @@
 // Works out which instructions in a sequence count, and which one stands for each order.
-import ./batch { Batch, Order }
+import ./batch { Batch, Order, begins_with }
 import ./book { Bid }
 import ./committee { Slot }
-import ./instruction { Instruction, Terms }
+import ./instruction { Instruction, SignedInstruction, Terms }
 
 pub type Status = missed | replaced | withdrawn | live
 
@@ -15,8 +15,78 @@ pub type Register {
   places: Map<Int, Int> = Map(),     // each line's index in `entries`
   standing: Map<Text, Int> = Map(),  // each order's latest line
 }
+  claim every at, entry in @entries { @places.get(entry.instruction.line) == at }
+  claim every line, at in @places {
+    @entries.get(at) is some(entry) and entry.instruction.line == line
+  }
+  claim every entry in @entries {
+    @standing.get(entry.instruction.order) is some(latest) and latest >= entry.instruction.line
+  }
+  claim every order, line in @standing {
+    @places.get(line) is some(at)
+      and @entries.get(at) is some(entry)
+      and entry.instruction.order == order
+  }
+
+// No later line for its order was ordered.
+spec fn Register.stands(self, instruction: Instruction) -> Bool {
+  every other in @entries {
+    if other.instruction.order == instruction.order { other.instruction.line <= instruction.line }
+  }
+}
+
+spec fn Register.is_live(self, instruction: Instruction) -> Bool {
+  @stands(instruction) and instruction.terms is not none
+}
+
+// The bid is the live instruction that has its number, on that one's terms.
+spec fn Register.backs(self, bid: Bid) -> Bool {
+  if not (1 <= bid.position <= @entries.size) { return false }
+
+  Carried { batch, instruction } = @entries[bid.position - 1]
+  @is_live(instruction)
+    and bid.batch == batch
+    and bid.order.investor == instruction.investor
+    and instruction.terms
+      == Terms { amount: bid.order.amount, yield_basis_points: bid.order.yield_basis_points }
+}
+
+spec fn has_line(copies: [Carried], line: Int) -> Bool {
+  any carried in copies { carried.instruction.line == line }
+}
+
+pub spec fn first_copies(copies: [Carried]) -> [Carried] {
+  last = copies.last() else return []
+  earlier = copies[..copies.size - 1]
+  first_copies(earlier) + if has_line(earlier, last.instruction.line) { [] } else { [last] }
+}
+
+// Each instruction in the batches, in turn, that's just as its investor signed it.
+pub spec fn signed_in(batches: [Frozen<Batch>]) -> [Carried] {
+  batches.flat_map(batch => signed_among(batch.slot, batch.instructions))
+}
+
+spec fn signed_among(batch: Slot, instructions: [SignedInstruction]) -> [Carried] {
+  instructions
+    .filter(signed => signed.instruction == signed.signature.covers)
+    .map(signed => Carried { batch, instruction: signed.instruction.value })
+}
+
+pub proof fn same_batches_carry_the_same(a: [Frozen<Batch>], b: [Frozen<Batch>]) {
+  require a.size == b.size, begins_with(a, b)
+  claim signed_in(a) == signed_in(b)
+
+  flat_map_same(
+    a,
+    batch => signed_among(batch.slot, batch.instructions),
+    b,
+    batch => signed_among(batch.slot, batch.instructions),
+  )
+}
 
 pub fn genuine_copies(batches: [Frozen<Batch>]) -> List<Carried> {
+  claim result == signed_in(batches)
+
   batches.flat_map(
     batch => batch.instructions
       .filter(signed => signed.is_genuine())
@@ -25,12 +95,27 @@ pub fn genuine_copies(batches: [Frozen<Batch>]) -> List<Carried> {
 }
 
 pub fn Register.new(copies: [Carried]) -> Register {
+  claim result.entries == first_copies(copies)
+  claim every entry in result.entries { copies.has(entry) }
+
   var register = Register {}
-  for carried in copies { register.add(carried) }
+  for at, carried in copies {
+    invariant register.entries == first_copies(copies[..at])
+    invariant every entry in register.entries { copies.has(entry) }
+    invariant every line: Int {
+      has_line(register.entries, line) == has_line(copies[..at], line)
+    }
+
+    register.add(carried)
+  }
+
   register
 }
 
 fn Register.add(edit self, carried: Carried) {
+  claim @entries
+    == old @entries + if has_line(old @entries, carried.instruction.line) { [] } else { [carried] }
+
   Instruction { line, order, .. } = carried.instruction
   if @places.has(line) { return }
 
@@ -42,6 +127,14 @@ fn Register.add(edit self, carried: Carried) {
 pub fn Register.first_batch(self, line: Int) -> Slot? { @entries[try @places.get(line)].batch }
 
 pub fn Register.status(self, line: Int) -> Status {
+  claim (result is :missed) == not has_line(@entries, line)
+  claim every entry in @entries {
+    if entry.instruction.line == line {
+      (result is :replaced) == not @stands(entry.instruction)
+        and (result is :live) == @is_live(entry.instruction)
+    }
+  }
+
   instruction = @entries[@places.get(line) else return :missed].instruction
   if @standing[instruction.order] > line { return :replaced }
   if instruction.terms is none { :withdrawn } else { :live }
@@ -53,8 +146,33 @@ pub fn Register.instruction_of(self, bid: Bid) -> read Instruction {
 
 // The live instructions, each under its own number.
 pub fn Register.bids(self) -> List<Bid> {
+  claim every bid in result { @backs(bid) }
+  claim every at, entry in @entries {
+    if @is_live(entry.instruction) {
+      any bid in result { bid.position == at + 1 }
+    }
+  }
+
+  // No order is in the book twice.
+  claim every j, later in result {
+    every earlier in result[..j] {
+      @instruction_of(earlier).order != @instruction_of(later).order
+    }
+  }
+
   var bids = List<Bid>()
   for at, entry in @entries {
+    invariant every bid in bids { @backs(bid) and bid.position <= at }
+    invariant every j, later in bids {
+      every earlier in bids[..j] { earlier.position < later.position }
+    }
+
+    invariant every done in 0..at {
+      if @is_live(@entries[done].instruction) {
+        any bid in bids { bid.position == done + 1 }
+      }
+    }
+
     Instruction { line, order, investor, terms } = entry.instruction
     if @standing[order] == line and terms is some(Terms { amount, yield_basis_points }) {
       bids.push(Bid {

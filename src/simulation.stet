@@ -56,6 +56,15 @@ pub fn Outcome.violation(self) -> Violation? {
 pub type Verdict = agreed | broken(Violation) | not_closed(List<BankId>)
 
 pub fn Outcome.verdict(self, setup: Setup) -> Verdict {
+  // A split outranks an open book, and a real book is only agreed once every honest bank has
+  // closed.
+  claim (result is :broken(_)) == (@violation() is not none)
+  claim (result is :agreed)
+    == (@violation() is none
+      and if setup.book is some(real) {
+        every bank in @honest { bank.ledger.has_closed(real.close) }
+      })
+
   if @violation() is some(violation) { return :broken(violation) }
 
   book = setup.book else return :agreed

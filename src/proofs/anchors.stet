@@ -62,6 +62,17 @@ pub proof fn history_is_held(graph: Graph, round: Int) {
   }
 }
 
+pub proof fn votes_are_kept(earlier: Graph, graph: Graph, round: Int) {
+  require graph.extends(earlier), supported(earlier, round)
+  claim supported(graph, round)
+
+  prove every child: Slot {
+    every parent: Slot {
+      if earlier.points_to(child, parent) { graph.points_to(child, parent) }
+    }
+  }
+}
+
 pub proof fn votes_only_grow(earlier: Graph, graph: Graph, added: Slot, round: Int) {
   require graph.extends(earlier),
     every slot: Slot {
