@@ -33,6 +33,8 @@ pub type Bank {
   actions: List<Action> = [],
 }
   claim @notary.owner() == @id
+  claim every action in @actions { is_as_given(action, @instructions) }
+  claim every method { identical(@instructions, old @instructions) }
   // No event makes a bank take back an order, change a batch, or forget what it signed.
   claim every method {
     (old @ledger.sequence.slots).is_prefix_of(@ledger.sequence.slots)
@@ -66,6 +68,11 @@ spec fn orders_proposed(actions: [Action]) -> [Order] {
 
 spec fn Bank.unsent_orders(self) -> [Order] { orders_proposed(@actions) + @new_orders }
 
+spec fn is_as_given(action: Action, given: Map<Int, List<SignedInstruction>>) -> Bool {
+  :broadcast(:proposal(signed)) = action else return true
+  signed.batch.instructions == (given.get(signed.batch.slot.round) else [])
+}
+
 // It gets all its instructions at the start, since one event can take it through several rounds.
 pub fn Bank.new(
   committee: Committee,
@@ -94,6 +101,9 @@ pub fn Bank.handle(edit self, event: Event) -> List<Action> {
   // An order that's placed with it waits for its next batch. None is lost, repeated or made up.
   claim orders_proposed(result) + @unsent_orders()
     == (old self).unsent_orders() + if event is :order(order) { [order] } else { [] }
+
+  // Each batch that it proposes has just the instructions that it was given for that round.
+  claim every action in result { is_as_given(action, old @instructions) }
 
   // It moves on as soon as it may, and only a round's own timer ends its wait there.
   claim @round >= @last_round or not may_leave(@ledger.graph, @round, @timed_out)
