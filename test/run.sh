@@ -19,3 +19,10 @@ done
 code=0
 "$PROGRAM" --dishonest 2 --tactic equivocate > out || code=$?
 [ "$code" = 1 ] || { echo "a split book should exit with 1, not $code"; exit 1; }
+
+# Reports without --book mustn't change. This sum is from the program before it had that option.
+sum=$(for seed in $(seq 1 100); do
+  "$PROGRAM" --seed "$seed"
+  "$PROGRAM" --banks 7 --dishonest 2 --slow A --timeout 20 --seed "$seed"
+done | cksum)
+[ "$sum" = "4048615919 735059" ] || { echo "a report without --book has changed"; exit 1; }

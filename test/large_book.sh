@@ -1,0 +1,24 @@
+#!/bin/sh
+# Runs 100,000 orders, each amended once, in a few large batches and then in many rounds.
+set -e
+
+# Only the amendments at 4.00% are filled.
+awk 'BEGIN {
+  print "line,order,investor,status,allotted,yield"
+  for (n = 0; n < 100000; n++) {
+    printf "%d,X%d,Fund %d,replaced,0,\n", 2 * n + 2, n, n
+    printf "%d,X%d,Fund %d,live,%s\n", 2 * n + 3, n, n, n % 100 ? "0," : "2,4.00"
+  }
+}' > expected
+
+for rounds in 5 20000; do
+  awk -v rounds="$rounds" 'BEGIN {
+    print "round,banks,order,investor,amount,yield"
+    for (n = 0; n < 100000; n++) {
+      printf "%d,A D,X%d,Fund %d,9,3\n", 1 + n % rounds, n, n
+      printf "%d,B C,X%d,Fund %d,2,4.%02d\n", rounds - n % rounds, n, n, n % 100
+    }
+  }' > book.csv
+  "$PROGRAM" --book book.csv --allotments --issue 2000 --tactic replay --tactic equivocate > out
+  cmp expected out
+done
