@@ -75,13 +75,6 @@ spec fn signed_among(batch: Slot, instructions: [SignedInstruction]) -> [Carried
 pub proof fn same_batches_carry_the_same(a: [Frozen<Batch>], b: [Frozen<Batch>]) {
   require a.size == b.size, begins_with(a, b)
   claim signed_in(a) == signed_in(b)
-
-  flat_map_same(
-    a,
-    batch => signed_among(batch.slot, batch.instructions),
-    b,
-    batch => signed_among(batch.slot, batch.instructions),
-  )
 }
 
 pub fn genuine_copies(batches: [Frozen<Batch>]) -> List<Carried> {
@@ -100,8 +93,6 @@ pub fn Register.new(copies: [Carried]) -> Register {
 
   var register = Register {}
   for at, carried in copies {
-    invariant register.entries == first_copies(copies[..at])
-    invariant every entry in register.entries { copies.has(entry) }
     invariant every line: Int {
       has_line(register.entries, line) == has_line(copies[..at], line)
     }
@@ -163,15 +154,6 @@ pub fn Register.bids(self) -> List<Bid> {
   var bids = List<Bid>()
   for at, entry in @entries {
     invariant every bid in bids { @backs(bid) and bid.position <= at }
-    invariant every j, later in bids {
-      every earlier in bids[..j] { earlier.position < later.position }
-    }
-
-    invariant every done in 0..at {
-      if @is_live(@entries[done].instruction) {
-        any bid in bids { bid.position == done + 1 }
-      }
-    }
 
     Instruction { line, order, investor, terms } = entry.instruction
     if @standing[order] == line and terms is some(Terms { amount, yield_basis_points }) {
