@@ -7,9 +7,33 @@ Several banks collect orders for one bond issue, and each derives the same book 
     tmp/main --banks 7 --dishonest 2 --slow A
     tmp/main --tactic silent --timeout 20
     tmp/main --dishonest 2 --tactic equivocate    # too many cheats: the book splits
+    tmp/main --book book.csv                      # a desk's own orders
     tmp/main --help
 
-It exits with 0 if the honest banks agree, 1 if they don't, 2 for a wrong option, and 101 if the report can't be written.
+It exits with 0 if the honest banks agree, 1 if they don't, 2 for a wrong option or file, 3 if a real book doesn't close, and 101 if the output can't be written.
+
+## Running a real book
+`--book FILE` replaces the made-up orders with a CSV file of instructions, in UTF-8. It can't go with `--rounds` or `--orders`, and an error names the file's first bad line.
+
+    round,banks,order,investor,amount,yield
+    1,A D,X1,Elm Assurance,65,4.15
+    1,B C,X2,Birch Life,50,4.1
+    3,B,X1,Elm Assurance,70,4.20
+
+Each honest bank that's named carries the instruction in its batch of that round. Amounts are whole millions, and yields are percentages from 0 to 99.99. A later line with the same `order` amends it, for the same investor. Amount 0 withdraws it, and needs no yield.
+
+Investors sign their instructions, so whatever a bank invents or alters counts for nothing. An instruction's first copy in the sequence takes the next number, which the report's BOOK shows under `order`. Of an order's lines that were ordered, the latest in the file stands, and queues under its own number.
+
+The book closes with the first committed anchor of round `--close` or later, which by default is the file's highest round plus 20. Nothing after that anchor counts. The banks go on until every honest one has closed, or for 100 rounds past `--close`. If they give up or stall, the verdict is `NOT CLOSED`, unless they disagree.
+
+The report's INSTRUCTIONS gives each line the first status that fits: `missed` if it wasn't ordered by the close, `replaced` if a later line stands, `withdrawn` or `live`. `--allotments` prints CSV in place of the report, or on exit 1 or 3 just the verdict, to standard error. With `--issue 100`, the file above gives:
+
+    line,order,investor,status,allotted,yield
+    2,X1,Elm Assurance,replaced,0,
+    3,X2,Birch Life,live,50,4.20
+    4,X1,Elm Assurance,live,50,4.20
+
+Names are printed as they were given, so a spreadsheet may take one that starts with `=` for a formula.
 
 ## How the order is found
 Of *n* banks, *f* may be dishonest, where *f* is the largest number under a third of *n*. A quorum is *n − f*.
@@ -49,14 +73,16 @@ A dishonest bank picks a tactic in each round, and `--tactic` narrows its choice
 | `withhold` | gives its certificate to just one honest bank, and ignores requests |
 | `snub` | won't point to an anchor |
 | `forge` | sends uncertified and malformed batches, and some in other banks' names |
+| `replay` | adds instructions that it has seen, both unchanged and with altered terms. It needs `--book`, and is drawn only when named |
 
 ## What's proved
 These hold for any number of banks, and any order in which messages arrive. The main statements are in src/guarantees.stet. None of them says that a run ends, or that it doesn't panic.
 
 With fewer than a third dishonest:
 - At most one batch can be certified for a bank and a round.
-- Of any two honest banks' sequences, the shorter is a prefix of the longer, with the same batches, and so the same bids under the same numbers. Sequences of one length give the same book. A bank that's behind has fewer bids, so its allotments may differ.
+- Of any two honest banks' sequences, the shorter is a prefix of the longer, with the same batches, and so, without `--book`, the same bids under the same numbers. There, sequences of one length give the same book. A bank that's behind has fewer bids, so its allotments may differ.
 - No anchor is committed by one honest bank and skipped by another.
+- Honest banks that close a real book do so with the same anchor, and have the same instructions, numbers, bids and allotments.
 
 Those hold whatever the dishonest banks send, short of forging an honest bank's signature. In the simulation, that's proved never to happen, so agreement is proved of every run's result:
 - A key signs only in its own bank's name. Each signature that an honest bank sends is one that it was given, or else its own, which it has recorded. It records only one batch for a bank and a round, and never forgets one.
@@ -70,20 +96,29 @@ However many are dishonest:
 - An honest bank proposes each order that's placed with it once, in its next batch.
 - The rule for leaving a round always asks for a quorum, and for nothing more after the timeout. Before that, fewer than a third of the banks can't hurry it past an anchor, or past votes that could still commit one. A bank moves on as soon as this rule lets it, and only a round's own timer ends its wait. That it never moves on sooner is checked on every call.
 - A bank counts a forgery for each false certificate or invalid proposal that it examines, and for no other. Which proposals are invalid, and the total in the report, are only tested.
-- The bids are exactly the orders in the sequence's batches, numbered from 1 in that order.
+- Without `--book`, the bids are exactly the orders in the sequence's batches, numbered from 1 in that order.
 - The book ranks every bid by yield and then by its number. Nobody gets more than they bid, or anything while a bid ahead is short, and the issue is sold as far as there's demand and no further.
 - The clearing yield is one that a buyer asked for. Every bid below it is filled, and none above it gets anything.
 - The audit finds nothing if, and only if, the honest banks' final sequences are prefixes of each other, batch by batch, and have each batch once, after its parents.
 
+Of a real book, however many are dishonest:
+- Each batch that an honest bank proposes has exactly the instructions that the bank was given for that round, in their order.
+- A bank closes with its first committed anchor of the closing round or later, and counts the sequence just that far. Its book never changes afterwards.
+- Just the first copy of each instruction that matches its signature takes a number, in the sequence's order.
+- A line is `missed`, `replaced`, `withdrawn` or `live` just as described above.
+- The bids are exactly the live instructions, each under its own number and on its signed terms, and no order has two.
+
 ## What's only tested or checked
 - Signatures are simulated, and aren't cryptography. The proofs follow them as values, and say nothing of stolen keys, or of a bank that restarts without its record.
+- That a bank can't make an investor's signature is checked by the compiler: package.stet lets only src/investors.stet sign. Reading the file, and that just its lines are signed and reach the banks that they name, are only tested.
+- That a real book closes, and when the banks stop or give up, are only tested. On generated runs, src/allotments.tests compares each honest bank's CSV with a separate model's. The report's closing line, BOOK and INSTRUCTIONS are tested on examples.
 - Progress is only tested, on generated runs against each tactic: every bank reaches every round, and with a long enough timeout and enough rounds, honest banks' anchors commit and their orders reach the book. So are a bank's choice of parents, which rounds have anchors, and the turns that banks take at the anchors and at going first in a round.
 - That each tactic does what the table above says is only tested, on generated runs.
 - The network's delays, and that it loses nothing, are only tested. So are the options, the exit codes and the investors' orders.
 - The proofs stop short of the printed text. On generated runs, src/report.tests reads the graph back from the report, and works out the anchors and the sequence from it by a separate model. It then checks the book, the count of missing orders and the verdict against that sequence and the run's batches.
 - Every run audits the honest banks' final sequences, and ends with the verdict.
 
-Time grows in step with the rounds, and at least with the cube of the banks. Four banks run 100,000 rounds in about 5 seconds and 400 MB. Eleven rounds take about 7 seconds with 100 banks, and a minute with 180.
+Time grows in step with the rounds, and at least with the cube of the banks. Four banks run 100,000 rounds in about 5 seconds and 400 MB. Eleven rounds take about 7 seconds with 100 banks, and a minute with 180. A file of a million instructions takes about 6 seconds and 1 GB.
 
 ## The code
-src/bank.stet is an honest bank, which turns an event into actions and knows nothing of the simulation. It commits by src/ledger.stet, and src/sequence.stet defines the order. src/cheat.stet is a dishonest bank, src/nodes.stet holds them all, and src/simulation.stet runs them.
+src/bank.stet is an honest bank, which turns an event into actions and knows nothing of the simulation. It commits by src/ledger.stet, and src/sequence.stet defines the order. src/cheat.stet is a dishonest bank, src/nodes.stet holds them all, and src/simulation.stet runs them. For a real book, src/book_file.stet reads the file, src/register.stet decides which instructions count, and src/allotments.stet writes the CSV.
