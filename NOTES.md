@@ -1,13 +1,10 @@
 # Notes
 
 ## Open questions about the spec
-- **Is `,,,,,` a blank line?** Here it is, since a spreadsheet saves an empty row that way. So is a line of spaces. The alternative is to refuse them for their empty fields. A blank line 1 is a wrong header.
-- **Which line is an instruction on, if a quoted field has a line break?** Here it's the line of the file where it starts, as an editor counts them. The alternative is the spreadsheet's row number.
-- **Are `X1`, `x1` and `X1 ` one order?** Here they're three, since orders and investors are compared exactly as written. So an amendment with a stray space is a new order. The alternative is to trim them, or to refuse near misses.
-- **What of a spreadsheet that saves semicolons, lone carriage returns or Windows-1252?** Here the file is refused, at the first line that isn't UTF-8 CSV with commas. The alternative is to guess, which could garble a name.
+- **What of an `order` that begins or ends with another unseen character, such as a no-break space or a quoted line break?** Here only a space or a tab is refused, so a withdrawal with one of those is for another order, and leaves the first live. The alternative is to refuse all white space there, or any withdrawal of an order that no other line has.
 
 ## Rules that always hold
-Rules 1, 2 and 7 need fewer than a third of the banks to be dishonest. Rules 7 and 8 are about runs with `--book`.
+Rules 1, 2 and 7 need fewer than a third of the banks to be dishonest. Rules 7, 8 and 10 are about runs with `--book`.
 
 1. **There is one book.** Each honest bank's sequence is a prefix of the longest, with the same batches, and so the same bids under the same numbers.
 2. **No bank can tell two stories.** At most one batch is certified for a bank and a round.
@@ -18,6 +15,8 @@ Rules 1, 2 and 7 need fewer than a third of the banks to be dishonest. Rules 7 a
 7. **A closed book is final.** Every honest bank that closes has the same book, and it never changes afterwards.
 8. **An order is its investor's own.** It's in the book once at most, and only on terms that its investor gave.
 9. **Real books leave other runs alone.** Without `--book`, a command line gives the report that it gave before there was such an option.
+10. **No book closes early without the demand.** One that closes before the round of `--close` has live orders of at least `--target`.
+11. **A target changes nothing else.** Without `--target`, a command line gives the answer that it gave before there was such an option, apart from the help and the refusal of an `order` with a space or a tab at either end. A book that never meets its target closes as it would without one.
 
 ## Other rules that a user would notice
 - A batch points to a quorum of the previous round, and also to older batches that reached its bank late.
@@ -37,9 +36,17 @@ Without `--book`:
 - A dishonest bank can drop the orders that were placed with it, or add its own, which come from "Phantom Holdings". The banks agree on what was published, and don't judge it. The report counts the orders that are missing.
 
 With `--book`:
+- A line of spaces or of empty fields, such as `,,,,,`, is blank and is skipped. A blank line 1 is a wrong header.
+- An instruction's line is the one where it starts, as an editor counts them, so a line break in a quoted field counts.
+- Orders and investors are compared exactly, so `X1` and `x1` are two orders. An `order` that begins or ends with a space or a tab is a bad field, even in quotes.
+- A file with semicolons, lone carriage returns or Windows-1252 is refused, at the first line that isn't UTF-8 CSV with commas.
 - Rounds and amounts are plain digits, up to 4,294,967,295 as for `--rounds` and `--issue`. So is `--close`. A yield has digits on both sides of any point, and no sign or `%`.
 - Banks may be named in either case, as for `--slow`. One that's named twice on a line carries it once.
 - A signature covers the instruction's line number too, so two lines that say the same are two instructions.
 - A cheat sees an instruction in any proposal or certificate that reaches it, and sees its own in their round. `replay` adds all that it has seen since it last replayed, and one older one at random. Each comes after a copy with another amount or yield.
 - The run ends as the last honest bank closes. The graph and the sequence are printed whole, and banks that disagree after the closing anchor still exit with 1.
 - If the bank that's shown hasn't closed, the report says so, and gives the book and the statuses so far.
+
+With `--target`:
+- Every committed anchor is judged in its turn, on the sequence up to and including it, even one that was skipped and then reached. The first that meets the target closes the book, whatever is withdrawn after it.
+- The closing line names the target whenever it's met at the closing anchor, even if `--close` would have closed the book there anyway. A target that's only met after the close counts for nothing.
