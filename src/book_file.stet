@@ -5,6 +5,7 @@ import ./committee { BankId, Committee, RoundCount }
 import ./instruction { Instruction, Terms }
 
 const header: List<Text> = ["round", "banks", "order", "investor", "amount", "yield"]
+const padding = ascii_set(" \t")
 
 // An instruction, and the banks that are given it for their batches of this round.
 pub data Line { round: RoundCount, banks: Set<BankId>, instruction: Instruction }
@@ -18,6 +19,7 @@ pub table Problem  | message: LogLine {
   no_banks         | "no bank is named"
   unknown_bank     | "a bank is named that isn't in this run"
   no_order         | "the order is empty"
+  padded_order     | "the order begins or ends with a space or a tab"
   no_investor      | "the investor is empty"
   bad_amount       | "the amount has to be whole millions, from 0 to 4294967295"
   bad_yield        | "the yield has to be from 0 to 99.99, with two decimals at most"
@@ -81,6 +83,7 @@ fn parse_line(line: Int, fields: [Text], bank_names: [Text]) -> Line {
     names.words().map(name => bank_names.find(name.upper_ascii()) else fail Problem.unknown_bank)
   if banks.is_empty() { fail Problem.no_banks }
   if order.is_blank() { fail Problem.no_order }
+  if order.trim_chars(padding) != order { fail Problem.padded_order }
   if investor.is_blank() { fail Problem.no_investor }
 
   terms = parse_terms(amount, percentage)

@@ -60,6 +60,21 @@ test refusal_of_third {
   "1,A,X1,Ivy,0,"                        => "3 changed_investor"
 }
 
+test "an order can't begin or end with a space or a tab, even in quotes" {
+  (pad, quote) = (each(" ", "\t"), each("", "\""))
+  for order in ["{pad}X1", "X1{pad}", "{pad}X2{pad}"] {
+    expect refusal_of_third("2,A,{quote}{order}{quote},Elm,0,") == "3 padded_order"
+  }
+
+  expect refusal_of_third("2,A,{quote}{pad}{quote},Elm,0,") == "3 no_order"
+}
+
+test "any other order is read just as it's written" {
+  order = each("x1", "X 1", "X\t1", "Xà")
+  lines = read("1,A,X1,Elm,1,1\n2,A,{order}, Ivy ,0,")
+  expect lines[1].instruction == Instruction { line: 3, order, investor: " Ivy ", terms: none }
+}
+
 test "rounds and amounts are plain whole numbers" {
   number = each("", "-1", "+1", "1.0", "1e3", " 1", "x", "4294967296", "99999999999999999999")
   expect refusal_of_third("{number},A,X2,Elm,1,1") == "3 bad_round"

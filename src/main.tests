@@ -129,6 +129,11 @@ test "a file that's missing or wrong is refused, at its first bad line" with sce
   })
 }
 
+test "a withdrawal with a stray space is refused, so its order isn't left live" with scenarios {
+  body = "1,A,X1,Elm Assurance,60,4.15\n2,A,X1 ,Elm Assurance,0,"
+  with_tool(() => expect_refusal(run_book("--allotments", body), 2, "line 3: the order begins or"))
+}
+
 const amended_at_the_close = """
   1,A,X1,Elm Assurance,60,4.10
   1,A,X2,Birch Life,60,4.10
