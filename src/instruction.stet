@@ -7,6 +7,10 @@ pub data Terms { amount: Millions, yield_basis_points: u16 }
 // instructions is the latest. One with no terms withdraws its order.
 pub data Instruction { line: Int, order: Text, investor: Text, terms: Terms? }
 
+pub fn Instruction.amount(self) -> Int {
+  if @terms is some(terms) { terms.amount } else { 0 }
+}
+
 // A simulated signature. Only `sign` can make one, and package.stet keeps that from the banks.
 pub type InvestorSignature { pub readonly covers: Frozen<Instruction> }
 

@@ -12,6 +12,7 @@ pub data Carried { batch: Slot, instruction: Instruction }
 pub type Register {
   // The first copy of each instruction, in sequence. Its number is its place here, from 1.
   pub readonly entries: List<Carried> = [],
+  pub readonly live_total: Int = 0,  // the millions that the live orders add up to
   places: Map<Int, Int> = Map(),     // each line's index in `entries`
   standing: Map<Text, Int> = Map(),  // each order's latest line
 }
@@ -103,7 +104,7 @@ pub fn Register.new(copies: [Carried]) -> Register {
   register
 }
 
-fn Register.add(edit self, carried: Carried) {
+pub fn Register.add(edit self, carried: Carried) {
   claim @entries
     == old @entries + if has_line(old @entries, carried.instruction.line) { [] } else { [carried] }
 
@@ -112,7 +113,13 @@ fn Register.add(edit self, carried: Carried) {
 
   @places[line] = @entries.size
   @entries.push(carried)
-  @standing[order] = max(line, @standing.get(order) else line)
+  if @standing.get(order) is some(latest) {
+    if latest > line { return }
+    @live_total -= @entries[@places[latest]].instruction.amount()
+  }
+
+  @standing[order] = line
+  @live_total += carried.instruction.amount()
 }
 
 pub fn Register.first_batch(self, line: Int) -> Slot? { @entries[try @places.get(line)].batch }

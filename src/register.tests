@@ -1,4 +1,5 @@
-import ./helpers { batch_of, slot_named }
+import random
+import ./helpers { batch_of, four_banks, random_lines, slot_named }
 import ./instruction { SignedInstruction, sign }
 
 fn signed(line: Int, order: Str, amount: Int) -> SignedInstruction {
@@ -50,4 +51,16 @@ test "what a bank invents or alters counts for nothing, but the rest of its batc
   phantom = Order { investor: "Phantom Holdings", amount: 50, yield_basis_points: 410 }
   cheating = Batch { ..carrying("D1", [altered, signed(3, "X2", 20)]), orders: [phantom] }
   expect register_of([cheating, carrying("A1", [given])]).queue() == "#1 D1 20m, #2 A1 10m"
+}
+
+test "the live total is that of the bids, whatever order lines come in, and however often" (
+  seed: Int,
+) {
+  lines = random_lines(four_banks, seed)
+  var copies = lines + lines, rng = random.new(seed), register = Register([])
+  rng.shuffle(edit copies)
+  for line in copies {
+    register.add(Carried { batch: slot_named("A1"), instruction: line.instruction })
+    expect register.live_total == register.bids().sum(bid => bid.order.amount)
+  }
 }
