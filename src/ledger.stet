@@ -4,9 +4,10 @@ import ./anchors {
   later_anchors_reach_a_supported_one, previous_anchor, supported, supported_anchor_is_held,
   votes_only_grow,
 }
-import ./batch { Batch }
+import ./batch { Batch, Millions }
 import ./book { Bid, are_bids_of, bids_in }
 import ./committee { Committee, Slot }
+import ./demand { Demand }
 import ./graph { Graph }
 import ./register { Register, first_copies, genuine_copies, signed_in }
 import ./sequence { Sequence, order_is_history, order_through, sequence_survives_growth }
@@ -19,6 +20,7 @@ pub type Ledger {
   pub readonly graph: Graph,
   pub readonly sequence: Sequence,
   pub readonly committed: Map<Slot, Basis> = Map(),
+  pub readonly demand: Demand,
 }
   // The sequence is the order of the latest anchor that has enough votes.
   claim @sequence.follows(@graph)
@@ -42,8 +44,8 @@ pub type Ledger {
   claim every method { (old @sequence.slots).is_prefix_of(@sequence.slots) }
   claim every method { @graph.extends(old @graph) }
 
-pub fn Ledger.new(committee: Committee) -> Ledger {
-  Ledger { graph: Graph(committee), sequence: Sequence() }
+pub fn Ledger.new(committee: Committee, target: Millions? = none) -> Ledger {
+  Ledger { graph: Graph(committee), sequence: Sequence(), demand: Demand(target) }
 }
 
 pub spec fn Ledger.batches_in_order(self) -> [Frozen<Batch>] {
@@ -62,20 +64,28 @@ pub fn Ledger.bids(self) -> List<Bid> {
   bids_in(@ordered_batches())
 }
 
-// A real book closes with the first committed anchor of the round `close` or later.
+// A real book closes with the first committed anchor that meets its target, or is of the round
+// `close` or later.
 pub fn Ledger.closing_anchor(self, close: Int) -> Slot? {
-  claim if result is some(first) { @committed.has(first) and first.round >= close }
-  claim every anchor, _ in @committed {
-    if anchor.round >= close { result is some(first) and first.round <= anchor.round }
+  claim if result is some(first) {
+    @committed.has(first) and (first.round >= close or @demand.met_at == first)
   }
 
-  @committed.keys().filter(anchor => anchor.round >= close).min_by(anchor => anchor.round)
+  claim every anchor, _ in @committed {
+    if anchor.round >= close or @demand.met_at == anchor {
+      result is some(first) and first.round <= anchor.round
+    }
+  }
+
+  @committed.keys()
+    .filter(anchor => anchor.round >= close or @demand.met_at == anchor)
+    .min_by(anchor => anchor.round)
 }
 
 pub fn Ledger.has_closed(self, close: Int) -> Bool {
   claim if close >= 1 { result == (@closing_anchor(close) is not none) }
 
-  @sequence.last_anchor >= close
+  @sequence.last_anchor >= close or @demand.met_at is not none
 }
 
 // The sequence as far as the closing anchor, or all of it while the book is open.
@@ -128,7 +138,7 @@ pub fn Ledger.add(edit self, signed: Frozen<Signed>) -> Bool {
   if round > @sequence.last_anchor and has_enough_votes(@graph, round) {
     proof supported_anchor_is_held(@graph, round)
     spec before = @committed
-    anchors = commit(edit @sequence, @graph, round)
+    anchors = commit(edit @sequence, edit @demand, @graph, round)
     for at, anchor in anchors {
       invariant every slot: Slot {
         @committed.get(slot)
@@ -149,7 +159,7 @@ pub fn Ledger.add(edit self, signed: Frozen<Signed>) -> Bool {
 }
 
 // Orders the round's anchor, after the skipped anchors that it reaches. Returns all their rounds.
-fn commit(edit sequence: Sequence, graph: Graph, round: Int) -> List<Int> {
+fn commit(edit sequence: Sequence, edit demand: Demand, graph: Graph, round: Int) -> List<Int> {
   proved require sequence.follows(graph)
     and holds_anchor(graph, round)
     and round > sequence.last_anchor
@@ -186,7 +196,9 @@ fn commit(edit sequence: Sequence, graph: Graph, round: Int) -> List<Int> {
   for at, anchor in chain {
     invariant sequence.last_anchor == if at == 0 { last } else { chain[at - 1] }
 
+    start = sequence.slots.size
     sequence.append(graph, anchor)
+    demand.judge(graph, anchor, sequence.slots[start..])
   }
 
   chain

@@ -1,4 +1,5 @@
-import ./helpers { certificate_of, four_banks, names_of }
+import ./helpers { batch_of, certificate_of, four_banks, names_of, signed_by }
+import ./instruction { Instruction, Terms, sign }
 
 // Adds batches that are separated by commas or lines.
 fn Ledger.add_all(edit self, batches: Str) {
@@ -65,4 +66,44 @@ test "a bank that missed an anchor's votes agrees with one that saw them" {
   expect missed.anchors() == "B4 reached, C6 votes"
   expect saw.names() == "B1 C1 D1 A1 C2 D2 B2 D3 B3 C3 B4 A2 A3 A4 C4 D4 C5 D5 A5 C6"
   expect missed.names() == saw.names()
+}
+
+// B5 commits both A2 and B4. The sequence is B1 C1 A1 [A2] D1 C2 D2 B2 A3 B3 C3 [B4].
+const two_anchors_at_once = """
+  A1, B1, C1, D1, A2 A1 B1 C1, B2 A1 B1 D1, C2 A1 B1 C1, D2 A1 B1 C1,
+  A3 A2 B2 C2, B3 B2 C2 D2, C3 B2 C2 D2, A4 A3 B3 C3, B4 A3 B3 C3, C4 A3 B3 C3,
+  A5 A4 B4 C4, B5 A4 B4 C4
+  """
+
+// The target is 100m, and each batch that's listed carries the next amount for one order.
+fn closing(close: Int, amounts: [(Str, Int)]) -> Text {
+  var ledger = Ledger(four_banks, target: 100)
+  for names in two_anchors_at_once.split(',') {
+    var batch = batch_of(names)
+    for line, (name, amount) in amounts {
+      if name != batch.slot.name() { continue }
+      terms: Terms? = if amount == 0 { none } else { Terms { amount, yield_basis_points: 410 } }
+      batch.instructions.push(sign(Instruction { line, order: "X1", investor: "Elm", terms }))
+    }
+
+    expect not ledger.has_closed(close)
+    expect ledger.add(Frozen.of(signed_by([0, 1, 2, 3], batch)))
+  }
+
+  anchor = ledger.closing_anchor(close)
+  expect ledger.has_closed(close) == (anchor is not none)
+  "{anchor?.name() else "open"} {ledger.register(close).live_total}m"
+}
+
+test "an anchor that's only reached meets the target, whatever the next one brings" {
+  expect closing(9, [("A2", 100), ("A3", each(0, 200))]) == "A2 100m"
+}
+
+test "the total is judged only at anchors" {
+  expect closing(9, [("B1", 100), ("A2", 99)]) == "open 99m"
+  expect closing(9, [("B1", 99), ("D1", 100), ("B4", 150), ("A4", 200)]) == "B4 150m"
+}
+
+test "a target that's met after the latest close changes nothing" {
+  expect closing(2, [("A1", 99), ("B4", 100)]) == "A2 99m"
 }
