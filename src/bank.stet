@@ -1,6 +1,6 @@
 // The rules that an honest bank follows. It takes an event and returns what to do, so it knows
 // nothing of the network or the clock.
-import ./batch { Batch, Order }
+import ./batch { Batch, Millions, Order }
 import ./committee { BankId, Committee, Slot }
 import ./instruction { SignedInstruction }
 import ./ledger { Ledger }
@@ -79,11 +79,13 @@ pub fn Bank.new(
   key: SigningKey,
   last_round: Int,
   take instructions: Map<Int, List<SignedInstruction>> = Map(),
+  target: Millions? = none,
 ) -> Bank {
   claim result.id == key.owner and result.ledger.graph.committee == committee
   claim every signature: Signature { not result.holds(signature) }
 
-  Bank { id: key.owner, ledger: Ledger(committee), notary: Notary(key), last_round, instructions }
+  ledger = Ledger(committee, target)
+  Bank { id: key.owner, ledger, notary: Notary(key), last_round, instructions }
 }
 
 fn Bank.instructions_for(self, round: Int) -> List<SignedInstruction> {

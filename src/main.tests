@@ -88,7 +88,7 @@ test "each option accepts the lowest number that its error offers" with scenario
     for option in run_command("--help").stdout.words().filter(word => word.starts_with("--")) {
       offered = run_command("{option} -1").stderr.words().filter_map(word => word.to_u64())
       lowest = offered.min() else continue
-      needed = if option == "--close" { " --book book.csv" } else { "" }
+      needed = if option is "--close" | "--target" { " --book book.csv" } else { "" }
       expect run_command("{option} {lowest}{needed}").exit_code == 0
       tried += 1
     }
@@ -111,7 +111,7 @@ fn expect_refusal(result: CommandResult, exit_code: Int, reason: Str) {
 
 test "options that need a book, or can't go with one, are refused" with scenarios {
   with_tool(() => {
-    for option in ["--close 5", "--allotments", "--tactic replay"] {
+    for option in ["--close 5", "--target 100", "--allotments", "--tactic replay"] {
       expect_refusal(run_command(option), 2, "needs --book")
     }
 
@@ -281,5 +281,132 @@ test "a spreadsheet's file is allotted despite two cheats" with scenarios {
 
       """
     expect run_command("--book book.csv --allotments {options}") == CommandResult { stdout }
+  })
+}
+
+test "a target has the range of an issue" with scenarios {
+  with_tool(() => {
+    for wrong in ["0", "-1", "1.5", "150m", "4294967296", ""] {
+      expect_refusal(run_book("--target {wrong}", "1,A,X1,Elm Assurance,60,4.15"), 2, "--target")
+    }
+
+    largest = "1,A,X1,Elm,4294967294,4\n3,A,X2,Ivy,4294967295,99.99"
+    expect run_book("--banks 1 --target 4294967295", largest).stdout
+      .contains("\nClosed with A4, where the live orders met the target of 4294967295m.\n")
+  })
+}
+
+const rising_demand = """
+  1,A,X1,Elm Assurance,80,4.15
+  3,A,X2,Birch Life,90,4.50
+  4,A,X3,Cedar Capital,30,4.10
+  5,A,X4,Fir Partners,100,4.00
+  """
+
+test "the book has everything up to the anchor that meets the target" with scenarios {
+  with_tool(() => expect_allotments("--banks 1 --issue 100 --target 150", rising_demand, [
+    "2,X1,Elm Assurance,live,70,4.15",
+    "3,X2,Birch Life,live,0,",
+    "4,X3,Cedar Capital,live,30,4.15",
+    "5,X4,Fir Partners,missed,0,",
+  ]))
+}
+
+test "a target may be under the issue, and met exactly" with scenarios {
+  body = """
+    1,A,X1,Elm Assurance,60,4.15
+    2,A,X2,Birch Life,40,4.20
+    3,A,X3,Cedar Capital,30,4.10
+    """
+  with_tool(() => expect_allotments("--banks 1 --issue 300 --target 100", body, [
+    "2,X1,Elm Assurance,live,60,4.20",
+    "3,X2,Birch Life,live,40,4.20",
+    "4,X3,Cedar Capital,missed,0,",
+  ]))
+}
+
+test "lines that are replaced or withdrawn don't count towards the target" with scenarios {
+  body = """
+    1,A,X1,Elm Assurance,40,4.15
+    1,A,X2,Birch Life,50,4.10
+    2,A,X2,Birch Life,0,
+    2,A,X1,Elm Assurance,99,4.15
+    3,A,X3,Cedar Capital,1,4.20
+    5,A,X4,Fir Partners,20,4.00
+    """
+  with_tool(() => expect_allotments("--banks 1 --issue 100 --target 100", body, [
+    "2,X1,Elm Assurance,replaced,0,",
+    "3,X2,Birch Life,replaced,0,",
+    "4,X2,Birch Life,withdrawn,0,",
+    "5,X1,Elm Assurance,live,99,4.20",
+    "6,X3,Cedar Capital,live,1,4.20",
+    "7,X4,Fir Partners,missed,0,",
+  ]))
+}
+
+test "--close still sets the latest close" with scenarios {
+  body = """
+    1,A,X1,Elm Assurance,60,4.15
+    4,A,X2,Birch Life,50,4.10
+    5,A,X3,Cedar Capital,200,4.05
+    """
+  with_tool(() => expect_allotments("--banks 1 --issue 100 --target 200 --close 3", body, [
+    "2,X1,Elm Assurance,live,50,4.15",
+    "3,X2,Birch Life,live,50,4.15",
+    "4,X3,Cedar Capital,missed,0,",
+  ]))
+}
+
+test "copies, replays and phantom orders don't count towards the target" with scenarios {
+  body = """
+    1,A B C D,X1,Elm Assurance,60,4.15
+    1,A B,X2,Birch Life,30,4.10
+    15,A B C,X3,Cedar Capital,20,4.05
+    40,A B C,X4,Fir Partners,50,4.00
+    """
+  options = "--tactic replay --tactic equivocate --issue 80 --target 100"
+  with_tool(() => expect_allotments(options, body, [
+    "2,X1,Elm Assurance,live,30,4.15",
+    "3,X2,Birch Life,live,30,4.15",
+    "4,X3,Cedar Capital,live,20,4.15",
+    "5,X4,Fir Partners,missed,0,",
+  ]))
+}
+
+test "the closing line names the target just when the closing anchor meets it" with scenarios {
+  with_tool(() => {
+    for (options, line) in [
+      ("--target 150", "A4, where the live orders met the target of 150m."),
+      ("--target 150 --close 4294967295", "A4, where the live orders met the target of 150m."),
+      ("--target 200 --close 3", "A4, where the live orders met the target of 200m."),
+      ("--target 201 --close 3", "A4, the first committed anchor of round 3 or later."),
+      ("--target 301", "A26, the first committed anchor of round 25 or later."),
+    ] {
+      result = run_book("--banks 1 {options}", rising_demand)
+      expect result.exit_code == 0 and result.stdout.contains("\nClosed with {line}\n")
+    }
+  })
+}
+
+test "apart from that line, an early close is reported as any other there" with scenarios {
+  with_tool(() => {
+    body = "1,A B C,X1,Elm Assurance,80,4.15\n4,B,X2,Birch Life,70,4.50\n5,A,X1,Elm Assurance,0,"
+    stdout = run_book("--close 4", body).stdout.replace(
+      "Closed with B4, the first committed anchor of round 4 or later.",
+      "Closed with B4, where the live orders met the target of 150m.",
+    )
+    expect run_book("--target 150", body) == CommandResult { stdout }
+  })
+}
+
+test "a target that's never met changes nothing, however the run ends" with scenarios {
+  options = each(
+    "",
+    "--dishonest 2 --tactic silent",
+    "--dishonest 2 --tactic equivocate",
+    "--dishonest 3 --tactic snub --close 5",
+  )
+  with_tool(() => {
+    expect run_book("{options} --target 66", one_order) == run_book(options, one_order)
   })
 }

@@ -25,6 +25,7 @@ pub data Options {
   seed: Int = 1,  // the same seed repeats the same run
   book: cli.File? = none,  // a CSV file of instructions, in place of made-up orders
   close: RoundCount? = none,  // the round from which that book closes (default: its highest + 20)
+  target: Millions? = none,  // close that book early, once its live orders add up to this
   allotments: Bool = false,  // print that book's result as CSV, in place of the report
 }
 
@@ -35,7 +36,8 @@ pub Options is cli.Cli {
   slow as "--slow BANK",
   issue as "--issue MILLIONS",
   book as "--book FILE",
-  close as "--close ROUND"
+  close as "--close ROUND",
+  target as "--target MILLIONS"
 }
 
 pub fn Options.setup(self) -> Setup {
@@ -63,6 +65,7 @@ pub fn Options.setup(self) -> Setup {
 fn Options.real_book(self, committee: Committee) -> RealBook? {
   file = @book else {
     if @close is not none { fail cli.invalid("bondbook", "--close needs --book") }
+    if @target is not none { fail cli.invalid("bondbook", "--target needs --book") }
     if @allotments { fail cli.invalid("bondbook", "--allotments needs --book") }
     if @tactics.has(:replay) { fail cli.invalid("bondbook", "--tactic replay needs --book") }
     return none
@@ -82,7 +85,8 @@ fn Options.real_book(self, committee: Committee) -> RealBook? {
   }
 
   highest: Int = lines.map(line => line.round).max() else 0
-  RealBook { lines, close: if @close is some(round) { round } else { highest + rounds_to_close } }
+  close: Int = if @close is some(round) { round } else { highest + rounds_to_close }
+  RealBook { lines, close, target: @target }
 }
 
 fn slow_bank(committee: Committee, name: Str) -> BankId {

@@ -102,6 +102,8 @@ fn made_up_book(setup: Setup, outcome: Outcome, book: Book) -> Text {
 fn real_book(real: RealBook, ledger: Ledger, issue: Millions) -> Text {
   register = ledger.register(real.close)
   var text = match ledger.closing_anchor(real.close) {
+    some(anchor) if real.target is some(target) and register.live_total >= target =>
+      "Closed with {anchor.name()}, where the live orders met the target of {target}m.\n"
     some(anchor) =>
       "Closed with {anchor.name()}, the first committed anchor of round {real.close} or later.\n"
     none =>

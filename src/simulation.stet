@@ -2,7 +2,7 @@
 import random
 import ./audit { Record, Violation, find_violation, is_consistent }
 import ./bank { Bank }
-import ./batch { Order }
+import ./batch { Millions, Order }
 import ./book_file { Line }
 import ./cheat { Cheat, Tactic, default_tactics }
 import ./committee { BankId, Committee, Slot }
@@ -17,8 +17,9 @@ import ./signing { Signature, issue_key }
 
 part proofs/simulation
 
-// `close` is the first round whose anchor can close the book.
-pub data RealBook { lines: List<Line>, close: Int }
+// `close` is the first round whose anchor closes the book, unless an earlier one meets the
+// `target`.
+pub data RealBook { lines: List<Line>, close: Int, target: Millions? = none }
 
 pub data Setup {
   committee: Committee,
@@ -83,7 +84,7 @@ fn new_node(setup: Setup, id: BankId, instructions: Map<Int, List<SignedInstruct
   claim every signature: Signature { not result.holds(signature) }
 
   key = issue_key(id)
-  bank = Bank(setup.committee, key, setup.rounds, instructions)
+  bank = Bank(setup.committee, key, setup.rounds, instructions, setup.book?.target)
   if not setup.dishonest.has(id) { return :honest(bank) }
   :dishonest(Cheat(key, bank, setup.dishonest, setup.tactics, random.stream(setup.seed, 2 + id)))
 }
