@@ -15,10 +15,16 @@ fn ordered_by_close(real: RealBook, ledger: Ledger) -> List<Instruction> {
       if real.lines.any(line => line.instruction == carried) { ordered.push_unique(carried) }
     }
 
-    if slot.round >= real.close and ledger.committed.has(slot) { break }
+    if not ledger.committed.has(slot) { continue }
+    if slot.round >= real.close or meets_target(real, ordered) { break }
   }
 
   ordered
+}
+
+fn meets_target(real: RealBook, ordered: [Instruction]) -> Bool {
+  live = ordered.filter(given => status_of(given, ordered) == "live")
+  real.target is some(target) and live.filter_map(given => given.terms?.amount).sum() >= target
 }
 
 fn status_of(given: Instruction, ordered: [Instruction]) -> Text {
@@ -54,11 +60,12 @@ fn expected_csv(real: RealBook, ledger: Ledger, issue: Int) -> Text {
 }
 
 // The close often comes before the last instructions. Returns the CSV.
-fn check_run(seed: Int) -> Text {
+fn check_run(seed: Int, target: Millions?) -> Text {
   var rng = random.new(seed)
   size = rng.choice([1, 3, 4, 4, 4, 7]) else panic("there's a choice")
   banks = List.filled_by(size, bank => bank)
-  real = RealBook { lines: random_lines(Committee { size }, seed), close: 1 + rng.below(18) }
+  lines = random_lines(Committee { size }, seed)
+  real = RealBook { lines, close: 1 + rng.below(18), target }
   setup = Setup {
     ..patient_setup(seed),
     committee: Committee { size },
@@ -80,10 +87,21 @@ fn check_run(seed: Int) -> Text {
   expected
 }
 
-test "every honest bank's allotments are those of a plain model" (seed: Int) { _ = check_run(seed) }
+test "every honest bank's allotments are those of a plain model" (seed: Int) {
+  _ = check_run(seed, none)
+}
+
+test "with a target, they are still those of the model" (seed: Int, above_one: u8) {
+  _ = check_run(seed, Millions(1 + Int(above_one)))
+}
+
+test "a target changes many of those runs, and leaves many alone" {
+  changed = List.filled_by(60, seed => check_run(seed, 100) != check_run(seed, none))
+  expect 10 <= changed.count(is_changed => is_changed) <= 50
+}
 
 test "those runs lead to every kind of row" {
-  all = List.filled_by(60, check_run).join("")
+  all = List.filled_by(60, seed => check_run(seed, none)).join("")
   for ending in ["missed,0,", "replaced,0,", "withdrawn,0,", "live,0,", ",4.00", ",4.10"] {
     expect all.contains("{ending}\n")
   }

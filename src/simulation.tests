@@ -155,8 +155,14 @@ test "an honest bank carries each instruction in exactly its round, in the file'
   }
 }
 
-fn hostile_book(seed: Int, size: SmallCount, timeout: Milliseconds, close: Int) -> Setup {
-  book = RealBook { lines: random_lines(Committee { size }, seed), close }
+fn hostile_book(
+  seed: Int,
+  size: SmallCount,
+  timeout: Milliseconds,
+  close: Int,
+  target: Millions? = none,
+) -> Setup {
+  book = RealBook { lines: random_lines(Committee { size }, seed), close, target }
   Setup { ..hostile_setup(seed, size, timeout, Tactic.all), rounds: close + 100, orders: 0, book }
 }
 
@@ -184,6 +190,26 @@ test "the run stops once every honest bank has closed, and no sooner" (
   for bank in run(hostile_book(seed, each(1, 4, 7), 1_000_000, close)).honest {
     expect bank.ledger.closing_anchor(close) is some(anchor) and close <= anchor.round <= close + 5
     expect bank.ledger.sequence.last_anchor < close + 50
+  }
+}
+
+test "a run that closes early has its target, and ends as if --close had named that round" (
+  seed: Int,
+  size: SmallCount,
+  timeout: u8,
+  above_one: u8,
+) {
+  target = Millions(1 + Int(above_one))
+  setup = hostile_book(seed, size, timeout, 20, target)
+  early = run(setup)
+  rounds = early.honest.filter_map(bank => bank.ledger.closing_anchor(20)?.round)
+  round = rounds.first_where(closed => closed < 20) else 20
+  named = run(Setup { ..hostile_book(seed, size, timeout, round), rounds: setup.rounds })
+  expect early.messages_sent == named.messages_sent
+  for at, bank in early.honest {
+    bids = bank.ledger.register(20).bids()
+    expect bids == named.honest[at].ledger.register(round).bids()
+    expect round == 20 or bids.sum(bid => bid.order.amount) >= target
   }
 }
 

@@ -22,3 +22,13 @@ for rounds in 5 20000; do
   "$PROGRAM" --book book.csv --allotments --issue 2000 --tactic replay --tactic equivocate > out
   cmp expected out
 done
+
+# Each round adds 5m, so the total is judged at some 10,000 anchors before it meets the target.
+awk 'BEGIN {
+  print "round,banks,order,investor,amount,yield"
+  for (n = 0; n < 100000; n++) printf "%d,A B D,X%d,Fund %d,1,4\n", 1 + n / 5, n, n
+  print "21000,A B C,Late,Late Fund,1,3"
+}' > book.csv
+"$PROGRAM" --book book.csv --allotments --issue 100000 --target 100000 --tactic replay > out
+[ "$(grep -c ',live,1,4.00$' out)" = 100000 ] || { echo "the target wasn't met"; exit 1; }
+grep -q ',Late Fund,missed,' out || { echo "the book didn't close early"; exit 1; }
