@@ -7,7 +7,7 @@ import ./instruction { Instruction, SignedInstruction, Terms }
 pub type Status = missed | replaced | withdrawn | live
 
 // An instruction as its investor signed it, and a batch that carries it.
-pub data Carried { batch: Slot, instruction: Instruction }
+pub data Carried { batch: Slot, instruction: Frozen<Instruction> }
 
 pub type Register {
   // The first copy of each instruction, in sequence. Its number is its place here, from 1.
@@ -70,7 +70,7 @@ pub spec fn signed_in(batches: [Frozen<Batch>]) -> [Carried] {
 spec fn signed_among(batch: Slot, instructions: [SignedInstruction]) -> [Carried] {
   instructions
     .filter(signed => signed.instruction == signed.signature.covers)
-    .map(signed => Carried { batch, instruction: signed.instruction.value })
+    .map(signed => Carried { batch, instruction: signed.instruction })
 }
 
 pub proof fn same_batches_carry_the_same(a: [Frozen<Batch>], b: [Frozen<Batch>]) {
@@ -84,7 +84,7 @@ pub fn genuine_copies(batches: [Frozen<Batch>]) -> List<Carried> {
   batches.flat_map(
     batch => batch.instructions
       .filter(signed => signed.is_genuine())
-      .map(signed => Carried { batch: batch.slot, instruction: signed.instruction.value })
+      .map(signed => Carried { batch: batch.slot, instruction: signed.instruction })
   )
 }
 

@@ -60,7 +60,7 @@ test "the live total is that of the bids, whatever order lines come in, and howe
   var copies = lines + lines, rng = random.new(seed), register = Register([])
   rng.shuffle(edit copies)
   for line in copies {
-    register.add(Carried { batch: slot_named("A1"), instruction: line.instruction })
+    register.add(Carried { batch: slot_named("A1"), instruction: Frozen.of(line.instruction) })
     expect register.live_total == register.bids().sum(bid => bid.order.amount)
   }
 }
