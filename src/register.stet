@@ -4,6 +4,8 @@ import ./book { Bid }
 import ./committee { Slot }
 import ./instruction { Instruction, SignedInstruction, Terms }
 
+part proofs/register
+
 pub type Status = missed | replaced | withdrawn | live
 
 // An instruction as its investor signed it, and a batch that carries it.
@@ -28,16 +30,25 @@ pub type Register {
       and @entries.get(at) is some(entry)
       and entry.instruction.order == order
   }
+  claim @live_total == live_total_of(@entries)
 
 // No later line for its order was ordered.
-spec fn Register.stands(self, instruction: Instruction) -> Bool {
-  every other in @entries {
+spec fn stands(entries: [Carried], instruction: Instruction) -> Bool {
+  every other in entries {
     if other.instruction.order == instruction.order { other.instruction.line <= instruction.line }
   }
 }
 
+spec fn live_amount(entries: [Carried], entry: Carried) -> Int {
+  if stands(entries, entry.instruction) { entry.instruction.amount() } else { 0 }
+}
+
+pub spec fn live_total_of(entries: [Carried]) -> Int {
+  entries.sum(entry => live_amount(entries, entry))
+}
+
 spec fn Register.is_live(self, instruction: Instruction) -> Bool {
-  @stands(instruction) and instruction.terms is not none
+  stands(@entries, instruction) and instruction.terms is not none
 }
 
 // The bid is the live instruction that has its number, on that one's terms.
@@ -111,6 +122,7 @@ pub fn Register.add(edit self, carried: Carried) {
   Instruction { line, order, .. } = carried.instruction
   if @places.has(line) { return }
 
+  proof total_after_a_new_line(self, carried)
   @places[line] = @entries.size
   @entries.push(carried)
   if @standing.get(order) is some(latest) {
@@ -128,7 +140,7 @@ pub fn Register.status(self, line: Int) -> Status {
   claim (result is :missed) == not has_line(@entries, line)
   claim every entry in @entries {
     if entry.instruction.line == line {
-      (result is :replaced) == not @stands(entry.instruction)
+      (result is :replaced) == not stands(@entries, entry.instruction)
         and (result is :live) == @is_live(entry.instruction)
     }
   }
@@ -145,6 +157,7 @@ pub fn Register.instruction_of(self, bid: Bid) -> read Instruction {
 // The live instructions, each under its own number.
 pub fn Register.bids(self) -> List<Bid> {
   claim every bid in result { @backs(bid) }
+  claim result.sum(bid => bid.order.amount) == @live_total
   claim every at, entry in @entries {
     if @is_live(entry.instruction) {
       any bid in result { bid.position == at + 1 }
@@ -161,6 +174,8 @@ pub fn Register.bids(self) -> List<Bid> {
   var bids = List<Bid>()
   for at, entry in @entries {
     invariant every bid in bids { @backs(bid) and bid.position <= at }
+    invariant bids.sum(bid => bid.order.amount)
+      == @entries[..at].sum(each => live_amount(@entries, each))
 
     Instruction { line, order, investor, terms } = entry.instruction
     if @standing[order] == line and terms is some(Terms { amount, yield_basis_points }) {

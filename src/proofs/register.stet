@@ -1,0 +1,28 @@
+part of register
+
+// A line that stands displaces just the one that stood for its order.
+proof fn total_after_a_new_line(register: Register, new: Carried) {
+  require not register.places.has(new.instruction.line)
+  claim live_total_of(register.entries + [new])
+    == register.live_total + match register.standing.get(new.instruction.order) {
+      none => new.instruction.amount()
+      some(latest) if latest > new.instruction.line => 0
+      some(latest) =>
+        new.instruction.amount() - register.entries[register.places[latest]].instruction.amount()
+    }
+
+  (before, after) = (register.entries, register.entries + [new])
+  prove live_total_of(after)
+    == before.sum(entry => live_amount(after, entry)) + live_amount(after, new)
+  if register.standing.get(new.instruction.order) is some(latest)
+      and latest < new.instruction.line {
+    sum_differs_at(
+      before,
+      register.places[latest],
+      entry => live_amount(before, entry),
+      entry => live_amount(after, entry),
+    )
+  } else {
+    sum_same(before, entry => live_amount(before, entry), entry => live_amount(after, entry))
+  }
+}
