@@ -35,6 +35,7 @@ pub type Bank {
   claim @notary.owner() == @id
   claim every action in @actions { is_as_given(action, @instructions) }
   claim every method { identical(@instructions, old @instructions) }
+  claim every method { @ledger.demand.target == old @ledger.demand.target }
   // No event makes a bank take back an order, change a batch, or forget what it signed.
   claim every method {
     (old @ledger.sequence.slots).is_prefix_of(@ledger.sequence.slots)
@@ -82,6 +83,7 @@ pub fn Bank.new(
   target: Millions? = none,
 ) -> Bank {
   claim result.id == key.owner and result.ledger.graph.committee == committee
+  claim result.ledger.demand.target == target
   claim every signature: Signature { not result.holds(signature) }
 
   ledger = Ledger(committee, target)

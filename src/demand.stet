@@ -1,8 +1,37 @@
 // Adds up a bank's live orders as its anchors commit, until they meet the desk's target.
-import ./batch { Millions }
+import ./anchors { commits, history_is_held, history_is_shared, holds_anchor, previous_anchor }
+import ./batch { Batch, Millions }
 import ./committee { Slot }
 import ./graph { Graph }
-import ./register { Register, genuine_copies }
+import ./register {
+  Carried, Register, first_copies, genuine_copies, live_total_of, signed_among, signed_in,
+}
+import ./sequence { order_is_history, order_is_shared, order_through }
+
+part proofs/demand
+
+pub spec fn signed_at(graph: Graph, slots: [Slot]) -> [Carried] {
+  slots.flat_map(slot => if graph.certificates.get(slot) is some(signed) {
+    signed_among(slot, signed.batch.instructions)
+  } else {
+    []
+  })
+}
+
+// What the live orders would add up to, if the book closed with this round's anchor.
+pub spec fn total_through(graph: Graph, round: Int) -> Int {
+  live_total_of(first_copies(signed_at(graph, order_through(graph, round))))
+}
+
+// Of the anchors that this round's commits, the first whose total meets the target.
+pub spec fn first_to_meet(graph: Graph, round: Int, target: Millions?) -> Slot? {
+  decreases max(round, 0)
+
+  wanted = try target
+  if not holds_anchor(graph, round) { return none }
+  if first_to_meet(graph, previous_anchor(graph, round), target) is some(earlier) { return earlier }
+  if total_through(graph, round) >= wanted { graph.committee.anchor(round) } else { none }
+}
 
 pub type Demand {
   pub readonly target: Millions?,
@@ -12,12 +41,35 @@ pub type Demand {
 
 pub fn Demand.new(target: Millions?) -> Demand { Demand { target, register: Register([]) } }
 
+// It has judged each anchor that the one of round `last` commits.
+pub spec fn Demand.follows(self, graph: Graph, last: Int) -> Bool {
+  @met_at == first_to_meet(graph, last, @target)
+    and if @target is not none and @met_at is none {
+      @register.entries == first_copies(signed_at(graph, order_through(graph, last)))
+    }
+}
+
 // Judges the round's anchor, which has just added `slots` to the sequence. Withdrawals lower the
 // total, so each anchor has to be judged in its turn, even if several commit at once.
 pub fn Demand.judge(edit self, graph: Graph, round: Int, slots: [Slot]) {
+  proved require holds_anchor(graph, round) and @follows(graph, previous_anchor(graph, round))
+  proved require order_through(graph, round)
+    == order_through(graph, previous_anchor(graph, round)) + slots
+  claim @follows(graph, round) and @target == old @target
+
   target = @target else return
   if @met_at is not none { return }
 
-  for carried in genuine_copies(slots.map(slot => graph.batch(slot))) { @register.add(carried) }
+  batches = slots.map(slot => graph.batch(slot))
+  copies = genuine_copies(batches)
+  spec earlier = signed_at(graph, order_through(graph, previous_anchor(graph, round)))
+  proof slots_carry_their_batches(graph, slots, batches)
+  prove signed_at(graph, order_through(graph, round)) == earlier + copies
+  for at, carried in copies {
+    invariant @register.entries == first_copies(earlier + copies[..at])
+
+    @register.add(carried)
+  }
+
   if @register.live_total >= target { @met_at = graph.committee.anchor(round) }
 }

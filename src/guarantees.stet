@@ -9,6 +9,9 @@ import ./bank { Bank }
 import ./batch { Millions, begins_with }
 import ./book { Book, bids_keep_their_numbers }
 import ./committee { Slot }
+import ./demand {
+  slots_carry_their_batches, demand_is_shared, first_to_meet_is_first, total_through,
+}
 import ./graph { Graph }
 import ./ledger { Ledger }
 import ./nodes { Nodes, genuine_is_unforged, ledger_is_unforged }
@@ -213,6 +216,7 @@ pub proof fn banks_commit_the_same_anchors(a: Ledger, b: Ledger, anchor: Slot) {
 // Honest banks that close do so with the same anchor, and have the same book.
 pub proof fn there_is_one_closed_book(a: Ledger, b: Ledger, close: Int, issue: Millions) {
   require agree(a, b), close >= 1, a.has_closed(close), b.has_closed(close)
+  require a.demand.target == b.demand.target
   claim a.closing_anchor(close) == b.closing_anchor(close)
   claim if a.register(close) returns mine and b.register(close) returns theirs {
     identical(mine, theirs) and Book(mine.bids(), issue) == Book(theirs.bids(), issue)
@@ -226,11 +230,13 @@ pub proof fn there_is_one_closed_book(a: Ledger, b: Ledger, close: Int, issue: M
 
 proof fn closing_anchor_is_shared(a: Ledger, b: Ledger, close: Int) {
   require agree(a, b), close >= 1, a.has_closed(close), b.has_closed(close)
+  require a.demand.target == b.demand.target
   claim if a.sequence.last_anchor <= b.sequence.last_anchor {
     a.closing_anchor(close) == b.closing_anchor(close)
   }
 
   if a.sequence.last_anchor > b.sequence.last_anchor { return }
+  target_is_met_at_one_anchor(a, b)
   prove every anchor: Slot {
     if anchor.round <= a.sequence.last_anchor { a.committed.has(anchor) == b.committed.has(anchor) }
   } by {
@@ -238,15 +244,75 @@ proof fn closing_anchor_is_shared(a: Ledger, b: Ledger, close: Int) {
   }
 }
 
+// As far as both banks have committed, they agree on where the target was met.
+proof fn target_is_met_at_one_anchor(a: Ledger, b: Ledger) {
+  require agree(a, b), a.demand.target == b.demand.target
+  require a.sequence.last_anchor <= b.sequence.last_anchor
+  claim a.demand.met_at == b.demand.met_at
+    or (a.demand.met_at is none
+      and b.demand.met_at is some(anchor)
+      and anchor.round > a.sequence.last_anchor)
+
+  target = a.demand.target
+  first_to_meet_is_first(a.graph, a.sequence.last_anchor, target)
+  first_to_meet_is_first(b.graph, b.sequence.last_anchor, target)
+  if a.demand.met_at is some(mine) {
+    banks_commit_the_same_anchors(a, b, mine)
+    demand_is_shared(a.graph, b.graph, mine.round, target)
+  }
+
+  if b.demand.met_at is some(theirs) and theirs.round <= a.sequence.last_anchor {
+    banks_commit_the_same_anchors(a, b, theirs)
+    demand_is_shared(a.graph, b.graph, theirs.round, target)
+  }
+}
+
 // No event does more than extend a bank's graph, so its closed book never changes, however many
 // banks are dishonest.
 pub proof fn closed_book_is_final(earlier: Ledger, later: Ledger, close: Int, issue: Millions) {
   require later.graph.extends(earlier.graph), close >= 1, earlier.has_closed(close)
+  require later.demand.target == earlier.demand.target
   claim later.has_closed(close) and later.closing_anchor(close) == earlier.closing_anchor(close)
   claim if earlier.register(close) returns first and later.register(close) returns now {
     identical(first, now) and Book(first.bids(), issue) == Book(now.bids(), issue)
   }
 
   votes_are_kept(earlier.graph, later.graph, earlier.sequence.last_anchor)
+  target_is_met_at_one_anchor(earlier, later)
   there_is_one_closed_book(earlier, later, close, issue)
+}
+
+// A book that closes early has live orders of at least the target, however many banks are
+// dishonest.
+pub proof fn early_close_has_the_demand(ledger: Ledger, close: Int, anchor: Slot) {
+  require ledger.closing_anchor(close) == anchor, anchor.round < close
+  claim if ledger.register(close) returns closed {
+    ledger.demand.target is some(target) and closed.bids().sum(bid => bid.order.amount) >= target
+  }
+
+  first_to_meet_is_first(ledger.graph, ledger.sequence.last_anchor, ledger.demand.target)
+  judged_total_is_the_books(ledger, close, anchor)
+}
+
+// Nor does a book stay open past a committed anchor that meets the target.
+pub proof fn enough_demand_closes(ledger: Ledger, close: Int, anchor: Slot, target: Millions) {
+  require ledger.demand.target == target, ledger.committed.has(anchor)
+  require total_through(ledger.graph, anchor.round) >= target
+  claim ledger.closing_anchor(close) is some(closing) and closing.round <= anchor.round
+
+  first_to_meet_is_first(ledger.graph, ledger.sequence.last_anchor, target)
+}
+
+proof fn judged_total_is_the_books(ledger: Ledger, close: Int, anchor: Slot) {
+  require ledger.closing_anchor(close) == anchor
+  claim if ledger.register(close) returns closed {
+    closed.live_total == total_through(ledger.graph, anchor.round)
+  }
+
+  order = order_through(ledger.graph, anchor.round)
+  committed_anchor_ends_its_history(ledger, anchor)
+  each_batch_is_once_after_its_ancestors(ledger)
+  prove ledger.sequence.slots[order.size - 1] == anchor
+  prove ledger.sequence.slots.find(anchor) == order.size - 1
+  slots_carry_their_batches(ledger.graph, order, ledger.counted_batches(close))
 }

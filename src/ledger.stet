@@ -7,7 +7,7 @@ import ./anchors {
 import ./batch { Batch, Millions }
 import ./book { Bid, are_bids_of, bids_in }
 import ./committee { Committee, Slot }
-import ./demand { Demand }
+import ./demand { Demand, demand_is_shared, first_to_meet_is_first }
 import ./graph { Graph }
 import ./register { Register, first_copies, genuine_copies, signed_in }
 import ./sequence { Sequence, order_is_history, order_through, sequence_survives_growth }
@@ -37,6 +37,10 @@ pub type Ledger {
   claim every anchor, basis in @committed {
     if basis is :votes { supported(@graph, anchor.round) }
   }
+  // Each committed anchor has been judged against the target, which never changes.
+  claim @demand.follows(@graph, @sequence.last_anchor)
+  claim if @demand.met_at is some(anchor) { @committed.has(anchor) }
+  claim every method { @demand.target == old @demand.target }
   claim every method {
     every anchor, basis in old @committed { @committed.get(anchor) == basis }
   }
@@ -127,6 +131,7 @@ pub fn Ledger.add(edit self, signed: Frozen<Signed>) -> Bool {
   // Only the previous round's anchor can have gained a vote.
   round = signed.batch.slot.round - 1
   proof sequence_survives_growth(@sequence, earlier, @graph)
+  proof demand_is_shared(earlier, @graph, @sequence.last_anchor, @demand.target)
   proof commits_are_shared(earlier, @graph, @sequence.last_anchor)
   prove every other: Int {
     (if supported(earlier, other) { supported(@graph, other) })
@@ -155,6 +160,7 @@ pub fn Ledger.add(edit self, signed: Frozen<Signed>) -> Bool {
 
   proof order_is_history(@graph, @sequence.last_anchor)
   proof history_is_held(@graph, @sequence.last_anchor)
+  proof first_to_meet_is_first(@graph, @sequence.last_anchor, @demand.target)
   true
 }
 
@@ -164,7 +170,9 @@ fn commit(edit sequence: Sequence, edit demand: Demand, graph: Graph, round: Int
     and holds_anchor(graph, round)
     and round > sequence.last_anchor
   proved require sequence.last_anchor == 0 or supported(graph, sequence.last_anchor)
+  proved require demand.follows(graph, sequence.last_anchor)
   claim sequence.follows(graph) and sequence.last_anchor == round
+  claim demand.follows(graph, round) and demand.target == old demand.target
   claim (old sequence.slots).is_prefix_of(sequence.slots)
   claim every anchor in result { anchor > old sequence.last_anchor }
   claim every anchor: Int {
@@ -195,6 +203,7 @@ fn commit(edit sequence: Sequence, edit demand: Demand, graph: Graph, round: Int
 
   for at, anchor in chain {
     invariant sequence.last_anchor == if at == 0 { last } else { chain[at - 1] }
+    invariant demand.follows(graph, sequence.last_anchor)
 
     start = sequence.slots.size
     sequence.append(graph, anchor)

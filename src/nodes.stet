@@ -80,6 +80,11 @@ pub fn Nodes.handle(edit self, id: BankId, event: Event) -> List<Action> {
 
   claim @committee == old @committee
   claim every other, node in @all { (node is :honest(_)) == ((old @all)[other] is :honest(_)) }
+  claim every other, node in @all {
+    if node is :honest(bank) and (old @all)[other] is :honest(earlier) {
+      bank.ledger.demand.target == earlier.ledger.demand.target
+    }
+  }
 
   @all[id].handle(event)
 }

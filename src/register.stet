@@ -68,6 +68,8 @@ spec fn has_line(copies: [Carried], line: Int) -> Bool {
 }
 
 pub spec fn first_copies(copies: [Carried]) -> [Carried] {
+  claim every line: Int { has_line(result, line) == has_line(copies, line) }
+
   last = copies.last() else return []
   earlier = copies[..copies.size - 1]
   first_copies(earlier) + if has_line(earlier, last.instruction.line) { [] } else { [last] }
@@ -78,7 +80,7 @@ pub spec fn signed_in(batches: [Frozen<Batch>]) -> [Carried] {
   batches.flat_map(batch => signed_among(batch.slot, batch.instructions))
 }
 
-spec fn signed_among(batch: Slot, instructions: [SignedInstruction]) -> [Carried] {
+pub spec fn signed_among(batch: Slot, instructions: [SignedInstruction]) -> [Carried] {
   instructions
     .filter(signed => signed.instruction == signed.signature.covers)
     .map(signed => Carried { batch, instruction: signed.instruction })

@@ -81,6 +81,7 @@ pub fn Outcome.verdict(self, setup: Setup) -> Verdict {
 fn new_node(setup: Setup, id: BankId, instructions: Map<Int, List<SignedInstruction>>) -> Node {
   claim result.is_member(setup.committee, id)
     and (result is :dishonest(_)) == setup.dishonest.has(id)
+  claim if result is :honest(bank) { bank.ledger.demand.target == setup.book?.target }
   claim every signature: Signature { not result.holds(signature) }
 
   key = issue_key(id)
@@ -93,6 +94,7 @@ type World { setup: Setup, network: Network, planned_orders: Map<Slot, List<Orde
 
 pub fn run(setup: Setup) -> Outcome {
   claim result.honest.size == setup.committee.size - setup.dishonest_count()
+  claim every bank in result.honest { bank.ledger.demand.target == setup.book?.target }
 
   // With fewer than a third dishonest, the honest banks agree, so `there_is_one_book` applies to
   // them. This assumes nothing about signatures, delays or tactics.

@@ -9,6 +9,9 @@ spec fn is_unforged(network: Network, nodes: Nodes) -> Bool {
 spec fn Setup.describes(self, nodes: Nodes) -> Bool {
   nodes.committee == @committee
     and every id, node in nodes.all { (node is :honest(_)) == not @dishonest.has(id) }
+    and every node in nodes.all {
+      if node is :honest(bank) { bank.ledger.demand.target == @book?.target }
+    }
 }
 
 proof fn all_agree(setup: Setup, nodes: Nodes, honest: [Bank]) {
