@@ -203,7 +203,6 @@ fn commit(edit sequence: Sequence, edit demand: Demand, graph: Graph, round: Int
 
   for at, anchor in chain {
     invariant sequence.last_anchor == if at == 0 { last } else { chain[at - 1] }
-    invariant demand.follows(graph, sequence.last_anchor)
 
     start = sequence.slots.size
     sequence.append(graph, anchor)

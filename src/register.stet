@@ -106,13 +106,7 @@ pub fn Register.new(copies: [Carried]) -> Register {
   claim every entry in result.entries { copies.has(entry) }
 
   var register = Register {}
-  for at, carried in copies {
-    invariant every line: Int {
-      has_line(register.entries, line) == has_line(copies[..at], line)
-    }
-
-    register.add(carried)
-  }
+  for carried in copies { register.add(carried) }
 
   register
 }

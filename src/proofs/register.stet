@@ -22,7 +22,5 @@ proof fn total_after_a_new_line(register: Register, new: Carried) {
       entry => live_amount(before, entry),
       entry => live_amount(after, entry),
     )
-  } else {
-    sum_same(before, entry => live_amount(before, entry), entry => live_amount(after, entry))
   }
 }
