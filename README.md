@@ -8,6 +8,7 @@ Several banks collect orders for one bond issue, and each derives the same book 
     tmp/main --tactic silent --timeout 20
     tmp/main --dishonest 2 --tactic equivocate    # too many cheats: the book splits
     tmp/main --book book.csv                      # a desk's own orders
+    tmp/main --book book.csv --target 150         # close early, once 150m is bid
     tmp/main --help
 
 It exits with 0 if the honest banks agree, 1 if they don't, 2 for a wrong option or file, 3 if a real book doesn't close, and 101 if the output can't be written.
@@ -25,6 +26,10 @@ Each honest bank that's named carries the instruction in its batch of that round
 Investors sign their instructions, so whatever a bank invents or alters counts for nothing. An instruction's first copy in the sequence takes the next number, which the report's BOOK shows under `order`. Of an order's lines that were ordered, the latest in the file stands, and queues under its own number.
 
 The book closes with the first committed anchor of round `--close` or later, which by default is the file's highest round plus 20. Nothing after that anchor counts. The banks go on until every honest one has closed, or for 100 rounds past `--close`. If they give up or stall, the verdict is `NOT CLOSED`, unless they disagree.
+
+`--target MILLIONS` closes the book early, with the first committed anchor where the live orders add up to that much or more. It has the range of `--issue`, and may be less than the issue. Whole amounts count, whatever their yields. The total is judged only at anchors, so everything up to and including that anchor is in the book, even past the target. `--close` still sets the latest close, and when the banks give up. If the closing anchor meets the target, the report says so:
+
+    Closed with B4, where the live orders met the target of 150m.
 
 The report's INSTRUCTIONS gives each line the first status that fits: `missed` if it wasn't ordered by the close, `replaced` if a later line stands, `withdrawn` or `live`. `--allotments` prints CSV in place of the report, or on exit 1 or 3 just the verdict, to standard error. With `--issue 100`, the file above gives:
 
@@ -82,7 +87,7 @@ With fewer than a third dishonest:
 - At most one batch can be certified for a bank and a round.
 - Of any two honest banks' sequences, the shorter is a prefix of the longer, with the same batches, and so, without `--book`, the same bids under the same numbers. There, sequences of one length give the same book. A bank that's behind has fewer bids, so its allotments may differ.
 - No anchor is committed by one honest bank and skipped by another.
-- Honest banks that close a real book do so with the same anchor, and have the same instructions, numbers, bids and allotments.
+- Honest banks that close a real book do so with the same anchor, and have the same instructions, numbers, bids and allotments, with or without a target.
 
 Those hold whatever the dishonest banks send, short of forging an honest bank's signature. In the simulation, that's proved never to happen, so agreement is proved of every run's result:
 - A key signs only in its own bank's name. Each signature that an honest bank sends is one that it was given, or else its own, which it has recorded. It records only one batch for a bank and a round, and never forgets one.
@@ -103,7 +108,8 @@ However many are dishonest:
 
 Of a real book, however many are dishonest:
 - Each batch that an honest bank proposes has exactly the instructions that the bank was given for that round, in their order.
-- A bank closes with its first committed anchor of the closing round or later, and counts the sequence just that far. Its book never changes afterwards.
+- A bank closes with its first committed anchor that meets the target or is of the closing round or later, and counts the sequence just that far. Its book never changes afterwards.
+- A book that closes before the closing round has live orders of at least the target.
 - Just the first copy of each instruction that matches its signature takes a number, in the sequence's order.
 - A line is `missed`, `replaced`, `withdrawn` or `live` just as described above.
 - The bids are exactly the live instructions, each under its own number and on its signed terms, and no order has two.
@@ -111,14 +117,14 @@ Of a real book, however many are dishonest:
 ## What's only tested or checked
 - Signatures are simulated, and aren't cryptography. The proofs follow them as values, and say nothing of stolen keys, or of a bank that restarts without its record.
 - That a bank can't make an investor's signature is checked by the compiler: package.stet lets only src/investors.stet sign. Reading the file, and that just its lines are signed and reach the banks that they name, are only tested.
-- That a real book closes, and when the banks stop or give up, are only tested. On generated runs, src/allotments.tests compares each honest bank's CSV with a separate model's. The report's closing line, BOOK and INSTRUCTIONS are tested on examples.
+- That a real book closes, and when the banks stop or give up, are only tested. On generated runs, src/allotments.tests compares each honest bank's CSV with a separate model's, with and without a target. The report's closing line, BOOK and INSTRUCTIONS are tested on examples, as is that a target that's never met leaves the output as it was.
 - Progress is only tested, on generated runs against each tactic: every bank reaches every round, and with a long enough timeout and enough rounds, honest banks' anchors commit and their orders reach the book. So are a bank's choice of parents, which rounds have anchors, and the turns that banks take at the anchors and at going first in a round.
 - That each tactic does what the table above says is only tested, on generated runs.
 - The network's delays, and that it loses nothing, are only tested. So are the options, the exit codes and the investors' orders.
 - The proofs stop short of the printed text. On generated runs, src/report.tests reads the graph back from the report, and works out the anchors and the sequence from it by a separate model. It then checks the book, the count of missing orders and the verdict against that sequence and the run's batches.
 - Every run audits the honest banks' final sequences, and ends with the verdict.
 
-Time grows in step with the rounds, and at least with the cube of the banks. Four banks run 100,000 rounds in about 5 seconds and 400 MB. Eleven rounds take about 7 seconds with 100 banks, and a minute with 180. A file of a million instructions takes about 6 seconds and 1 GB.
+Time grows in step with the rounds, and at least with the cube of the banks. Four banks run 100,000 rounds in about 5 seconds and 400 MB. Eleven rounds take about 7 seconds with 100 banks, and a minute with 180. A file of a million instructions takes about 6 seconds and 1 GB. With `--target`, every bank keeps its own total until it's met, which adds about half a second and up to 200 MB for each bank and million instructions.
 
 ## The code
-src/bank.stet is an honest bank, which turns an event into actions and knows nothing of the simulation. It commits by src/ledger.stet, and src/sequence.stet defines the order. src/cheat.stet is a dishonest bank, src/nodes.stet holds them all, and src/simulation.stet runs them. For a real book, src/book_file.stet reads the file, src/register.stet decides which instructions count, and src/allotments.stet writes the CSV.
+src/bank.stet is an honest bank, which turns an event into actions and knows nothing of the simulation. It commits by src/ledger.stet, and src/sequence.stet defines the order. src/cheat.stet is a dishonest bank, src/nodes.stet holds them all, and src/simulation.stet runs them. For a real book, src/book_file.stet reads the file, src/register.stet decides which instructions count, src/demand.stet judges each anchor against the target, and src/allotments.stet writes the CSV.

@@ -23,7 +23,7 @@ pub spec fn total_through(graph: Graph, round: Int) -> Int {
   live_total_of(first_copies(signed_at(graph, order_through(graph, round))))
 }
 
-// Of the anchors that this round's commits, the first whose total meets the target.
+// The first anchor whose total meets the target, among this round's and those that it commits.
 pub spec fn first_to_meet(graph: Graph, round: Int, target: Millions?) -> Slot? {
   decreases max(round, 0)
 
