@@ -81,25 +81,26 @@ A dishonest bank picks a tactic in each round, and `--tactic` narrows its choice
 | `replay` | adds instructions that it has seen, both unchanged and with altered terms. It needs `--book`, and is drawn only when named |
 
 ## What's proved
-These hold for any number of banks, and any order in which messages arrive. The main statements are in src/guarantees.stet. None of them says that a run ends, or that it doesn't panic.
+These hold for any number of banks, and any order in which messages arrive. The main statements are in src/guarantees.stet. None of them says that a run ends, that it doesn't panic, or that what's given to an honest bank reaches the book.
 
 With fewer than a third dishonest:
 - At most one batch can be certified for a bank and a round.
-- Of any two honest banks' sequences, the shorter is a prefix of the longer, with the same batches, and so, without `--book`, the same bids under the same numbers. There, sequences of one length give the same book. A bank that's behind has fewer bids, so its allotments may differ.
+- Of any two honest banks' sequences, the shorter is a prefix of the longer, with the same batches.
+- Without `--book`, honest banks give a bid the same number, and sequences of one length give the same book. A bank that's behind may have fewer bids, and so other allotments.
 - No anchor is committed by one honest bank and skipped by another.
 - Honest banks that close a real book do so with the same anchor, and have the same instructions, numbers, bids and allotments, with or without a target.
 
-Those hold whatever the dishonest banks send, short of forging an honest bank's signature. In the simulation, that's proved never to happen, so agreement is proved of every run's result:
+Those hold whatever the dishonest banks send, unless they forge an honest bank's signature. It's also proved that no simulated run has such a forgery:
 - A key signs only in its own bank's name. Each signature that an honest bank sends is one that it was given, or else its own, which it has recorded. It records only one batch for a bank and a round, and never forgets one.
 - No tactic makes up another bank's signature, and nor does the network.
 
 However many are dishonest:
-- A bank's sequence only grows at its end. Its batches never change, and a bid keeps its number.
+- A bank's sequence only grows at its end. Its batches never change. Without `--book`, a bid keeps its number.
 - Every batch appears at most once, after all its ancestors.
 - An anchor is committed as soon as a bank's graph has enough votes for it. An earlier one is committed if the next committed anchor reaches it, and otherwise it's skipped.
 - Up to a committed anchor, the sequence holds just that anchor and its ancestors, and nothing follows the last one. Each is recorded as committed by votes if it had enough at the time, and otherwise as reached.
-- An honest bank proposes each order that's placed with it once, in its next batch.
-- The rule for leaving a round always asks for a quorum, and for nothing more after the timeout. Before that, fewer than a third of the banks can't hurry it past an anchor, or past votes that could still commit one. A bank moves on as soon as this rule lets it, and only a round's own timer ends its wait. That it never moves on sooner is checked on every call.
+- Without `--book`, an honest bank proposes each order that's placed with it once, in its next batch.
+- To leave a round, a bank needs a quorum of that round's batches. Until the round's own timeout, it also waits for the anchor, or for votes that could still commit one, and fewer than a third of the banks can't cut that wait short. It's proved to move on as soon as it may. That it never moves on sooner is checked on every call.
 - A bank counts a forgery for each false certificate or invalid proposal that it examines, and for no other. Which proposals are invalid, and the total in the report, are only tested.
 - Without `--book`, the bids are exactly the orders in the sequence's batches, numbered from 1 in that order.
 - The book ranks every bid by yield and then by its number. Nobody gets more than they bid, or anything while a bid ahead is short, and the issue is sold as far as there's demand and no further.
@@ -108,20 +109,22 @@ However many are dishonest:
 
 Of a real book, however many are dishonest:
 - Each batch that an honest bank proposes has exactly the instructions that the bank was given for that round, in their order.
-- A bank closes with its first committed anchor that meets the target or is of the closing round or later, and counts the sequence just that far. Its book never changes afterwards.
-- A book that closes before the closing round has live orders of at least the target.
-- Just the first copy of each instruction that matches its signature takes a number, in the sequence's order.
+- A bank closes with its first committed anchor that meets the target, or is of round `--close` or later. Nothing after that anchor counts, and its book never changes afterwards.
+- A book that closes before round `--close` has live orders of at least the target.
+- An instruction counts only if it matches its signature. Just its first such copy takes a number, in the sequence's order.
 - A line is `missed`, `replaced`, `withdrawn` or `live` just as described above.
 - The bids are exactly the live instructions, each under its own number and on its signed terms, and no order has two.
 
+"Live" goes only by what was ordered by the close. So if a withdrawal or an amendment is `missed`, the earlier line still counts towards the target, and can be allotted bonds. An early close can miss one that an honest bank was given in the same round as the order.
+
 ## What's only tested or checked
 - Signatures are simulated, and aren't cryptography. The proofs follow them as values, and say nothing of stolen keys, or of a bank that restarts without its record.
-- That a bank can't make an investor's signature is checked by the compiler: package.stet lets only src/investors.stet sign. Reading the file, and that just its lines are signed and reach the banks that they name, are only tested.
+- That no bank makes an investor's signature is only tested. The compiler lets only src/investors.stet sign, but doesn't stop a bank's code from asking it to. Reading the file, and that just its lines are signed and reach the banks that they name, are only tested.
 - That a real book closes, and when the banks stop or give up, are only tested. On generated runs, src/allotments.tests compares each honest bank's CSV with a separate model's, with and without a target. The report's closing line, BOOK and INSTRUCTIONS are tested on examples, as is that a target that's never met leaves the output as it was.
 - Progress is only tested, on generated runs against each tactic: every bank reaches every round, and with a long enough timeout and enough rounds, honest banks' anchors commit and their orders reach the book. So are a bank's choice of parents, which rounds have anchors, and the turns that banks take at the anchors and at going first in a round.
 - That each tactic does what the table above says is only tested, on generated runs.
 - The network's delays, and that it loses nothing, are only tested. So are the options, the exit codes and the investors' orders.
-- The proofs stop short of the printed text. On generated runs, src/report.tests reads the graph back from the report, and works out the anchors and the sequence from it by a separate model. It then checks the book, the count of missing orders and the verdict against that sequence and the run's batches.
+- The proofs stop short of the printed report and CSV, so putting each allotment on the right line is only tested. On generated runs, src/report.tests reads the graph back from the report, and works out the anchors and the sequence from it by a separate model. It then checks the book, the count of missing orders and the verdict against that sequence and the run's batches.
 - Every run audits the honest banks' final sequences, and ends with the verdict.
 
 Time grows in step with the rounds, and at least with the cube of the banks. Four banks run 100,000 rounds in about 5 seconds and 400 MB. Eleven rounds take about 7 seconds with 100 banks, and a minute with 180. A file of a million instructions takes about 6 seconds and 1 GB. With `--target`, every bank keeps its own total until it's met, which adds about half a second and up to 200 MB for each bank and million instructions.
