@@ -42,7 +42,7 @@ With `--book`:
 - A file with semicolons, lone carriage returns or Windows-1252 is refused, at the first line that isn't UTF-8 CSV with commas.
 - Rounds and amounts are plain digits, up to 4,294,967,295 as for `--rounds` and `--issue`. So is `--close`. A yield has digits on both sides of any point, and no sign or `%`.
 - Banks may be named in either case, as for `--slow`. One that's named twice on a line carries it once.
-- A signature covers the instruction's line number too, so two lines that say the same are two instructions.
+- A signature covers the instruction's round and line number too, so two lines that say the same are two instructions.
 - A cheat sees an instruction in any proposal or certificate that reaches it, and sees its own in their round. `replay` adds all that it has seen since it last replayed, and one older one at random. Each comes after a copy with another amount or yield.
 - The run ends as the last honest bank closes. The graph and the sequence are printed whole, and banks that disagree after the closing anchor still exit with 1.
 - If the bank that's shown hasn't closed, the report says so, and gives the book and the statuses so far.

@@ -7,8 +7,8 @@ import ./instruction { Instruction, Terms }
 const header: List<Text> = ["round", "banks", "order", "investor", "amount", "yield"]
 const padding = ascii_set(" \t")
 
-// An instruction, and the banks that are given it for their batches of this round.
-pub data Line { round: RoundCount, banks: Set<BankId>, instruction: Instruction }
+// An instruction, and the banks that are given it for their batches of its round.
+pub data Line { banks: Set<BankId>, instruction: Instruction }
 
 pub table Problem  | message: LogLine {
   not_utf8         | "the text isn't UTF-8"
@@ -87,7 +87,7 @@ fn parse_line(line: Int, fields: [Text], bank_names: [Text]) -> Line {
   if investor.is_blank() { fail Problem.no_investor }
 
   terms = parse_terms(amount, percentage)
-  Line { round, banks: Set.of(banks), instruction: Instruction { line, order, investor, terms } }
+  Line { banks: Set.of(banks), instruction: Instruction { line, round, order, investor, terms } }
 }
 
 // Returns none for a withdrawal.

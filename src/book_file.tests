@@ -9,9 +9,9 @@ fn refusal(file: [u8]) -> Text {
 
 test "each field reaches the instruction" {
   terms = Terms { amount: 65, yield_basis_points: 415 }
-  instruction = Instruction { line: 2, order: "X1", investor: "Elm Assurance", terms }
+  instruction = Instruction { line: 2, round: 3, order: "X1", investor: "Elm Assurance", terms }
   expect read("3,{each("A D", " d  A a")},X1,Elm Assurance,65,4.15{each("", "\n", "\r\n")}")
-    == [Line { round: 3, banks: Set.of([0, 3]), instruction }]
+    == [Line { banks: Set.of([0, 3]), instruction }]
 }
 
 test "amount 0 withdraws, with or without a yield" {
@@ -72,7 +72,8 @@ test "an order can't begin or end with a space or a tab, even in quotes" {
 test "any other order is read just as it's written" {
   order = each("x1", "X 1", "X\t1", "Xà")
   lines = read("1,A,X1,Elm,1,1\n2,A,{order}, Ivy ,0,")
-  expect lines[1].instruction == Instruction { line: 3, order, investor: " Ivy ", terms: none }
+  expect lines[1].instruction
+    == Instruction { line: 3, round: 2, order, investor: " Ivy ", terms: none }
 }
 
 test "rounds and amounts are plain whole numbers" {

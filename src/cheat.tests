@@ -180,7 +180,7 @@ test "each tactic does to the honest banks what the README says" (seed: Int, siz
           given = line.instruction
           expect carried.has(given)
             == carried.any(other => other.line == given.line and other.terms != given.terms)
-          if line.banks.has(cheat) and line.round == told.batch.slot.round {
+          if line.banks.has(cheat) and line.instruction.round == told.batch.slot.round {
             expect carried.has(given)
           }
         }

@@ -56,11 +56,12 @@ pub fn random_lines(committee: Committee, seed: Int) -> List<Line> {
   List.filled_by(rng.below(25), index => {
     order = rng.below(6)
     terms = Terms { amount: 1 + rng.below(90), yield_basis_points: u16(400 + 5 * rng.below(3)) }
+    round = 1 + rng.below(12)
     Line {
-      round: 1 + rng.below(12),
       banks: Set.of(rng.sample(banks, 1 + rng.below(min(3, banks.size)))),
       instruction: Instruction {
         line: 2 * index + 2,
+        round,
         order: "X{order}",
         investor: "Fund {order / 2}",
         terms: if rng.below(4) == 0 { none } else { terms },

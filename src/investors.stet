@@ -39,7 +39,9 @@ pub fn hand_out(committee: Committee, lines: [Line]) -> List<Map<Int, List<Signe
   var given = List.filled(committee.size, Map<Int, List<SignedInstruction>>())
   for line in lines {
     signed = sign(line.instruction)
-    for bank in line.banks { given[bank].get_or_insert(line.round, []).push(signed) }
+    for bank in line.banks {
+      given[bank].get_or_insert(line.instruction.round, []).push(signed)
+    }
   }
 
   given

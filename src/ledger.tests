@@ -83,7 +83,13 @@ fn closing(close: Int, amounts: [(Str, Int)]) -> Text {
     for line, (name, amount) in amounts {
       if name != batch.slot.name() { continue }
       terms: Terms? = if amount == 0 { none } else { Terms { amount, yield_basis_points: 410 } }
-      batch.instructions.push(sign(Instruction { line, order: "X1", investor: "Elm", terms }))
+      batch.instructions.push(sign(Instruction {
+        line,
+        round: 1,
+        order: "X1",
+        investor: "Elm",
+        terms,
+      }))
     }
 
     expect not ledger.has_closed(close)

@@ -84,7 +84,7 @@ fn Options.real_book(self, committee: Committee) -> RealBook? {
     fail cli.invalid("bondbook", "--book: line {e.line}: {e.problem.message}")
   }
 
-  highest: Int = lines.map(line => line.round).max() else 0
+  highest: Int = lines.map(line => line.instruction.round).max() else 0
   close: Int = if @close is some(round) { round } else { highest + rounds_to_close }
   RealBook { lines, close, target: @target }
 }

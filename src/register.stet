@@ -173,7 +173,7 @@ pub fn Register.bids(self) -> List<Bid> {
     invariant bids.sum(bid => bid.order.amount)
       == @entries[..at].sum(each => live_amount(@entries, each))
 
-    Instruction { line, order, investor, terms } = entry.instruction
+    Instruction { line, round: _, order, investor, terms } = entry.instruction
     if @standing[order] == line and terms is some(Terms { amount, yield_basis_points }) {
       bids.push(Bid {
         position: at + 1,

@@ -4,7 +4,7 @@ import ./instruction { SignedInstruction, sign }
 
 fn signed(line: Int, order: Str, amount: Int) -> SignedInstruction {
   terms: Terms? = if amount == 0 { none } else { Terms { amount, yield_basis_points: 410 } }
-  sign(Instruction { line, order, investor: "Elm", terms })
+  sign(Instruction { line, round: 1, order, investor: "Elm", terms })
 }
 
 fn carrying(name: Str, instructions: [SignedInstruction]) -> Batch {

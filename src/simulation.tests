@@ -148,7 +148,8 @@ test "an honest bank carries each instruction in exactly its round, in the file'
 
   for slot, signed in run(setup).honest[0].ledger.graph.certificates {
     if setup.dishonest.has(slot.author) { continue }
-    given = lines.filter(line => line.round == slot.round and line.banks.has(slot.author))
+    given =
+      lines.filter(line => line.instruction.round == slot.round and line.banks.has(slot.author))
     carried = signed.batch.instructions
     expect carried.map(each => each.instruction.value) == given.map(line => line.instruction)
     expect carried.all(each => each.is_genuine())
