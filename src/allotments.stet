@@ -7,9 +7,9 @@ import ./ledger { Ledger }
 import ./simulation { RealBook }
 
 pub fn allotments_csv(real: RealBook, ledger: Ledger, issue: Millions) -> Text {
-  require ledger.has_closed(real.close)
+  require ledger.has_closed()
 
-  register = ledger.register(real.close)
+  register = ledger.register()
   book = Book(register.bids(), issue)
   clearing_yield = book.clearing_yield().map(format_yield) else ""
   var shares = Map<Int, Int>()

@@ -3,6 +3,7 @@
 import random
 import ./cheat { Tactic }
 import ./committee { Committee }
+import ./demand { Close }
 import ./helpers { patient_setup, random_lines }
 import ./simulation { Setup, run }
 
@@ -16,7 +17,7 @@ fn ordered_by_close(real: RealBook, ledger: Ledger) -> List<Instruction> {
     }
 
     if not ledger.committed.has(slot) { continue }
-    if slot.round >= real.close or meets_target(real, ordered) { break }
+    if slot.round >= real.close.round or meets_target(real, ordered) { break }
   }
 
   ordered
@@ -24,7 +25,8 @@ fn ordered_by_close(real: RealBook, ledger: Ledger) -> List<Instruction> {
 
 fn meets_target(real: RealBook, ordered: [Instruction]) -> Bool {
   live = ordered.filter(given => status_of(given, ordered) == "live")
-  real.target is some(target) and live.filter_map(given => given.terms?.amount).sum() >= target
+  real.close.target is some(target)
+    and live.filter_map(given => given.terms?.amount).sum() >= target
 }
 
 fn status_of(given: Instruction, ordered: [Instruction]) -> Text {
@@ -65,11 +67,11 @@ fn check_run(seed: Int, target: Millions?) -> Text {
   size = rng.choice([1, 3, 4, 4, 4, 7]) else panic("there's a choice")
   banks = List.filled_by(size, bank => bank)
   lines = random_lines(Committee { size }, seed)
-  real = RealBook { lines, close: 1 + rng.below(18), target }
+  real = RealBook { lines, close: Close { round: 1 + rng.below(18), target } }
   setup = Setup {
     ..patient_setup(seed),
     committee: Committee { size },
-    rounds: real.close + 100,
+    rounds: real.close.round + 100,
     orders: 0,
     timeout: u32(rng.below(200)),
     slow: rng.sample(banks, rng.below(2)),

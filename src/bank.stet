@@ -1,7 +1,8 @@
 // The rules that an honest bank follows. It takes an event and returns what to do, so it knows
 // nothing of the network or the clock.
-import ./batch { Batch, Millions, Order }
+import ./batch { Batch, Order }
 import ./committee { BankId, Committee, Slot }
+import ./demand { Close, stays_open }
 import ./instruction { SignedInstruction }
 import ./ledger { Ledger }
 import ./messages { Action, Envelope, Event, is_received, is_sent }
@@ -35,7 +36,7 @@ pub type Bank {
   claim @notary.owner() == @id
   claim every action in @actions { is_as_given(action, @instructions) }
   claim every method { identical(@instructions, old @instructions) }
-  claim every method { @ledger.demand.target == old @ledger.demand.target }
+  claim every method { @ledger.demand.close == old @ledger.demand.close }
   // No event makes a bank take back an order, change a batch, or forget what it signed.
   claim every method {
     (old @ledger.sequence.slots).is_prefix_of(@ledger.sequence.slots)
@@ -80,13 +81,13 @@ pub fn Bank.new(
   key: SigningKey,
   last_round: Int,
   take instructions: Map<Int, List<SignedInstruction>> = Map(),
-  target: Millions? = none,
+  close: Close = stays_open,
 ) -> Bank {
   claim result.id == key.owner and result.ledger.graph.committee == committee
-  claim result.ledger.demand.target == target
+  claim result.ledger.demand.close == close
   claim every signature: Signature { not result.holds(signature) }
 
-  ledger = Ledger(committee, target)
+  ledger = Ledger(committee, close)
   Bank { id: key.owner, ledger, notary: Notary(key), last_round, instructions }
 }
 

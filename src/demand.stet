@@ -10,6 +10,13 @@ import ./sequence { order_is_history, order_is_shared, order_through }
 
 part proofs/demand
 
+// A book closes with the first committed anchor of this round or later, unless an earlier one meets
+// the target.
+pub data Close { round: Int, target: Millions? = none } where round >= 1
+
+// For made-up orders, whose book has no close.
+pub const stays_open = Close { round: Int.max_value() }
+
 pub spec fn signed_at(graph: Graph, slots: [Slot]) -> [Carried] {
   slots.flat_map(slot => if graph.certificates.get(slot) is some(signed) {
     signed_among(slot, signed.batch.instructions)
@@ -34,17 +41,17 @@ pub spec fn first_to_meet(graph: Graph, round: Int, target: Millions?) -> Slot? 
 }
 
 pub type Demand {
-  pub readonly target: Millions?,
+  pub readonly close: Close,
   pub readonly met_at: Slot? = none,  // the first committed anchor that met the target
   register: Register,
 }
 
-pub fn Demand.new(target: Millions?) -> Demand { Demand { target, register: Register([]) } }
+pub fn Demand.new(close: Close) -> Demand { Demand { close, register: Register([]) } }
 
 // It has judged each anchor that the one of round `last` commits.
 pub spec fn Demand.follows(self, graph: Graph, last: Int) -> Bool {
-  @met_at == first_to_meet(graph, last, @target)
-    and if @target is not none and @met_at is none {
+  @met_at == first_to_meet(graph, last, @close.target)
+    and if @close.target is not none and @met_at is none {
       @register.entries == first_copies(signed_at(graph, order_through(graph, last)))
     }
 }
@@ -55,9 +62,9 @@ pub fn Demand.judge(edit self, graph: Graph, round: Int, slots: [Slot]) {
   proved require holds_anchor(graph, round) and @follows(graph, previous_anchor(graph, round))
   proved require order_through(graph, round)
     == order_through(graph, previous_anchor(graph, round)) + slots
-  claim @follows(graph, round) and @target == old @target
+  claim @follows(graph, round) and @close == old @close
 
-  target = @target else return
+  target = @close.target else return
   if @met_at is not none { return }
 
   batches = slots.map(slot => graph.batch(slot))

@@ -214,25 +214,25 @@ pub proof fn banks_commit_the_same_anchors(a: Ledger, b: Ledger, anchor: Slot) {
 }
 
 // Honest banks that close do so with the same anchor, and have the same book.
-pub proof fn there_is_one_closed_book(a: Ledger, b: Ledger, close: Int, issue: Millions) {
-  require agree(a, b), close >= 1, a.has_closed(close), b.has_closed(close)
-  require a.demand.target == b.demand.target
-  claim a.closing_anchor(close) == b.closing_anchor(close)
-  claim if a.register(close) returns mine and b.register(close) returns theirs {
+pub proof fn there_is_one_closed_book(a: Ledger, b: Ledger, issue: Millions) {
+  require agree(a, b), a.has_closed(), b.has_closed()
+  require a.demand.close == b.demand.close
+  claim a.closing_anchor() == b.closing_anchor()
+  claim if a.register() returns mine and b.register() returns theirs {
     identical(mine, theirs) and Book(mine.bids(), issue) == Book(theirs.bids(), issue)
   }
 
-  closing_anchor_is_shared(a, b, close)
-  closing_anchor_is_shared(b, a, close)
+  closing_anchor_is_shared(a, b)
+  closing_anchor_is_shared(b, a)
   sequences_agree(a, b)
-  same_batches_carry_the_same(a.counted_batches(close), b.counted_batches(close))
+  same_batches_carry_the_same(a.counted_batches(), b.counted_batches())
 }
 
-proof fn closing_anchor_is_shared(a: Ledger, b: Ledger, close: Int) {
-  require agree(a, b), close >= 1, a.has_closed(close), b.has_closed(close)
-  require a.demand.target == b.demand.target
+proof fn closing_anchor_is_shared(a: Ledger, b: Ledger) {
+  require agree(a, b), a.has_closed(), b.has_closed()
+  require a.demand.close == b.demand.close
   claim if a.sequence.last_anchor <= b.sequence.last_anchor {
-    a.closing_anchor(close) == b.closing_anchor(close)
+    a.closing_anchor() == b.closing_anchor()
   }
 
   if a.sequence.last_anchor > b.sequence.last_anchor { return }
@@ -246,14 +246,14 @@ proof fn closing_anchor_is_shared(a: Ledger, b: Ledger, close: Int) {
 
 // As far as both banks have committed, they agree on where the target was met.
 proof fn target_is_met_at_one_anchor(a: Ledger, b: Ledger) {
-  require agree(a, b), a.demand.target == b.demand.target
+  require agree(a, b), a.demand.close == b.demand.close
   require a.sequence.last_anchor <= b.sequence.last_anchor
   claim a.demand.met_at == b.demand.met_at
     or (a.demand.met_at is none
       and b.demand.met_at is some(anchor)
       and anchor.round > a.sequence.last_anchor)
 
-  target = a.demand.target
+  target = a.demand.close.target
   first_to_meet_is_first(a.graph, a.sequence.last_anchor, target)
   first_to_meet_is_first(b.graph, b.sequence.last_anchor, target)
   if a.demand.met_at is some(mine) {
@@ -269,43 +269,44 @@ proof fn target_is_met_at_one_anchor(a: Ledger, b: Ledger) {
 
 // No event does more than extend a bank's graph, so its closed book never changes, however many
 // banks are dishonest.
-pub proof fn closed_book_is_final(earlier: Ledger, later: Ledger, close: Int, issue: Millions) {
-  require later.graph.extends(earlier.graph), close >= 1, earlier.has_closed(close)
-  require later.demand.target == earlier.demand.target
-  claim later.has_closed(close) and later.closing_anchor(close) == earlier.closing_anchor(close)
-  claim if earlier.register(close) returns first and later.register(close) returns now {
+pub proof fn closed_book_is_final(earlier: Ledger, later: Ledger, issue: Millions) {
+  require later.graph.extends(earlier.graph), earlier.has_closed()
+  require later.demand.close == earlier.demand.close
+  claim later.has_closed() and later.closing_anchor() == earlier.closing_anchor()
+  claim if earlier.register() returns first and later.register() returns now {
     identical(first, now) and Book(first.bids(), issue) == Book(now.bids(), issue)
   }
 
   votes_are_kept(earlier.graph, later.graph, earlier.sequence.last_anchor)
   target_is_met_at_one_anchor(earlier, later)
-  there_is_one_closed_book(earlier, later, close, issue)
+  there_is_one_closed_book(earlier, later, issue)
 }
 
 // A book that closes early has live orders of at least the target, however many banks are
 // dishonest.
-pub proof fn early_close_has_the_demand(ledger: Ledger, close: Int, anchor: Slot) {
-  require ledger.closing_anchor(close) == anchor, anchor.round < close
-  claim if ledger.register(close) returns closed {
-    ledger.demand.target is some(target) and closed.bids().sum(bid => bid.order.amount) >= target
+pub proof fn early_close_has_the_demand(ledger: Ledger, anchor: Slot) {
+  require ledger.closing_anchor() == anchor, anchor.round < ledger.demand.close.round
+  claim if ledger.register() returns closed {
+    ledger.demand.close.target is some(target)
+      and closed.bids().sum(bid => bid.order.amount) >= target
   }
 
-  first_to_meet_is_first(ledger.graph, ledger.sequence.last_anchor, ledger.demand.target)
-  judged_total_is_the_books(ledger, close, anchor)
+  first_to_meet_is_first(ledger.graph, ledger.sequence.last_anchor, ledger.demand.close.target)
+  judged_total_is_the_books(ledger, anchor)
 }
 
 // Nor does a book stay open past a committed anchor that meets the target.
-pub proof fn enough_demand_closes(ledger: Ledger, close: Int, anchor: Slot, target: Millions) {
-  require ledger.demand.target == target, ledger.committed.has(anchor)
+pub proof fn enough_demand_closes(ledger: Ledger, anchor: Slot, target: Millions) {
+  require ledger.demand.close.target == target, ledger.committed.has(anchor)
   require total_through(ledger.graph, anchor.round) >= target
-  claim ledger.closing_anchor(close) is some(closing) and closing.round <= anchor.round
+  claim ledger.closing_anchor() is some(closing) and closing.round <= anchor.round
 
   first_to_meet_is_first(ledger.graph, ledger.sequence.last_anchor, target)
 }
 
-proof fn judged_total_is_the_books(ledger: Ledger, close: Int, anchor: Slot) {
-  require ledger.closing_anchor(close) == anchor
-  claim if ledger.register(close) returns closed {
+proof fn judged_total_is_the_books(ledger: Ledger, anchor: Slot) {
+  require ledger.closing_anchor() == anchor
+  claim if ledger.register() returns closed {
     closed.live_total == total_through(ledger.graph, anchor.round)
   }
 
@@ -314,5 +315,5 @@ proof fn judged_total_is_the_books(ledger: Ledger, close: Int, anchor: Slot) {
   each_batch_is_once_after_its_ancestors(ledger)
   prove ledger.sequence.slots[order.size - 1] == anchor
   prove ledger.sequence.slots.find(anchor) == order.size - 1
-  slots_carry_their_batches(ledger.graph, order, ledger.counted_batches(close))
+  slots_carry_their_batches(ledger.graph, order, ledger.counted_batches())
 }

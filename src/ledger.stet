@@ -4,10 +4,10 @@ import ./anchors {
   later_anchors_reach_a_supported_one, previous_anchor, supported, supported_anchor_is_held,
   votes_only_grow,
 }
-import ./batch { Batch, Millions }
+import ./batch { Batch }
 import ./book { Bid, are_bids_of, bids_in }
 import ./committee { Committee, Slot }
-import ./demand { Demand, demand_is_shared, first_to_meet_is_first }
+import ./demand { Close, Demand, demand_is_shared, first_to_meet_is_first, stays_open }
 import ./graph { Graph }
 import ./register { Register, first_copies, genuine_copies, signed_in }
 import ./sequence { Sequence, order_is_history, order_through, sequence_survives_growth }
@@ -37,10 +37,10 @@ pub type Ledger {
   claim every anchor, basis in @committed {
     if basis is :votes { supported(@graph, anchor.round) }
   }
-  // Each committed anchor has been judged against the target, which never changes.
+  // Each committed anchor has been judged against the target, and the close never changes.
   claim @demand.follows(@graph, @sequence.last_anchor)
   claim if @demand.met_at is some(anchor) { @committed.has(anchor) }
-  claim every method { @demand.target == old @demand.target }
+  claim every method { @demand.close == old @demand.close }
   claim every method {
     every anchor, basis in old @committed { @committed.get(anchor) == basis }
   }
@@ -48,8 +48,8 @@ pub type Ledger {
   claim every method { (old @sequence.slots).is_prefix_of(@sequence.slots) }
   claim every method { @graph.extends(old @graph) }
 
-pub fn Ledger.new(committee: Committee, target: Millions? = none) -> Ledger {
-  Ledger { graph: Graph(committee), sequence: Sequence(), demand: Demand(target) }
+pub fn Ledger.new(committee: Committee, close: Close = stays_open) -> Ledger {
+  Ledger { graph: Graph(committee), sequence: Sequence(), demand: Demand(close) }
 }
 
 pub spec fn Ledger.batches_in_order(self) -> [Frozen<Batch>] {
@@ -68,48 +68,48 @@ pub fn Ledger.bids(self) -> List<Bid> {
   bids_in(@ordered_batches())
 }
 
-// A real book closes with the first committed anchor that meets its target, or is of the round
-// `close` or later.
-pub fn Ledger.closing_anchor(self, close: Int) -> Slot? {
+// A real book closes with the first committed anchor that meets its target, or is of its close's
+// round or later.
+pub fn Ledger.closing_anchor(self) -> Slot? {
   claim if result is some(first) {
-    @committed.has(first) and (first.round >= close or @demand.met_at == first)
+    @committed.has(first) and (first.round >= @demand.close.round or @demand.met_at == first)
   }
 
   claim every anchor, _ in @committed {
-    if anchor.round >= close or @demand.met_at == anchor {
+    if anchor.round >= @demand.close.round or @demand.met_at == anchor {
       result is some(first) and first.round <= anchor.round
     }
   }
 
   @committed.keys()
-    .filter(anchor => anchor.round >= close or @demand.met_at == anchor)
+    .filter(anchor => anchor.round >= @demand.close.round or @demand.met_at == anchor)
     .min_by(anchor => anchor.round)
 }
 
-pub fn Ledger.has_closed(self, close: Int) -> Bool {
-  claim if close >= 1 { result == (@closing_anchor(close) is not none) }
+pub fn Ledger.has_closed(self) -> Bool {
+  claim result == (@closing_anchor() is not none)
 
-  @sequence.last_anchor >= close or @demand.met_at is not none
+  @sequence.last_anchor >= @demand.close.round or @demand.met_at is not none
 }
 
 // The sequence as far as the closing anchor, or all of it while the book is open.
-pub fn Ledger.counted_batches(self, close: Int) -> List<Frozen<Batch>> {
+pub fn Ledger.counted_batches(self) -> List<Frozen<Batch>> {
   claim result.is_prefix_of(@batches_in_order())
-  claim match @closing_anchor(close) {
+  claim match @closing_anchor() {
     some(anchor) => @sequence.slots.find(anchor) is some(last) and result.size == last + 1
     none => result.size == @sequence.slots.size
   }
 
   batches = @ordered_batches()
-  anchor = @closing_anchor(close) else return batches
+  anchor = @closing_anchor() else return batches
   at = @sequence.slots.find(anchor) else panic("a committed anchor is in the sequence")
   batches[..at + 1]
 }
 
-pub fn Ledger.register(self, close: Int) -> Register {
-  claim result.entries == first_copies(signed_in(@counted_batches(close)))
+pub fn Ledger.register(self) -> Register {
+  claim result.entries == first_copies(signed_in(@counted_batches()))
 
-  Register(genuine_copies(@counted_batches(close)))
+  Register(genuine_copies(@counted_batches()))
 }
 
 // Returns false if the graph refuses the certificate.
@@ -131,7 +131,7 @@ pub fn Ledger.add(edit self, signed: Frozen<Signed>) -> Bool {
   // Only the previous round's anchor can have gained a vote.
   round = signed.batch.slot.round - 1
   proof sequence_survives_growth(@sequence, earlier, @graph)
-  proof demand_is_shared(earlier, @graph, @sequence.last_anchor, @demand.target)
+  proof demand_is_shared(earlier, @graph, @sequence.last_anchor, @demand.close.target)
   proof commits_are_shared(earlier, @graph, @sequence.last_anchor)
   prove every other: Int {
     (if supported(earlier, other) { supported(@graph, other) })
@@ -160,7 +160,7 @@ pub fn Ledger.add(edit self, signed: Frozen<Signed>) -> Bool {
 
   proof order_is_history(@graph, @sequence.last_anchor)
   proof history_is_held(@graph, @sequence.last_anchor)
-  proof first_to_meet_is_first(@graph, @sequence.last_anchor, @demand.target)
+  proof first_to_meet_is_first(@graph, @sequence.last_anchor, @demand.close.target)
   true
 }
 
@@ -172,7 +172,7 @@ fn commit(edit sequence: Sequence, edit demand: Demand, graph: Graph, round: Int
   proved require sequence.last_anchor == 0 or supported(graph, sequence.last_anchor)
   proved require demand.follows(graph, sequence.last_anchor)
   claim sequence.follows(graph) and sequence.last_anchor == round
-  claim demand.follows(graph, round) and demand.target == old demand.target
+  claim demand.follows(graph, round) and demand.close == old demand.close
   claim (old sequence.slots).is_prefix_of(sequence.slots)
   claim every anchor in result { anchor > old sequence.last_anchor }
   claim every anchor: Int {

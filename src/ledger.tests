@@ -77,7 +77,7 @@ const two_anchors_at_once = """
 
 // The target is 100m, and each batch that's listed carries the next amount for one order.
 fn closing(close: Int, amounts: [(Str, Int)]) -> Text {
-  var ledger = Ledger(four_banks, target: 100)
+  var ledger = Ledger(four_banks, Close { round: close, target: 100 })
   for names in two_anchors_at_once.split(',') {
     var batch = batch_of(names)
     for line, (name, amount) in amounts {
@@ -92,13 +92,13 @@ fn closing(close: Int, amounts: [(Str, Int)]) -> Text {
       }))
     }
 
-    expect not ledger.has_closed(close)
+    expect not ledger.has_closed()
     expect ledger.add(Frozen.of(signed_by([0, 1, 2, 3], batch)))
   }
 
-  anchor = ledger.closing_anchor(close)
-  expect ledger.has_closed(close) == (anchor is not none)
-  "{anchor?.name() else "open"} {ledger.register(close).live_total}m"
+  anchor = ledger.closing_anchor()
+  expect ledger.has_closed() == (anchor is not none)
+  "{anchor?.name() else "open"} {ledger.register().live_total}m"
 }
 
 test "an anchor that's only reached meets the target, whatever the next one brings" {

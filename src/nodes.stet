@@ -82,15 +82,15 @@ pub fn Nodes.handle(edit self, id: BankId, event: Event) -> List<Action> {
   claim every other, node in @all { (node is :honest(_)) == ((old @all)[other] is :honest(_)) }
   claim every other, node in @all {
     if node is :honest(bank) and (old @all)[other] is :honest(earlier) {
-      bank.ledger.demand.target == earlier.ledger.demand.target
+      bank.ledger.demand.close == earlier.ledger.demand.close
     }
   }
 
   @all[id].handle(event)
 }
 
-pub fn Nodes.have_closed(self, close: Int) -> Bool {
-  @all.all(node => if node is :honest(bank) { bank.ledger.has_closed(close) } else { true })
+pub fn Nodes.have_closed(self) -> Bool {
+  @all.all(node => if node is :honest(bank) { bank.ledger.has_closed() } else { true })
 }
 
 pub fn Nodes.into_honest(take self) -> List<Bank> {

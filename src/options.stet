@@ -5,6 +5,7 @@ import ./batch { Millions }
 import ./book_file { read_lines }
 import ./cheat { Tactic, default_tactics }
 import ./committee { BankCount, BankId, Committee, RoundCount, bank_name }
+import ./demand { Close }
 import ./network { Milliseconds }
 import ./simulation { RealBook, Setup }
 
@@ -50,7 +51,7 @@ pub fn Options.setup(self) -> Setup {
   book = @real_book(committee)
   Setup {
     committee,
-    rounds: if book is some(real) { real.close + rounds_to_give_up } else { @rounds else 11 },
+    rounds: if book is some(real) { real.close.round + rounds_to_give_up } else { @rounds else 11 },
     orders: if book is none { @orders else 12 } else { 0 },
     delay: @delay,
     timeout: @timeout,
@@ -85,8 +86,8 @@ fn Options.real_book(self, committee: Committee) -> RealBook? {
   }
 
   highest: Int = lines.map(line => line.instruction.round).max() else 0
-  close: Int = if @close is some(round) { round } else { highest + rounds_to_close }
-  RealBook { lines, close, target: @target }
+  round: Int = if @close is some(given) { given } else { highest + rounds_to_close }
+  RealBook { lines, close: Close { round, target: @target } }
 }
 
 fn slow_bank(committee: Committee, name: Str) -> BankId {

@@ -100,14 +100,12 @@ fn made_up_book(setup: Setup, outcome: Outcome, book: Book) -> Text {
 }
 
 fn real_book(real: RealBook, ledger: Ledger, issue: Millions) -> Text {
-  register = ledger.register(real.close)
-  var text = match ledger.closing_anchor(real.close) {
-    some(anchor) if real.target is some(target) and register.live_total >= target =>
+  register = ledger.register()
+  var text = match ledger.closing_anchor() {
+    some(anchor) if real.close.target is some(target) and register.live_total >= target =>
       "Closed with {anchor.name()}, where the live orders met the target of {target}m.\n"
-    some(anchor) =>
-      "Closed with {anchor.name()}, the first committed anchor of round {real.close} or later.\n"
-    none =>
-      "Still open, with no committed anchor of round {real.close} or later. Nothing is final.\n"
+    some(anchor) => "Closed with {anchor.name()}, the first committed anchor of round {real.close.round} or later.\n"
+    none => "Still open, with no committed anchor of round {real.close.round} or later. Nothing is final.\n"
   }
 
   text += book_table(Book(register.bids(), issue)) else "No order is live.\n"

@@ -2,10 +2,11 @@
 import random
 import ./audit { Record, Violation, find_violation, is_consistent }
 import ./bank { Bank }
-import ./batch { Millions, Order }
+import ./batch { Order }
 import ./book_file { Line }
 import ./cheat { Cheat, Tactic, default_tactics }
 import ./committee { BankId, Committee, Slot }
+import ./demand { Close, stays_open }
 import ./guarantees { agree, honest_banks_agree }
 import ./instruction { SignedInstruction }
 import ./investors { hand_out, plan_orders }
@@ -17,9 +18,7 @@ import ./signing { Signature, issue_key }
 
 part proofs/simulation
 
-// `close` is the first round whose anchor closes the book, unless an earlier one meets the
-// `target`.
-pub data RealBook { lines: List<Line>, close: Int, target: Millions? = none }
+pub data RealBook { lines: List<Line>, close: Close }
 
 pub data Setup {
   committee: Committee,
@@ -33,6 +32,8 @@ pub data Setup {
   seed: Int,
   book: RealBook? = none,
 }
+
+fn Setup.close(self) -> Close { @book?.close else stays_open }
 
 spec fn Setup.dishonest_count(self) -> Int {
   @committee.banks().count(bank => @dishonest.has(bank))
@@ -62,18 +63,14 @@ pub fn Outcome.verdict(self, setup: Setup) -> Verdict {
   claim (result is :broken(_)) == (@violation() is not none)
   claim (result is :agreed)
     == (@violation() is none
-      and if setup.book is some(real) {
-        every bank in @honest { bank.ledger.has_closed(real.close) }
+      and if setup.book is not none {
+        every bank in @honest { bank.ledger.has_closed() }
       })
 
   if @violation() is some(violation) { return :broken(violation) }
 
-  book = setup.book else return :agreed
-  open = @honest.filter_map(bank => if bank.ledger.has_closed(book.close) {
-    none
-  } else {
-    some(bank.id)
-  })
+  if setup.book is none { return :agreed }
+  open = @honest.filter_map(bank => if bank.ledger.has_closed() { none } else { some(bank.id) })
 
   if open.is_empty() { :agreed } else { :not_closed(open) }
 }
@@ -81,11 +78,11 @@ pub fn Outcome.verdict(self, setup: Setup) -> Verdict {
 fn new_node(setup: Setup, id: BankId, instructions: Map<Int, List<SignedInstruction>>) -> Node {
   claim result.is_member(setup.committee, id)
     and (result is :dishonest(_)) == setup.dishonest.has(id)
-  claim if result is :honest(bank) { bank.ledger.demand.target == setup.book?.target }
+  claim if result is :honest(bank) { bank.ledger.demand.close == setup.close() }
   claim every signature: Signature { not result.holds(signature) }
 
   key = issue_key(id)
-  bank = Bank(setup.committee, key, setup.rounds, instructions, setup.book?.target)
+  bank = Bank(setup.committee, key, setup.rounds, instructions, setup.close())
   if not setup.dishonest.has(id) { return :honest(bank) }
   :dishonest(Cheat(key, bank, setup.dishonest, setup.tactics, random.stream(setup.seed, 2 + id)))
 }
@@ -94,7 +91,7 @@ type World { setup: Setup, network: Network, planned_orders: Map<Slot, List<Orde
 
 pub fn run(setup: Setup) -> Outcome {
   claim result.honest.size == setup.committee.size - setup.dishonest_count()
-  claim every bank in result.honest { bank.ledger.demand.target == setup.book?.target }
+  claim every bank in result.honest { bank.ledger.demand.close == setup.close() }
 
   // With fewer than a third dishonest, the honest banks agree, so `there_is_one_book` applies to
   // them. This assumes nothing about signatures, delays or tactics.
@@ -132,7 +129,7 @@ pub fn run(setup: Setup) -> Outcome {
       world.perform(delivery.to, action)
     }
 
-    if setup.book is some(book) and nodes.have_closed(book.close) { break }
+    if setup.book is not none and nodes.have_closed() { break }
   }
 
   spec ended = nodes

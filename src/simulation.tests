@@ -1,4 +1,6 @@
+import ./batch { Millions }
 import ./helpers { patient_setup, random_lines }
+import ./ledger { Ledger }
 
 fn investors_ordered(bank: Bank) -> List<Text> {
   bank.ledger.sequence.slots.flat_map(
@@ -143,7 +145,7 @@ test "an honest bank carries each instruction in exactly its round, in the file'
   lines = random_lines(Committee { size }, seed)
   setup = Setup {
     ..hostile_setup(seed, size, timeout, Tactic.all),
-    book: RealBook { lines, close: 14 },
+    book: RealBook { lines, close: Close { round: 14 } },
   }
 
   for slot, signed in run(setup).honest[0].ledger.graph.certificates {
@@ -163,7 +165,11 @@ fn hostile_book(
   close: Int,
   target: Millions? = none,
 ) -> Setup {
-  book = RealBook { lines: random_lines(Committee { size }, seed), close, target }
+  book = RealBook {
+    lines: random_lines(Committee { size }, seed),
+    close: Close { round: close, target },
+  }
+
   Setup { ..hostile_setup(seed, size, timeout, Tactic.all), rounds: close + 100, orders: 0, book }
 }
 
@@ -174,12 +180,14 @@ test "honest banks close on one book, which stays the same if they go on" (
   close: SmallCount,
 ) {
   setup = hostile_book(seed, size, timeout, close)
-  stopped = run(setup).honest.filter(bank => bank.ledger.has_closed(close))
+  stopped = run(setup).honest.filter(bank => bank.ledger.has_closed())
   went_on = run(hostile_book(seed, size, timeout, close + 8)).honest
-  for bank in stopped {
-    for later in went_on {
-      expect bank.ledger.closing_anchor(close) == later.ledger.closing_anchor(close)
-      expect bank.ledger.register(close) == later.ledger.register(close)
+  for further in went_on {
+    var later = Ledger(setup.committee, setup.close())
+    for _, signed in further.ledger.graph.certificates { expect later.add(signed) }
+    for bank in stopped {
+      expect bank.ledger.closing_anchor() == later.closing_anchor()
+      expect bank.ledger.register() == later.register()
     }
   }
 }
@@ -189,7 +197,7 @@ test "the run stops once every honest bank has closed, and no sooner" (
   close: SmallCount,
 ) {
   for bank in run(hostile_book(seed, each(1, 4, 7), 1_000_000, close)).honest {
-    expect bank.ledger.closing_anchor(close) is some(anchor) and close <= anchor.round <= close + 5
+    expect bank.ledger.closing_anchor() is some(anchor) and close <= anchor.round <= close + 5
     expect bank.ledger.sequence.last_anchor < close + 50
   }
 }
@@ -203,13 +211,13 @@ test "a run that closes early has its target, and ends as if --close had named t
   target = Millions(1 + Int(above_one))
   setup = hostile_book(seed, size, timeout, 20, target)
   early = run(setup)
-  rounds = early.honest.filter_map(bank => bank.ledger.closing_anchor(20)?.round)
+  rounds = early.honest.filter_map(bank => bank.ledger.closing_anchor()?.round)
   round = rounds.first_where(closed => closed < 20) else 20
   named = run(Setup { ..hostile_book(seed, size, timeout, round), rounds: setup.rounds })
   expect early.messages_sent == named.messages_sent
   for at, bank in early.honest {
-    bids = bank.ledger.register(20).bids()
-    expect bids == named.honest[at].ledger.register(round).bids()
+    bids = bank.ledger.register().bids()
+    expect bids == named.honest[at].ledger.register().bids()
     expect round == 20 or bids.sum(bid => bid.order.amount) >= target
   }
 }
@@ -218,10 +226,10 @@ test "an anchor that's only reached closes the book, and one that's skipped does
   var reached = false, skipped = false
   for seed in 0..60 {
     ledger = run(hostile_book(seed, 4, 0, 4)).honest[0].ledger
-    anchor = ledger.closing_anchor(4) else panic("these runs close")
+    anchor = ledger.closing_anchor() else panic("these runs close")
     basis = ledger.committed.get(Slot { round: 4, author: 1 })
     expect (anchor.round == 4) == (basis is not none)
-    expect ledger.counted_batches(4).last()?.slot == anchor
+    expect ledger.counted_batches().last()?.slot == anchor
     if basis == :reached { reached = true }
     if basis is none { skipped = true }
   }
@@ -232,8 +240,7 @@ test "an anchor that's only reached closes the book, and one that's skipped does
 test "one honest bank that hasn't closed is enough for that verdict" {
   // This run ends with C at the anchor of round 6, and A and B behind it.
   setup = Setup { ..patient_setup(162), rounds: 7, orders: 12, timeout: 150, dishonest: [3] }
-  outcome = run(setup)
-  expect outcome.verdict(Setup { ..setup, book: RealBook { lines: [], close: 2 } }) == :agreed
-  expect outcome.verdict(Setup { ..setup, book: RealBook { lines: [], close: 3 } })
-    == :not_closed([0, 1])
+  (round, verdict) = each((2, Verdict.agreed), (3, Verdict.not_closed([0, 1])))
+  with_book = Setup { ..setup, book: RealBook { lines: [], close: Close { round } } }
+  expect run(with_book).verdict(with_book) == verdict
 }
