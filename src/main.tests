@@ -248,6 +248,15 @@ test "an amendment in the closing anchor goes to the back, and a later one is mi
   ]))
 }
 
+test "a cheat can't let in an order from after the close" with scenarios {
+  body = "1,A,X1,Elm,300,4\n9,A B C,X2,Birch,300,3.9"
+  options = "--close 8 --tactic {each("silent", "replay --seed 192")}"
+  with_tool(() => expect_allotments(options, body, [
+    "2,X1,Elm,live,300,4.00",
+    "3,X2,Birch,missed,0,",
+  ]))
+}
+
 test "replays don't undo an amendment, a withdrawal or a revival" with scenarios {
   body = """
     9,A,X1,Elm Assurance,100,4.10
