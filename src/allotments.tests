@@ -7,12 +7,13 @@ import ./demand { Close }
 import ./helpers { patient_setup, random_lines }
 import ./simulation { Setup, run }
 
-// The instructions that were ordered by the close, in the order of their first copies.
+// The instructions that were given and ordered by the close, in the order of their first copies.
 fn ordered_by_close(real: RealBook, ledger: Ledger) -> List<Instruction> {
   var ordered = List<Instruction>()
   for slot in ledger.sequence.slots {
     for signed in ledger.graph.batch(slot).instructions {
       carried = signed.instruction.value
+      if carried.round > real.close.round { continue }
       if real.lines.any(line => line.instruction == carried) { ordered.push_unique(carried) }
     }
 

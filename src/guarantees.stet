@@ -282,6 +282,13 @@ pub proof fn closed_book_is_final(earlier: Ledger, later: Ledger, issue: Million
   there_is_one_closed_book(earlier, later, issue)
 }
 
+// Whatever the cheats carry or hold back, nothing for a round after the close is in the book.
+pub proof fn nothing_late_is_booked(ledger: Ledger) {
+  claim if ledger.register() returns booked {
+    every entry in booked.entries { entry.instruction.round <= ledger.demand.close.round }
+  }
+}
+
 // A book that closes early has live orders of at least the target, however many banks are
 // dishonest.
 pub proof fn early_close_has_the_demand(ledger: Ledger, anchor: Slot) {
