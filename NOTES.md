@@ -4,7 +4,7 @@
 - **What of an `order` that begins or ends with another unseen character, such as a no-break space or a quoted line break?** Here only a space or a tab is refused, so a withdrawal with one of those is for another order, and leaves the first live. The alternative is to refuse all white space there, or any withdrawal of an order that no other line has.
 
 ## Rules that always hold
-Rules 1, 2 and 7 need fewer than a third of the banks to be dishonest. Rules 7, 8 and 10 are about runs with `--book`.
+Rules 1, 2 and 7 need fewer than a third of the banks to be dishonest. Rules 7, 8, 10 and 12 are about runs with `--book`.
 
 1. **There is one book.** Each honest bank's sequence is a prefix of the longest, with the same batches, and so the same bids under the same numbers.
 2. **No bank can tell two stories.** At most one batch is certified for a bank and a round.
@@ -16,7 +16,8 @@ Rules 1, 2 and 7 need fewer than a third of the banks to be dishonest. Rules 7, 
 8. **An order is its investor's own.** It's in the book once at most, and only on terms that its investor gave.
 9. **Real books leave other runs alone.** Without `--book`, a command line gives the report that it gave before there was such an option.
 10. **No book closes early without the demand.** One that closes before the round of `--close` has live orders of at least `--target`.
-11. **A target changes nothing else.** Without `--target`, a command line gives the answer that it gave before there was such an option, apart from the help and the refusal of an `order` with a space or a tab at either end. A book that never meets its target closes as it would without one.
+11. **A target changes nothing else.** Without `--target`, no book closes early. A book that never meets its target closes as it would without one, and gives the same answer.
+12. **The close is a deadline.** No instruction for a round after `--close` is ever in the book, or counts towards a target, whatever the cheats do.
 
 ## Other rules that a user would notice
 - A batch points to a quorum of the previous round, and also to older batches that reached its bank late.
@@ -44,9 +45,11 @@ With `--book`:
 - Banks may be named in either case, as for `--slow`. One that's named twice on a line carries it once.
 - A signature covers the instruction's round and line number too, so two lines that say the same are two instructions.
 - A cheat sees an instruction in any proposal or certificate that reaches it, and sees its own in their round. `replay` adds all that it has seen since it last replayed, and one older one at random. Each comes after a copy with another amount or yield.
+- An instruction for a round after `--close` takes no number, and shows no batch, even if one in the sequence carries it.
 - The run ends as the last honest bank closes. The graph and the sequence are printed whole, and banks that disagree after the closing anchor still exit with 1.
 - If the bank that's shown hasn't closed, the report says so, and gives the book and the statuses so far.
 
 With `--target`:
 - Every committed anchor is judged in its turn, on the sequence up to and including it, even one that was skipped and then reached. The first that meets the target closes the book, whatever is withdrawn after it.
 - The closing line names the target whenever it's met at the closing anchor, even if `--close` would have closed the book there anyway. A target that's only met after the close counts for nothing.
+- An early close doesn't move the deadline. An instruction that a cheat carries ahead of its round counts, if that round isn't after `--close`.

@@ -27,11 +27,13 @@ Investors sign their instructions, so whatever a bank invents or alters counts f
 
 The book closes with the first committed anchor of round `--close` or later, which by default is the file's highest round plus 20. Nothing after that anchor counts. The banks go on until every honest one has closed, or for 100 rounds past `--close`. If they give up or stall, the verdict is `NOT CLOSED`, unless they disagree.
 
+`--close` is also a deadline, even when it's odd. An instruction for a later round is `missed`, whoever carries it, and counts towards no target. One for exactly that round counts if it's ordered in time.
+
 `--target MILLIONS` closes the book early, with the first committed anchor where the live orders add up to that much or more. It has the range of `--issue`, and may be less than the issue. Whole amounts count, whatever their yields. The total is judged only at anchors, so everything up to and including that anchor is in the book, even past the target. `--close` still sets the latest close, and when the banks give up. If the closing anchor meets the target, the report says so:
 
     Closed with B4, where the live orders met the target of 150m.
 
-The report's INSTRUCTIONS gives each line the first status that fits: `missed` if it wasn't ordered by the close, `replaced` if a later line stands, `withdrawn` or `live`. `--allotments` prints CSV in place of the report, or on exit 1 or 3 just the verdict, to standard error. With `--issue 100`, the file above gives:
+The report's INSTRUCTIONS gives each line the first status that fits: `missed` if its round is after `--close` or it wasn't ordered by the close, `replaced` if a later line stands, `withdrawn` or `live`. `--allotments` prints CSV in place of the report, or on exit 1 or 3 just the verdict, to standard error. With `--issue 100`, the file above gives:
 
     line,order,investor,status,allotted,yield
     2,X1,Elm Assurance,replaced,0,

@@ -17,27 +17,31 @@ pub data Close { round: Int, target: Millions? = none } where round >= 1
 // For made-up orders, whose book has no close.
 pub const stays_open = Close { round: Int.max_value() }
 
-pub spec fn signed_at(graph: Graph, slots: [Slot]) -> [Carried] {
+pub spec fn signed_at(graph: Graph, slots: [Slot], deadline: Int) -> [Carried] {
   slots.flat_map(slot => if graph.certificates.get(slot) is some(signed) {
-    signed_among(slot, signed.batch.instructions)
+    signed_among(slot, signed.batch.instructions, deadline)
   } else {
     []
   })
 }
 
 // What the live orders would add up to, if the book closed with this round's anchor.
-pub spec fn total_through(graph: Graph, round: Int) -> Int {
-  live_total_of(first_copies(signed_at(graph, order_through(graph, round))))
+pub spec fn total_through(graph: Graph, round: Int, deadline: Int) -> Int {
+  live_total_of(first_copies(signed_at(graph, order_through(graph, round), deadline)))
 }
 
 // The first anchor whose total meets the target, among this round's and those that it commits.
-pub spec fn first_to_meet(graph: Graph, round: Int, target: Millions?) -> Slot? {
+pub spec fn first_to_meet(graph: Graph, round: Int, close: Close) -> Slot? {
   decreases max(round, 0)
 
-  wanted = try target
+  wanted = try close.target
   if not holds_anchor(graph, round) { return none }
-  if first_to_meet(graph, previous_anchor(graph, round), target) is some(earlier) { return earlier }
-  if total_through(graph, round) >= wanted { graph.committee.anchor(round) } else { none }
+  if first_to_meet(graph, previous_anchor(graph, round), close) is some(earlier) { return earlier }
+  if total_through(graph, round, close.round) >= wanted {
+    graph.committee.anchor(round)
+  } else {
+    none
+  }
 }
 
 pub type Demand {
@@ -50,9 +54,9 @@ pub fn Demand.new(close: Close) -> Demand { Demand { close, register: Register([
 
 // It has judged each anchor that the one of round `last` commits.
 pub spec fn Demand.follows(self, graph: Graph, last: Int) -> Bool {
-  @met_at == first_to_meet(graph, last, @close.target)
+  @met_at == first_to_meet(graph, last, @close)
     and if @close.target is not none and @met_at is none {
-      @register.entries == first_copies(signed_at(graph, order_through(graph, last)))
+      @register.entries == first_copies(signed_at(graph, order_through(graph, last), @close.round))
     }
 }
 
@@ -68,10 +72,10 @@ pub fn Demand.judge(edit self, graph: Graph, round: Int, slots: [Slot]) {
   if @met_at is not none { return }
 
   batches = slots.map(slot => graph.batch(slot))
-  copies = genuine_copies(batches)
-  spec earlier = signed_at(graph, order_through(graph, previous_anchor(graph, round)))
-  proof slots_carry_their_batches(graph, slots, batches)
-  prove signed_at(graph, order_through(graph, round)) == earlier + copies
+  copies = genuine_copies(batches, @close.round)
+  spec earlier = signed_at(graph, order_through(graph, previous_anchor(graph, round)), @close.round)
+  proof slots_carry_their_batches(graph, slots, batches, @close.round)
+  prove signed_at(graph, order_through(graph, round), @close.round) == earlier + copies
   for at, carried in copies {
     invariant @register.entries == first_copies(earlier + copies[..at])
 

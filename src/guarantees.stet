@@ -225,7 +225,7 @@ pub proof fn there_is_one_closed_book(a: Ledger, b: Ledger, issue: Millions) {
   closing_anchor_is_shared(a, b)
   closing_anchor_is_shared(b, a)
   sequences_agree(a, b)
-  same_batches_carry_the_same(a.counted_batches(), b.counted_batches())
+  same_batches_carry_the_same(a.counted_batches(), b.counted_batches(), a.demand.close.round)
 }
 
 proof fn closing_anchor_is_shared(a: Ledger, b: Ledger) {
@@ -253,17 +253,17 @@ proof fn target_is_met_at_one_anchor(a: Ledger, b: Ledger) {
       and b.demand.met_at is some(anchor)
       and anchor.round > a.sequence.last_anchor)
 
-  target = a.demand.close.target
-  first_to_meet_is_first(a.graph, a.sequence.last_anchor, target)
-  first_to_meet_is_first(b.graph, b.sequence.last_anchor, target)
+  close = a.demand.close
+  first_to_meet_is_first(a.graph, a.sequence.last_anchor, close)
+  first_to_meet_is_first(b.graph, b.sequence.last_anchor, close)
   if a.demand.met_at is some(mine) {
     banks_commit_the_same_anchors(a, b, mine)
-    demand_is_shared(a.graph, b.graph, mine.round, target)
+    demand_is_shared(a.graph, b.graph, mine.round, close)
   }
 
   if b.demand.met_at is some(theirs) and theirs.round <= a.sequence.last_anchor {
     banks_commit_the_same_anchors(a, b, theirs)
-    demand_is_shared(a.graph, b.graph, theirs.round, target)
+    demand_is_shared(a.graph, b.graph, theirs.round, close)
   }
 }
 
@@ -298,23 +298,23 @@ pub proof fn early_close_has_the_demand(ledger: Ledger, anchor: Slot) {
       and closed.bids().sum(bid => bid.order.amount) >= target
   }
 
-  first_to_meet_is_first(ledger.graph, ledger.sequence.last_anchor, ledger.demand.close.target)
+  first_to_meet_is_first(ledger.graph, ledger.sequence.last_anchor, ledger.demand.close)
   judged_total_is_the_books(ledger, anchor)
 }
 
 // Nor does a book stay open past a committed anchor that meets the target.
 pub proof fn enough_demand_closes(ledger: Ledger, anchor: Slot, target: Millions) {
   require ledger.demand.close.target == target, ledger.committed.has(anchor)
-  require total_through(ledger.graph, anchor.round) >= target
+  require total_through(ledger.graph, anchor.round, ledger.demand.close.round) >= target
   claim ledger.closing_anchor() is some(closing) and closing.round <= anchor.round
 
-  first_to_meet_is_first(ledger.graph, ledger.sequence.last_anchor, target)
+  first_to_meet_is_first(ledger.graph, ledger.sequence.last_anchor, ledger.demand.close)
 }
 
 proof fn judged_total_is_the_books(ledger: Ledger, anchor: Slot) {
   require ledger.closing_anchor() == anchor
   claim if ledger.register() returns closed {
-    closed.live_total == total_through(ledger.graph, anchor.round)
+    closed.live_total == total_through(ledger.graph, anchor.round, ledger.demand.close.round)
   }
 
   order = order_through(ledger.graph, anchor.round)
@@ -322,5 +322,10 @@ proof fn judged_total_is_the_books(ledger: Ledger, anchor: Slot) {
   each_batch_is_once_after_its_ancestors(ledger)
   prove ledger.sequence.slots[order.size - 1] == anchor
   prove ledger.sequence.slots.find(anchor) == order.size - 1
-  slots_carry_their_batches(ledger.graph, order, ledger.counted_batches())
+  slots_carry_their_batches(
+    ledger.graph,
+    order,
+    ledger.counted_batches(),
+    ledger.demand.close.round,
+  )
 }

@@ -107,9 +107,9 @@ pub fn Ledger.counted_batches(self) -> List<Frozen<Batch>> {
 }
 
 pub fn Ledger.register(self) -> Register {
-  claim result.entries == first_copies(signed_in(@counted_batches()))
+  claim result.entries == first_copies(signed_in(@counted_batches(), @demand.close.round))
 
-  Register(genuine_copies(@counted_batches()))
+  Register(genuine_copies(@counted_batches(), @demand.close.round))
 }
 
 // Returns false if the graph refuses the certificate.
@@ -131,7 +131,7 @@ pub fn Ledger.add(edit self, signed: Frozen<Signed>) -> Bool {
   // Only the previous round's anchor can have gained a vote.
   round = signed.batch.slot.round - 1
   proof sequence_survives_growth(@sequence, earlier, @graph)
-  proof demand_is_shared(earlier, @graph, @sequence.last_anchor, @demand.close.target)
+  proof demand_is_shared(earlier, @graph, @sequence.last_anchor, @demand.close)
   proof commits_are_shared(earlier, @graph, @sequence.last_anchor)
   prove every other: Int {
     (if supported(earlier, other) { supported(@graph, other) })
@@ -160,7 +160,7 @@ pub fn Ledger.add(edit self, signed: Frozen<Signed>) -> Bool {
 
   proof order_is_history(@graph, @sequence.last_anchor)
   proof history_is_held(@graph, @sequence.last_anchor)
-  proof first_to_meet_is_first(@graph, @sequence.last_anchor, @demand.close.target)
+  proof first_to_meet_is_first(@graph, @sequence.last_anchor, @demand.close)
   true
 }
 

@@ -1,3 +1,4 @@
+import ./committee { RoundCount }
 import ./helpers { batch_of, certificate_of, four_banks, names_of, signed_by }
 import ./instruction { Instruction, Terms, sign }
 
@@ -75,8 +76,9 @@ const two_anchors_at_once = """
   A5 A4 B4 C4, B5 A4 B4 C4
   """
 
-// The target is 100m, and each batch that's listed carries the next amount for one order.
-fn closing(close: Int, amounts: [(Str, Int)]) -> Text {
+// The target is 100m, and each batch that's listed carries the next amount for one order. They
+// are all signed for `round`.
+fn closing(close: Int, amounts: [(Str, Int)], round: RoundCount = 1) -> Text {
   var ledger = Ledger(four_banks, Close { round: close, target: 100 })
   for names in two_anchors_at_once.split(',') {
     var batch = batch_of(names)
@@ -85,7 +87,7 @@ fn closing(close: Int, amounts: [(Str, Int)]) -> Text {
       terms: Terms? = if amount == 0 { none } else { Terms { amount, yield_basis_points: 410 } }
       batch.instructions.push(sign(Instruction {
         line,
-        round: 1,
+        round,
         order: "X1",
         investor: "Elm",
         terms,
@@ -112,4 +114,9 @@ test "the total is judged only at anchors" {
 
 test "a target that's met after the latest close changes nothing" {
   expect closing(2, [("A1", 99), ("B4", 100)]) == "A2 99m"
+}
+
+test "an instruction for a round after the close meets no target, even in an early batch" {
+  expect closing(3, [("A2", 100)], round: 3) == "A2 100m"
+  expect closing(3, [("A2", 100)], round: 4) == "B4 0m"
 }

@@ -143,11 +143,11 @@ const amended_at_the_close = """
 
 test "the report names the closing anchor, and what became of each line" with scenarios {
   with_tool(() => {
-    result = run_book("--banks 1 --close 3 --issue 100", amended_at_the_close)
+    result = run_book("--banks 1 --close 4 --issue 100", amended_at_the_close)
     expect result.exit_code == 0 and not result.stdout.contains("undecided")
     expect result.stdout.contains("""
       BOOK of bank A, for an issue of 100m
-      Closed with A4, the first committed anchor of round 3 or later.
+      Closed with A4, the first committed anchor of round 4 or later.
       yield  order  batch  investor       bid  allotted
       4.10%      2  A1     Birch Life     60m       60m
       4.10%      3  A4     Elm Assurance  70m       40m
@@ -240,10 +240,19 @@ test "lines that only a silent bank was given are missed, but not a slow bank's"
 
 test "an amendment in the closing anchor goes to the back, and a later one is missed"
     with scenarios {
-  with_tool(() => expect_allotments("--banks 1 --close 3 --issue 100", amended_at_the_close, [
+  with_tool(() => expect_allotments("--banks 1 --close 4 --issue 100", amended_at_the_close, [
     "2,X1,Elm Assurance,replaced,0,",
     "3,X2,Birch Life,live,60,4.10",
     "4,X1,Elm Assurance,live,40,4.10",
+    "5,X2,Birch Life,missed,0,",
+  ]))
+}
+
+test "an odd close is a deadline too, though its anchor comes a round later" with scenarios {
+  with_tool(() => expect_allotments("--banks 1 --close 3 --issue 100", amended_at_the_close, [
+    "2,X1,Elm Assurance,live,60,4.10",
+    "3,X2,Birch Life,live,40,4.10",
+    "4,X1,Elm Assurance,missed,0,",
     "5,X2,Birch Life,missed,0,",
   ]))
 }
@@ -360,8 +369,8 @@ test "--close still sets the latest close" with scenarios {
     5,A,X3,Cedar Capital,200,4.05
     """
   with_tool(() => expect_allotments("--banks 1 --issue 100 --target 200 --close 3", body, [
-    "2,X1,Elm Assurance,live,50,4.15",
-    "3,X2,Birch Life,live,50,4.15",
+    "2,X1,Elm Assurance,live,60,4.15",
+    "3,X2,Birch Life,missed,0,",
     "4,X3,Cedar Capital,missed,0,",
   ]))
 }
@@ -387,8 +396,9 @@ test "the closing line names the target just when the closing anchor meets it" w
     for (options, line) in [
       ("--target 150", "A4, where the live orders met the target of 150m."),
       ("--target 150 --close 4294967295", "A4, where the live orders met the target of 150m."),
-      ("--target 200 --close 3", "A4, where the live orders met the target of 200m."),
-      ("--target 201 --close 3", "A4, the first committed anchor of round 3 or later."),
+      ("--target 200 --close 4", "A4, where the live orders met the target of 200m."),
+      ("--target 201 --close 4", "A4, the first committed anchor of round 4 or later."),
+      ("--target 200 --close 3", "A4, the first committed anchor of round 3 or later."),
       ("--target 301", "A26, the first committed anchor of round 25 or later."),
     ] {
       result = run_book("--banks 1 {options}", rising_demand)

@@ -25,7 +25,7 @@ pub data Options {
   issue: Millions = 300,  // the size of the issue
   seed: Int = 1,  // the same seed repeats the same run
   book: cli.File? = none,  // a CSV file of instructions, in place of made-up orders
-  close: RoundCount? = none,  // the round from which that book closes (default: its highest + 20)
+  close: RoundCount? = none,  // that book's deadline and closing round (default: its highest + 20)
   target: Millions? = none,  // close that book early, once its live orders add up to this
   allotments: Bool = false,  // print that book's result as CSV, in place of the report
 }

@@ -75,28 +75,36 @@ pub spec fn first_copies(copies: [Carried]) -> [Carried] {
   first_copies(earlier) + if has_line(earlier, last.instruction.line) { [] } else { [last] }
 }
 
-// Each instruction in the batches, in turn, that's just as its investor signed it.
-pub spec fn signed_in(batches: [Frozen<Batch>]) -> [Carried] {
-  batches.flat_map(batch => signed_among(batch.slot, batch.instructions))
+// Each instruction in the batches, in turn, that's just as its investor signed it, for a round no
+// later than the deadline. The round of the batch doesn't matter, since a cheat can choose that.
+pub spec fn signed_in(batches: [Frozen<Batch>], deadline: Int) -> [Carried] {
+  batches.flat_map(batch => signed_among(batch.slot, batch.instructions, deadline))
 }
 
-pub spec fn signed_among(batch: Slot, instructions: [SignedInstruction]) -> [Carried] {
+pub spec fn signed_among(
+  batch: Slot,
+  instructions: [SignedInstruction],
+  deadline: Int,
+) -> [Carried] {
   instructions
-    .filter(signed => signed.instruction == signed.signature.covers)
+    .filter(
+      signed => signed.instruction == signed.signature.covers
+        and signed.instruction.round <= deadline
+    )
     .map(signed => Carried { batch, instruction: signed.instruction })
 }
 
-pub proof fn same_batches_carry_the_same(a: [Frozen<Batch>], b: [Frozen<Batch>]) {
+pub proof fn same_batches_carry_the_same(a: [Frozen<Batch>], b: [Frozen<Batch>], deadline: Int) {
   require a.size == b.size, begins_with(a, b)
-  claim signed_in(a) == signed_in(b)
+  claim signed_in(a, deadline) == signed_in(b, deadline)
 }
 
-pub fn genuine_copies(batches: [Frozen<Batch>]) -> List<Carried> {
-  claim result == signed_in(batches)
+pub fn genuine_copies(batches: [Frozen<Batch>], deadline: Int) -> List<Carried> {
+  claim result == signed_in(batches, deadline)
 
   batches.flat_map(
     batch => batch.instructions
-      .filter(signed => signed.is_genuine())
+      .filter(signed => signed.is_genuine() and signed.instruction.round <= deadline)
       .map(signed => Carried { batch: batch.slot, instruction: signed.instruction })
   )
 }

@@ -1,6 +1,7 @@
 import ./batch { Millions }
 import ./helpers { patient_setup, random_lines }
 import ./ledger { Ledger }
+import ./register { Register, genuine_copies }
 
 fn investors_ordered(bank: Bank) -> List<Text> {
   bank.ledger.sequence.slots.flat_map(
@@ -202,7 +203,7 @@ test "the run stops once every honest bank has closed, and no sooner" (
   }
 }
 
-test "a run that closes early has its target, and ends as if --close had named that round" (
+test "a run that closes early has its target, and the batches of one with --close in that round" (
   seed: Int,
   size: SmallCount,
   timeout: u8,
@@ -217,9 +218,20 @@ test "a run that closes early has its target, and ends as if --close had named t
   expect early.messages_sent == named.messages_sent
   for at, bank in early.honest {
     bids = bank.ledger.register().bids()
-    expect bids == named.honest[at].ledger.register().bids()
+    batches = named.honest[at].ledger.counted_batches()
+    expect bids == Register(genuine_copies(batches, deadline: 20)).bids()
     expect round == 20 or bids.sum(bid => bid.order.amount) >= target
   }
+}
+
+test "an early close doesn't move the deadline" {
+  // C cheats, and copies an instruction for round 7 into its anchor of round 6.
+  setup = hostile_book(-3534, 10, 0, 20, 184)
+  ledger = run(setup).honest[0].ledger
+  anchor = Slot { round: 6, author: 2 }
+  expect ledger.closing_anchor() == anchor and setup.dishonest.has(2)
+  expect ledger.register().entries
+    .any(entry => entry.batch == anchor and entry.instruction.round == 7)
 }
 
 test "an anchor that's only reached closes the book, and one that's skipped doesn't" {
