@@ -134,6 +134,13 @@ test "a withdrawal with a stray space is refused, so its order isn't left live" 
   with_tool(() => expect_refusal(run_book("--allotments", body), 2, "line 3: the order begins or"))
 }
 
+test "a mistyped withdrawal, or an order with an unseen space, is refused" with scenarios {
+  typo = each("x1,Elm,0,", "x1,Elm,0,\n3,A,x1,Elm,20,4", "X1\u{a0},Elm,0,", "X1\u{a0},Elm,70,4")
+  with_tool(
+    () => expect_refusal(run_book("--allotments", "1,A,X1,Elm,60,4\n2,A,{typo}"), 2, "line 3:")
+  )
+}
+
 const amended_at_the_close = """
   1,A,X1,Elm Assurance,60,4.10
   1,A,X2,Birch Life,60,4.10
