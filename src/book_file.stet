@@ -30,6 +30,14 @@ pub data BadLine { line: Int, problem: Problem }
 
 // Fails at the first line that's wrong in any way.
 pub fn read_lines(file: [u8], committee: Committee) -> List<Line> {
+  // Every withdrawal has an order to withdraw.
+  claim if succeeds {
+    every index, given in result {
+      given.instruction.terms is not none
+        or any above in result[..index] { above.instruction.order == given.instruction.order }
+    }
+  }
+
   var rows = csv.line_reader(','), at = 0
   rows.max_row_bytes = file.size
   if not (next_row(edit rows, first_line(file), edit at) and rows.row == header) {

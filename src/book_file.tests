@@ -69,6 +69,22 @@ test "an order can't begin or end with a space or a tab, even in quotes" {
   expect refusal_of_third("2,A,{quote}{pad}{quote},Elm,0,") == "3 no_order"
 }
 
+// Unicode's White_Space, the zero-width space and the byte-order mark.
+fn is_unseen(code: Int) -> Bool {
+  code is 0x09..=0x0d | 0x20 | 0x85 | 0xa0 | 0x1680 | 0x2000..=0x200b | 0x2028 | 0x2029 | 0x202f
+    | 0x205f | 0x3000 | 0xfeff
+}
+
+test "an order is refused just when it begins or ends with an unseen space" {
+  for code in 0..=0xffff {
+    char = Char.of(u32(code)) else continue
+    escaped = "{char}".replace(`"`, `""`)
+    for order in ["{escaped}X1", "X1{escaped}"] {
+      expect (refusal("{book_header}1,A,\"{order}\",Elm,1,1") != "accepted") == is_unseen(code)
+    }
+  }
+}
+
 test "any other order is read just as it's written" {
   order = each("x1", "X 1", "X\t1", "Xà")
   lines = read("1,A,X1,Elm,1,1\n2,A,{order}, Ivy ,0,")
