@@ -1,7 +1,7 @@
 # Notes
 
 ## Open questions about the spec
-- **What of an `order` that begins or ends with another unseen character, such as a no-break space or a quoted line break?** Here only a space or a tab is refused, so a withdrawal with one of those is for another order, and leaves the first live. The alternative is to refuse all white space there, or any withdrawal of an order that no other line has.
+None.
 
 ## Rules that always hold
 Rules 1, 2 and 7 need fewer than a third of the banks to be dishonest. Rules 7, 8, 10 and 12 are about runs with `--book`.
@@ -39,7 +39,7 @@ Without `--book`:
 With `--book`:
 - A line of spaces or of empty fields, such as `,,,,,`, is blank and is skipped. A blank line 1 is a wrong header.
 - An instruction's line is the one where it starts, as an editor counts them, so a line break in a quoted field counts.
-- Orders and investors are compared exactly, so `X1` and `x1` are two orders. An `order` that begins or ends with a space or a tab is a bad field, even in quotes.
+- Orders and investors are compared exactly, so `X1` and `x1` are two orders. White space at either end of an `order` is refused even in quotes. An order may be withdrawn twice.
 - A file with semicolons, lone carriage returns or Windows-1252 is refused, at the first line that isn't UTF-8 CSV with commas.
 - Rounds and amounts are plain digits, up to 4,294,967,295 as for `--rounds` and `--issue`. So is `--close`. A yield has digits on both sides of any point, and no sign or `%`.
 - Banks may be named in either case, as for `--slow`. One that's named twice on a line carries it once.

@@ -1,11 +1,11 @@
 // Reads a desk's file of instructions.
 import csv
+import unicode
 import ./batch { Millions }
 import ./committee { BankId, Committee, RoundCount }
 import ./instruction { Instruction, Terms }
 
 const header: List<Text> = ["round", "banks", "order", "investor", "amount", "yield"]
-const padding = ascii_set(" \t")
 
 // An instruction, and the banks that are given it for their batches of its round.
 pub data Line { banks: Set<BankId>, instruction: Instruction }
@@ -19,24 +19,29 @@ pub table Problem  | message: LogLine {
   no_banks         | "no bank is named"
   unknown_bank     | "a bank is named that isn't in this run"
   no_order         | "the order is empty"
-  padded_order     | "the order begins or ends with a space or a tab"
+  padded_order     | "the order begins or ends with white space, which may be invisible"
   no_investor      | "the investor is empty"
   bad_amount       | "the amount has to be whole millions, from 0 to 4294967295"
   bad_yield        | "the yield has to be from 0 to 99.99, with two decimals at most"
   changed_investor | "an earlier line has this order under another investor"
+  unknown_order    | "no earlier line has the order that this one withdraws"
 }
 
 pub data BadLine { line: Int, problem: Problem }
 
+spec fn has_order(lines: [Line], order: Str) -> Bool {
+  any line in lines { line.instruction.order == order }
+}
+
+spec fn withdrawals_have_orders(lines: [Line]) -> Bool {
+  every at, line in lines {
+    if line.instruction.terms is none { has_order(lines[..at], line.instruction.order) }
+  }
+}
+
 // Fails at the first line that's wrong in any way.
 pub fn read_lines(file: [u8], committee: Committee) -> List<Line> {
-  // Every withdrawal has an order to withdraw.
-  claim if succeeds {
-    every index, given in result {
-      given.instruction.terms is not none
-        or any above in result[..index] { above.instruction.order == given.instruction.order }
-    }
-  }
+  claim if succeeds { withdrawals_have_orders(result) }
 
   var rows = csv.line_reader(','), at = 0
   rows.max_row_bytes = file.size
@@ -47,6 +52,9 @@ pub fn read_lines(file: [u8], committee: Committee) -> List<Line> {
   bank_names = committee.names()
   var lines = List<Line>(), investors = Map<Text, Text>()
   while next_row(edit rows, file, edit at) {
+    invariant withdrawals_have_orders(lines)
+    invariant every known, _ in investors { has_order(lines, known) }
+
     // A spreadsheet saves an empty row as a line of commas.
     if rows.row.all(field => field.is_blank()) { continue }
 
@@ -54,7 +62,11 @@ pub fn read_lines(file: [u8], committee: Committee) -> List<Line> {
       fail BadLine { line: rows.line, problem }
     }
 
-    Instruction { order, investor, .. } = line.instruction
+    Instruction { order, investor, terms, .. } = line.instruction
+    if terms is none and not investors.has(order) {
+      fail BadLine { line: rows.line, problem: :unknown_order }
+    }
+
     if investors.get_or_insert(order, investor) != investor {
       fail BadLine { line: rows.line, problem: :changed_investor }
     }
@@ -91,12 +103,14 @@ fn parse_line(line: Int, fields: [Text], bank_names: [Text]) -> Line {
     names.words().map(name => bank_names.find(name.upper_ascii()) else fail Problem.unknown_bank)
   if banks.is_empty() { fail Problem.no_banks }
   if order.is_blank() { fail Problem.no_order }
-  if order.trim_chars(padding) != order { fail Problem.padded_order }
+  if unicode.trim_where(order, is_padding) != order { fail Problem.padded_order }
   if investor.is_blank() { fail Problem.no_investor }
 
   terms = parse_terms(amount, percentage)
   Line { banks: Set.of(banks), instruction: Instruction { line, round, order, investor, terms } }
 }
+
+fn is_padding(char: Char) -> Bool { char.is_space() or char is '\u{200b}' | '\u{feff}' }
 
 // Returns none for a withdrawal.
 fn parse_terms(digits: Str, percentage: Str) -> Terms? {

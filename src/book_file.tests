@@ -15,7 +15,7 @@ test "each field reaches the instruction" {
 }
 
 test "amount 0 withdraws, with or without a yield" {
-  expect read("1,A,X1,Elm,0,{each("", "4.15")}")[0].instruction.terms is none
+  expect read("1,A,X1,Elm,1,1\n1,A,X1,Elm,0,{each("", "4.15")}")[1].instruction.terms is none
 }
 
 test "a spreadsheet's mark, quotes and empty rows are read, and every line is counted" {
@@ -58,6 +58,9 @@ test refusal_of_third {
   "1,A,X2,Elm,1,"                        => "3 bad_yield"
   "1,A,X1,Ivy,1,1"                       => "3 changed_investor"
   "1,A,X1,Ivy,0,"                        => "3 changed_investor"
+  "1,A,x1,Elm,0,4"                       => "3 unknown_order"
+  "9,A,X2,Elm,0,\n1,A,X2,Elm,1,1"        => "3 unknown_order"
+  "1,A,X1,Elm,0,\n1,A,X1,Elm,0,"         => "5 not_csv"
 }
 
 test "an order can't begin or end with a space or a tab, even in quotes" {
@@ -87,9 +90,9 @@ test "an order is refused just when it begins or ends with an unseen space" {
 
 test "any other order is read just as it's written" {
   order = each("x1", "X 1", "X\t1", "Xà")
-  lines = read("1,A,X1,Elm,1,1\n2,A,{order}, Ivy ,0,")
-  expect lines[1].instruction
-    == Instruction { line: 3, round: 2, order, investor: " Ivy ", terms: none }
+  lines = read("1,A,X1,Elm,1,1\n1,A,{order}, Ivy ,1,1\n2,A,{order}, Ivy ,0,")
+  expect lines[2].instruction
+    == Instruction { line: 4, round: 2, order, investor: " Ivy ", terms: none }
 }
 
 test "rounds and amounts are plain whole numbers" {

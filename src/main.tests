@@ -177,7 +177,7 @@ test "by default a book closes 20 rounds after its highest" with scenarios {
     expect run_book("--banks 1", "").stdout.contains(
       "Closed with A20, the first committed anchor of round 20 or later.\nNo order is live.\n"
     )
-    expect run_book("--banks 1", "7,A,X2,Ivy,0,\n{one_order}").stdout
+    expect run_book("--banks 1", "7,A,X2,Ivy,1,4\n{one_order}").stdout
       .contains("Closed with A28, the first committed anchor of round 27 or later.")
   })
 }
