@@ -141,6 +141,16 @@ test "a mistyped withdrawal, or an order with an unseen space, is refused" with 
   )
 }
 
+test "two ditto marks are refused, so they don't swallow the orders between them" with scenarios {
+  body = """
+    1,A,X1,Elm,100,4
+    1,A,X2,",50,4.1
+    1,A,X3,Birch,80,4
+    1,A,X4,",20,4.5
+    """
+  with_tool(() => expect_refusal(run_book("--allotments", body), 2, "line 3:"))
+}
+
 const amended_at_the_close = """
   1,A,X1,Elm Assurance,60,4.10
   1,A,X2,Birch Life,60,4.10
