@@ -1,3 +1,4 @@
+import random
 import ./helpers { book_header, four_banks }
 
 fn read(body: Str) -> List<Line> { read_lines("{book_header}{body}", four_banks) }
@@ -122,4 +123,30 @@ test "text that isn't UTF-8 is refused in its turn" {
 test "whatever follows a good line, the error isn't put on that one" (rest: List<u8>) {
   said = refusal(concat([book_header, "1,A,X1,Elm,1,1\n", rest]))
   expect not said.starts_with("1 ") and not said.starts_with("2 ")
+}
+
+test "whatever quotes stray into a file, each line is read or refused as it is alone" (seed: Int) {
+  var rng = random.new(seed), body = "", first_bad: Int? = none
+  column = each(0..6)
+  for line in 2..6 {
+    var fields: List<Text> = ["1", "A", "X{line}", "Elm", "{line}", "4"]
+    field = fields[column]
+    typed: List<Text> = [field, field, "\"{field}\"", "\"", "\"{field}", "{field}\""]
+    fields[column] = typed[rng.below(typed.size)]
+    text = "{fields.join(",")}\n"
+    if first_bad is none and refusal(book_header + text) != "accepted" { first_bad = line }
+    body += text
+  }
+
+  match first_bad {
+    some(line) => expect refusal(book_header + body).starts_with("{line} ")
+    none => expect read(body).map(given => given.instruction.amount()) == [2, 3, 4, 5]
+  }
+}
+
+test "no field may hold a line break" {
+  var fields: List<Text> = ["1", "A", "X2", "Elm", "1", "4"]
+  edit field = fields[each(0..6)]
+  field = "\"{field}{each("\n", "\r", "\r\n")}{field}\""
+  expect refusal_of_third(fields.join(",")) == "3 line_break"
 }
