@@ -38,7 +38,7 @@ Without `--book`:
 
 With `--book`:
 - A line of spaces or of empty fields, such as `,,,,,`, is blank and is skipped. A blank line 1 is a wrong header.
-- An instruction's line is the one where it starts, as an editor counts them, so a line break in a quoted field counts.
+- Lines are numbered as an editor counts them. A blank row isn't an instruction, so it's skipped even if it has a quoted line break.
 - Orders and investors are compared exactly, so `X1` and `x1` are two orders. White space at either end of an `order` is refused even in quotes. An order may be withdrawn twice.
 - A file with semicolons, lone carriage returns or Windows-1252 is refused, at the first line that isn't UTF-8 CSV with commas.
 - Rounds and amounts are plain digits, up to 4,294,967,295 as for `--rounds` and `--issue`. So is `--close`. A yield has digits on both sides of any point, and no sign or `%`.

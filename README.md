@@ -23,7 +23,7 @@ It exits with 0 if the honest banks agree, 1 if they don't, 2 for a wrong option
 
 Each honest bank that's named carries the instruction in its batch of that round. Amounts are whole millions, and yields are percentages from 0 to 99.99. A later line with the same `order` amends it, for the same investor. Amount 0 withdraws it, and needs no yield.
 
-An `order` that begins or ends with any Unicode white space, U+200B or U+FEFF is refused, and so is a withdrawal when no line above it has the same `order`. Orders are compared exactly, so any other mistyped amendment is a new order: after `X1`, a bid for `x1` leaves both live, with no warning.
+An `order` that begins or ends with any Unicode white space, U+200B or U+FEFF is refused, and so is a withdrawal when no line above it has the same `order`. Orders are compared exactly, so any other mistyped amendment is a new order: after `X1`, a bid for `x1` leaves both live, with no warning. An instruction with a line feed or a carriage return inside any field is refused too, even in quotes, at the line where it starts.
 
 Investors sign their instructions, so whatever a bank invents or alters counts for nothing. An instruction's first copy in the sequence takes the next number, which the report's BOOK shows under `order`. Of an order's lines that were ordered, the latest in the file stands, and queues under its own number.
 

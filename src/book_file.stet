@@ -6,6 +6,7 @@ import ./committee { BankId, Committee, RoundCount }
 import ./instruction { Instruction, Terms }
 
 const header: List<Text> = ["round", "banks", "order", "investor", "amount", "yield"]
+const line_breaks = ascii_set("\n\r")
 
 // An instruction, and the banks that are given it for their batches of its round.
 pub data Line { banks: Set<BankId>, instruction: Instruction }
@@ -14,6 +15,7 @@ pub table Problem  | message: LogLine {
   not_utf8         | "the text isn't UTF-8"
   not_csv          | "a quote or a carriage return is out of place"
   wrong_header     | "the header has to be round,banks,order,investor,amount,yield"
+  line_break       | "a field has a line break in it, so a quote may be out of place"
   wrong_size       | "there have to be six fields"
   bad_round        | "the round has to be a whole number from 1 to 4294967295"
   no_banks         | "no bank is named"
@@ -97,6 +99,9 @@ fn next_row(edit rows: csv.LineReader, file: [u8], edit at: Int) -> Bool {
 }
 
 fn parse_line(line: Int, fields: [Text], bank_names: [Text]) -> Line {
+  // Two stray quotes would otherwise make one field of all the lines between them.
+  if fields.any(field => field.find_in(line_breaks) is not none) { fail Problem.line_break }
+
   [digits, names, order, investor, amount, percentage] = fields else fail Problem.wrong_size
   round = RoundCount.of(digits.to_u64() else fail Problem.bad_round) else fail Problem.bad_round
   banks =

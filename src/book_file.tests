@@ -20,10 +20,10 @@ test "amount 0 withdraws, with or without a yield" {
 }
 
 test "a spreadsheet's mark, quotes and empty rows are read, and every line is counted" {
-  body = "\r\n1,A,X1,\"Fir, \"\"G\"\"\r\n& Cö\",1,1\r\n,,,,,\r\n \n\"2\",B,X2,Ivy,1,1\r\n\r\n"
+  body = "\r\n1,A,X1,\"Fir, \"\"G\"\" & Cö\",1,1\r\n,,,\"\r\n\",,\r\n,,,,,\r\n \n\"2\",B,X2,Ivy,1,1\r\n\r\n"
   lines = read_lines("\u{feff}\"round\",banks,order,investor,amount,yield\r\n{body}", four_banks)
-  expect lines.map(line => line.instruction.line) == [3, 7]
-  expect lines[0].instruction.investor == "Fir, \"G\"\r\n& Cö"
+  expect lines.map(line => line.instruction.line) == [3, 8]
+  expect lines[0].instruction.investor == "Fir, \"G\" & Cö"
 }
 
 test "a file may have no instructions, but its first line is the header" {
