@@ -219,9 +219,10 @@ test "a book that stalls or splits has no allotments, and its verdict is an erro
   })
 }
 
-fn expect_allotments(options: Str, body: Str, rows: [Str]) {
+fn expect_allotments(options: Str, body: Str, rows: [Str], warnings: [Str] = []) {
   stdout = "line,order,investor,status,allotted,yield\n" + rows.map(row => "{row}\n").join("")
-  expect run_book("--allotments {options}", body) == CommandResult { stdout }
+  stderr = warnings.map(warning => "warning: {warning}\n").join("")
+  expect run_book("--allotments {options}", body) == CommandResult { stdout, stderr }
 }
 
 test "allotments are at the clearing yield, and quoted only where needed" with scenarios {
@@ -445,4 +446,11 @@ test "a target that's never met changes nothing, however the run ends" with scen
   with_tool(() => {
     expect run_book("{options} --target 66", one_order) == run_book(options, one_order)
   })
+}
+
+test "the desk is warned when an investor who withdrew gets bonds" with scenarios {
+  (options, withdrawal) = each(("--target 100", "1,B,X1,Elm,0,"), ("--seed 7", "2,D,X1,Elm,0,"))
+  rows = ["2,X1,Elm,live,100,4.00", "3,X1,Elm,missed,0,"]
+  warning = "line 2 is allotted 100m, but line 3 for the same order was missed"
+  with_tool(() => expect_allotments(options, "1,A,X1,Elm,100,4\n{withdrawal}", rows, [warning]))
 }
