@@ -1,3 +1,4 @@
+import random
 import server/scenarios { CommandResult, run_command, write_file }
 import ./helpers { book_header }
 
@@ -453,4 +454,58 @@ test "the desk is warned when an investor who withdrew gets bonds" with scenario
   rows = ["2,X1,Elm,live,100,4.00", "3,X1,Elm,missed,0,"]
   warning = "line 2 is allotted 100m, but line 3 for the same order was missed"
   with_tool(() => expect_allotments(options, "1,A,X1,Elm,100,4\n{withdrawal}", rows, [warning]))
+}
+
+data PrintedRow { line: Text, round: Int, order: Text, status: Text, allotted: Text }
+
+// The rules for warnings are written out again here, from the file's rounds and the printed CSV.
+fn expected_warnings(rounds: [Int], printed: Str) -> Text {
+  rows = List.filled_by(rounds.size, at => {
+    cells = printed.lines()[at + 1].split(',').list()
+    PrintedRow {
+      line: cells[0],
+      round: rounds[at],
+      order: cells[1],
+      status: cells[3],
+      allotted: cells[4],
+    }
+  })
+
+  var text = ""
+  for at, row in rows {
+    if row.allotted == "0" { continue }
+    start = "warning: line {row.line} is allotted {row.allotted}m, but line"
+    missed = rows[at + 1..].filter(below => below.order == row.order and below.status == "missed")
+    if missed.last() is some(below) {
+      text += "{start} {below.line} for the same order was missed\n"
+    }
+  }
+
+  text
+}
+
+test "a drawn book gets just the warnings of a plain model, with either output" (seed: Int)
+    with scenarios {
+  var rng = random.new(seed), placed = Set<Int>(), body = ""
+  rounds = List.filled_by(rng.below(15), _ => 1 + rng.below(8))
+  for round in rounds {
+    (order, bank) = (rng.below(4), ["A", "B", "C", "D"][rng.below(4)])
+    amount = if placed.add(order) or rng.below(4) > 0 { 1 + rng.below(90) } else { 0 }
+    body += "{round},{bank},X{order},Elm,{amount},4.{rng.below(3)}" + "\n".repeat(1 + rng.below(2))
+  }
+
+  options = "--seed={seed} --dishonest {rng.below(3)} --issue {1 + rng.below(200)} "
+    + "--close {1 + rng.below(12)} --target {1 + rng.below(400)}"
+  with_tool(() => {
+    result = run_book("--allotments {options}", body)
+    expect result.exit_code != 2
+
+    expected = if result.exit_code == 0 { expected_warnings(rounds, result.stdout) } else { "" }
+    expect run_book(options, body).stderr == expected
+    expect if result.exit_code == 0 {
+      result.stderr == expected
+    } else {
+      not result.stderr.contains("warning")
+    }
+  })
 }
