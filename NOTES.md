@@ -47,6 +47,7 @@ With `--book`:
 - A cheat sees an instruction in any proposal or certificate that reaches it, and sees its own in their round. `replay` adds all that it has seen since it last replayed, and one older one at random. Each comes after a copy with another amount or yield.
 - An instruction for a round after `--close` takes no number, and shows no batch, even if one in the sequence carries it.
 - The run ends as the last honest bank closes. The graph and the sequence are printed whole, and banks that disagree after the closing anchor still exit with 1.
+- Warnings follow the output, and are about the book that it shows.
 - If the bank that's shown hasn't closed, the report says so, and gives the book and the statuses so far.
 
 With `--target`:

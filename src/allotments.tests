@@ -5,7 +5,7 @@ import ./cheat { Tactic }
 import ./committee { Committee }
 import ./demand { Close }
 import ./helpers { patient_setup, random_lines }
-import ./simulation { Setup, run }
+import ./simulation { RealBook, Setup, run }
 
 // The instructions that were given and ordered by the close, in the order of their first copies.
 fn ordered_by_close(real: RealBook, ledger: Ledger) -> List<Instruction> {
@@ -86,7 +86,10 @@ fn check_run(seed: Int, target: Millions?) -> Text {
 
   issue = Millions(1 + rng.below(300))
   expected = expected_csv(real, outcome.honest[0].ledger, issue)
-  for bank in outcome.honest { expect allotments_csv(real, bank.ledger, issue) == expected }
+  for bank in outcome.honest {
+    expect Allotments(bank.ledger, issue).to_csv(real.lines) == expected
+  }
+
   expected
 }
 

@@ -249,31 +249,55 @@ test "lines that only a silent bank was given are missed, but not a slow bank's"
     3,D,X1,Elm Assurance,0,
     6,A,X3,Elm Assurance,10,4.30
     """
-  with_tool(() => expect_allotments("--tactic silent --slow A", body, [
-    "2,X1,Elm Assurance,live,65,4.30",
-    "3,X2,Birch Life,missed,0,",
-    "4,X1,Elm Assurance,missed,0,",
-    "5,X3,Elm Assurance,live,10,4.30",
-  ]))
+  with_tool(
+    () => expect_allotments(
+      "--tactic silent --slow A",
+      body,
+      [
+        "2,X1,Elm Assurance,live,65,4.30",
+        "3,X2,Birch Life,missed,0,",
+        "4,X1,Elm Assurance,missed,0,",
+        "5,X3,Elm Assurance,live,10,4.30",
+      ],
+      ["line 2 is allotted 65m, but line 4 for the same order was missed"],
+    )
+  )
 }
 
 test "an amendment in the closing anchor goes to the back, and a later one is missed"
     with scenarios {
-  with_tool(() => expect_allotments("--banks 1 --close 4 --issue 100", amended_at_the_close, [
-    "2,X1,Elm Assurance,replaced,0,",
-    "3,X2,Birch Life,live,60,4.10",
-    "4,X1,Elm Assurance,live,40,4.10",
-    "5,X2,Birch Life,missed,0,",
-  ]))
+  with_tool(
+    () => expect_allotments(
+      "--banks 1 --close 4 --issue 100",
+      amended_at_the_close,
+      [
+        "2,X1,Elm Assurance,replaced,0,",
+        "3,X2,Birch Life,live,60,4.10",
+        "4,X1,Elm Assurance,live,40,4.10",
+        "5,X2,Birch Life,missed,0,",
+      ],
+      ["line 3 is allotted 60m, but line 5 for the same order was missed"],
+    )
+  )
 }
 
 test "an odd close is a deadline too, though its anchor comes a round later" with scenarios {
-  with_tool(() => expect_allotments("--banks 1 --close 3 --issue 100", amended_at_the_close, [
-    "2,X1,Elm Assurance,live,60,4.10",
-    "3,X2,Birch Life,live,40,4.10",
-    "4,X1,Elm Assurance,missed,0,",
-    "5,X2,Birch Life,missed,0,",
-  ]))
+  with_tool(
+    () => expect_allotments(
+      "--banks 1 --close 3 --issue 100",
+      amended_at_the_close,
+      [
+        "2,X1,Elm Assurance,live,60,4.10",
+        "3,X2,Birch Life,live,40,4.10",
+        "4,X1,Elm Assurance,missed,0,",
+        "5,X2,Birch Life,missed,0,",
+      ],
+      [
+        "line 2 is allotted 60m, but line 4 for the same order was missed",
+        "line 3 is allotted 40m, but line 5 for the same order was missed",
+      ],
+    )
+  )
 }
 
 test "a cheat can't let in an order from after the close" with scenarios {
@@ -433,7 +457,8 @@ test "apart from that line, an early close is reported as any other there" with 
       "Closed with B4, the first committed anchor of round 4 or later.",
       "Closed with B4, where the live orders met the target of 150m.",
     )
-    expect run_book("--target 150", body) == CommandResult { stdout }
+    stderr = "warning: line 2 is allotted 80m, but line 4 for the same order was missed\n"
+    expect run_book("--target 150", body) == CommandResult { stdout, stderr }
   })
 }
 
@@ -454,6 +479,30 @@ test "the desk is warned when an investor who withdrew gets bonds" with scenario
   rows = ["2,X1,Elm,live,100,4.00", "3,X1,Elm,missed,0,"]
   warning = "line 2 is allotted 100m, but line 3 for the same order was missed"
   with_tool(() => expect_allotments(options, "1,A,X1,Elm,100,4\n{withdrawal}", rows, [warning]))
+}
+
+test "a warning names the last line that was missed" with scenarios {
+  body = """
+    1,A,X1,Elm,60,4.10
+    1,A,X2,Birch,60,4.10
+    4,A,X1,Elm,70,4.10
+    5,A,X2,Birch,20,4.10
+    6,A,X2,Birch,0,
+    """
+  with_tool(
+    () => expect_allotments(
+      "--banks 1 --close 4 --issue 100",
+      body,
+      [
+        "2,X1,Elm,replaced,0,",
+        "3,X2,Birch,live,60,4.10",
+        "4,X1,Elm,live,40,4.10",
+        "5,X2,Birch,missed,0,",
+        "6,X2,Birch,missed,0,",
+      ],
+      ["line 3 is allotted 60m, but line 6 for the same order was missed"],
+    )
+  )
 }
 
 data PrintedRow { line: Text, round: Int, order: Text, status: Text, allotted: Text }

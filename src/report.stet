@@ -31,7 +31,7 @@ pub fn describe(setup: Setup, outcome: Outcome, issue: Millions, verdict: Verdic
   text + bank_table(outcome.honest) + verdict_text(verdict)
 }
 
-fn furthest_ahead(banks: [Bank]) -> read Bank {
+pub fn furthest_ahead(banks: [Bank]) -> read Bank {
   claim every bank in banks {
     bank.ledger.sequence.slots.size <= result.ledger.sequence.slots.size
   }

@@ -26,3 +26,12 @@ sum=$(for seed in $(seq 1 100); do
   "$PROGRAM" --banks 7 --dishonest 2 --slow A --timeout 20 --seed "$seed"
 done | cksum)
 [ "$sum" = "4048615919 735059" ] || { echo "a report without --book has changed"; exit 1; }
+
+# A run whose output is lost gives no warning, and a lost warning doesn't change the exit code.
+printf 'round,banks,order,investor,amount,yield\n1,A,X1,Elm,100,4\n9,B,X1,Elm,0,\n' > book.csv
+"$PROGRAM" --book book.csv --close 8 2>&1 > out | grep -q '^warning: line 2 '
+"$PROGRAM" --book book.csv --close 8 > out 2> /dev/full
+code=0
+"$PROGRAM" --book book.csv --close 8 > /dev/full 2> errors || code=$?
+[ "$code" = 101 ] || { echo "lost output should exit with 101, not $code"; exit 1; }
+if grep warning errors; then echo "a run that failed gave a warning"; exit 1; fi

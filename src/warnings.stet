@@ -1,0 +1,52 @@
+// A closed book is final, so the desk is told of any allotment that its investor may not want.
+import ./book_file { Line }
+import ./instruction { Instruction }
+
+pub table Doubt | wording: Str {
+  missed        | "was missed"
+}
+
+// `line` is allotted `share` millions, and `other` is a line for the same order.
+pub data Warning { line: Int, share: Int, other: Int, doubt: Doubt }
+
+pub fn Warning.message(self) -> Text {
+  "warning: line {@line} is allotted {@share}m, "
+    + "but line {@other} for the same order {@doubt.wording}"
+}
+
+// A line below an allotted one was missed, or it would have replaced it.
+fn doubt_raised(allotted: Instruction, other: Instruction) -> Doubt? {
+  if other.line > allotted.line { :missed } else { none }
+}
+
+// `shares` has just the lines that are allotted bonds.
+pub fn find_warnings(lines: [Line], shares: Map<Int, Int>) -> List<Warning> {
+  places = places_of_allotted_orders(lines, shares)
+  var warnings = List<Warning>()
+  for given in lines {
+    Instruction { line, order, .. } = given.instruction
+    share = shares.get(line) else continue
+    for doubt in Doubt.all {
+      last = places[order].last_where(
+        at => doubt_raised(given.instruction, lines[at].instruction) == doubt
+      ) else continue
+      warnings.push(Warning { line, share, other: lines[last].instruction.line, doubt })
+    }
+  }
+
+  warnings
+}
+
+// For each order that's allotted bonds, the index of each of its lines.
+fn places_of_allotted_orders(lines: [Line], shares: Map<Int, Int>) -> Map<Text, List<Int>> {
+  var places = Map<Text, List<Int>>()
+  for given in lines {
+    if shares.has(given.instruction.line) { places[given.instruction.order] = [] }
+  }
+
+  for at, given in lines {
+    if edit places.get(given.instruction.order) is some(found) { found.push(at) }
+  }
+
+  places
+}
