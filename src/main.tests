@@ -505,6 +505,12 @@ test "a warning names the last line that was missed" with scenarios {
   )
 }
 
+test "the desk is warned when sorting the file has undone an amendment" with scenarios {
+  rows = ["2,X1,Elm,replaced,0,", "3,X1,Elm,live,100,4.00"]
+  warning = "line 3 is allotted 100m, but line 2 for the same order has a later round"
+  with_tool(() => expect_allotments("", "9,A,X1,Elm,10,4\n1,A,X1,Elm,100,4", rows, [warning]))
+}
+
 data PrintedRow { line: Text, round: Int, order: Text, status: Text, allotted: Text }
 
 // The rules for warnings are written out again here, from the file's rounds and the printed CSV.
