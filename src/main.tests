@@ -534,6 +534,11 @@ fn expected_warnings(rounds: [Int], printed: Str) -> Text {
     if missed.last() is some(below) {
       text += "{start} {below.line} for the same order was missed\n"
     }
+
+    later = rows[..at].filter(above => above.order == row.order and above.round > row.round)
+    if later.last() is some(above) {
+      text += "{start} {above.line} for the same order has a later round\n"
+    }
   }
 
   text

@@ -19,8 +19,24 @@ fn doubt_raised(allotted: Instruction, other: Instruction) -> Doubt? {
   if other.line > allotted.line { :missed } else { none }
 }
 
+// It's its order's last in the file, and none of that order's lines has a later round.
+spec fn is_last_word(given: Instruction, lines: [Line]) -> Bool {
+  every other in lines {
+    if other.instruction.order == given.order {
+      other.instruction.line <= given.line and other.instruction.round <= given.round
+    }
+  }
+}
+
 // `shares` has just the lines that are allotted bonds.
 pub fn find_warnings(lines: [Line], shares: Map<Int, Int>) -> List<Warning> {
+  // No line is allotted bonds without a warning, unless it's its order's last word.
+  claim every given in lines {
+    if shares.has(given.instruction.line) and not is_last_word(given.instruction, lines) {
+      any warning in result { warning.line == given.instruction.line }
+    }
+  }
+
   places = places_of_allotted_orders(lines, shares)
   var warnings = List<Warning>()
   for given in lines {
