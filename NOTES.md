@@ -4,7 +4,7 @@
 None.
 
 ## Rules that always hold
-Rules 1, 2 and 7 need fewer than a third of the banks to be dishonest. Rules 7, 8, 10 and 12 are about runs with `--book`.
+Rules 1, 2 and 7 need fewer than a third of the banks to be dishonest. Rules 7, 8, 10, 12 and 13 are about runs with `--book`.
 
 1. **There is one book.** Each honest bank's sequence is a prefix of the longest, with the same batches, and so the same bids under the same numbers.
 2. **No bank can tell two stories.** At most one batch is certified for a bank and a round.
@@ -18,6 +18,7 @@ Rules 1, 2 and 7 need fewer than a third of the banks to be dishonest. Rules 7, 
 10. **No book closes early without the demand.** One that closes before the round of `--close` has live orders of at least `--target`.
 11. **A target changes nothing else.** Without `--target`, no book closes early. A book that never meets its target closes as it would without one, and gives the same answer.
 12. **The close is a deadline.** No instruction for a round after `--close` is ever in the book, or counts towards a target, whatever the cheats do.
+13. **The desk is told of a doubtful allotment.** No line is allotted bonds without a warning, unless it's its order's last in the file and none of that order's lines has a later round. Only a run that exits with 0 has final allotments, or warnings.
 
 ## Other rules that a user would notice
 - A batch points to a quorum of the previous round, and also to older batches that reached its bank late.

@@ -45,11 +45,12 @@ The report's INSTRUCTIONS gives each line the first status that fits: `missed` i
 Names are printed as they were given, so a spreadsheet may take one that starts with `=` for a formula.
 
 ### Warnings
-A closed book is final, so an allotment stands even if its investor had changed their mind. The desk is warned when a line is allotted bonds, and a line below it for the same order is `missed`:
+A closed book is final, so an allotment stands even if its investor had changed their mind. The desk is warned when a line is allotted bonds, and a line below it for the same order is `missed`. It's also warned when a line above it for that order has a later round, whatever its status, as in a sheet that's sorted newest first:
 
     warning: line 2 is allotted 100m, but line 3 for the same order was missed
+    warning: line 5 is allotted 100m, but line 4 for the same order has a later round
 
-Warnings go to standard error, with or without `--allotments`, and only in a run that exits with 0. They change neither the output nor the exit code. They come in the order of the allotted lines, and each names the last line in the file that fits.
+Warnings go to standard error, with or without `--allotments`, and only in a run that exits with 0. They change neither the output nor the exit code. They come in the order of the allotted lines. A line gets at most one of each kind, the missed one first, and each names the last line in the file that fits.
 
 ## How the order is found
 Of *n* banks, *f* may be dishonest, where *f* is the largest number under a third of *n*. A quorum is *n − f*.

@@ -319,15 +319,22 @@ test "replays don't undo an amendment, a withdrawal or a revival" with scenarios
     3,C,X3,Cedar Capital,0,
     5,B,X3,Cedar Capital,25,4.25
     """
-  with_tool(() => expect_allotments("--tactic replay", body, [
-    "2,X1,Elm Assurance,replaced,0,",
-    "3,X1,Elm Assurance,live,30,4.25",
-    "4,X2,Birch Life,replaced,0,",
-    "5,X2,Birch Life,withdrawn,0,",
-    "6,X3,Cedar Capital,replaced,0,",
-    "7,X3,Cedar Capital,replaced,0,",
-    "8,X3,Cedar Capital,live,25,4.25",
-  ]))
+  with_tool(
+    () => expect_allotments(
+      "--tactic replay",
+      body,
+      [
+        "2,X1,Elm Assurance,replaced,0,",
+        "3,X1,Elm Assurance,live,30,4.25",
+        "4,X2,Birch Life,replaced,0,",
+        "5,X2,Birch Life,withdrawn,0,",
+        "6,X3,Cedar Capital,replaced,0,",
+        "7,X3,Cedar Capital,replaced,0,",
+        "8,X3,Cedar Capital,live,25,4.25",
+      ],
+      ["line 3 is allotted 30m, but line 2 for the same order has a later round"],
+    )
+  )
 }
 
 test "a spreadsheet's file is allotted despite two cheats" with scenarios {
@@ -509,6 +516,25 @@ test "the desk is warned when sorting the file has undone an amendment" with sce
   rows = ["2,X1,Elm,replaced,0,", "3,X1,Elm,live,100,4.00"]
   warning = "line 3 is allotted 100m, but line 2 for the same order has a later round"
   with_tool(() => expect_allotments("", "9,A,X1,Elm,10,4\n1,A,X1,Elm,100,4", rows, [warning]))
+}
+
+test "a line gets one warning of each kind, and a later round counts even if it's missed"
+    with scenarios {
+  body = """
+    9,A,X1,Elm,10,4
+    5,A,X1,Elm,20,4
+    1,A,X1,Elm,30,4
+    1,A,X1,Elm,40,4
+    7,A,X1,Elm,0,
+    """
+  stderr = """
+    warning: line 5 is allotted 40m, but line 6 for the same order was missed
+    warning: line 5 is allotted 40m, but line 3 for the same order has a later round
+
+    """
+  with_tool(() => {
+    expect run_book("--banks 1 --close 4", body).stderr == stderr
+  })
 }
 
 data PrintedRow { line: Text, round: Int, order: Text, status: Text, allotted: Text }

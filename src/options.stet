@@ -13,6 +13,13 @@ const rounds_to_close = 20     // after the file's highest round, by default
 const rounds_to_give_up = 100  // after the close
 
 // Simulates banks that derive one bond order book from a graph of batches.
+//
+// In a --book file, an instruction for a round after --close is missed. The file is refused for a
+// line break in a field, white space at either end of an order, or a withdrawal of an order that no
+// line above it has. Orders are compared exactly, so any other mistyped amendment is a new order.
+//
+// A warning goes to standard error if a line is allotted bonds, and for the same order a line below
+// it was missed, or a line above it has a later round.
 pub data Options {
   banks: BankCount = 4,  // how many banks share the book
   rounds: RoundCount? = none,  // how many batches each publishes (default: 11)

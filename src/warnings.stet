@@ -2,8 +2,10 @@
 import ./book_file { Line }
 import ./instruction { Instruction }
 
+// A line's warnings come in this order.
 pub table Doubt | wording: Str {
   missed        | "was missed"
+  later_round   | "has a later round"
 }
 
 // `line` is allotted `share` millions, and `other` is a line for the same order.
@@ -16,7 +18,8 @@ pub fn Warning.message(self) -> Text {
 
 // A line below an allotted one was missed, or it would have replaced it.
 fn doubt_raised(allotted: Instruction, other: Instruction) -> Doubt? {
-  if other.line > allotted.line { :missed } else { none }
+  if other.line > allotted.line { return :missed }
+  if other.round > allotted.round { :later_round } else { none }
 }
 
 // It's its order's last in the file, and none of that order's lines has a later round.

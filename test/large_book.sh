@@ -19,8 +19,16 @@ for rounds in 5 20000; do
       printf "%d,B C,X%d,Fund %d,2,4.%02d\n", rounds - n % rounds, n, n, n % 100
     }
   }' > book.csv
-  "$PROGRAM" --book book.csv --allotments --issue 2000 --tactic replay --tactic equivocate > out
+  "$PROGRAM" --book book.csv --allotments --issue 2000 --tactic replay --tactic equivocate \
+    > out 2> warnings
   cmp expected out
+
+  awk -v rounds="$rounds" 'BEGIN {
+    for (n = 0; n < 100000; n += 100) if (1 + n % rounds > rounds - n % rounds) {
+      printf "warning: line %d is allotted 2m, ", 2 * n + 3
+      printf "but line %d for the same order has a later round\n", 2 * n + 2
+    }
+  }' | cmp - warnings
 done
 
 # Each round adds 5m, so the total is judged at some 10,000 anchors before it meets the target.
