@@ -1,4 +1,4 @@
-// The result of a real book, as CSV.
+// The result of a real book, which the report, the CSV and the warnings share.
 import csv
 import ./batch { Millions }
 import ./book { Book, format_yield }
@@ -8,14 +8,14 @@ import ./ledger { Ledger }
 import ./register { Register }
 
 pub type Allotments {
+  pub readonly lines: [Line],
+  pub readonly register: Register,
+  pub readonly book: Book,
   pub readonly shares: Map<Int, Int>,  // the millions for each line that gets any
-  register: Register,
-  clearing_yield: u16?,
+  is_final: Bool,
 }
 
-pub fn Allotments.new(ledger: Ledger, issue: Millions) -> Allotments {
-  require ledger.has_closed()
-
+pub fn Allotments.new(lines: [Line], ledger: Ledger, issue: Millions) -> Allotments {
   register = ledger.register()
   book = Book(register.bids(), issue)
   var shares = Map<Int, Int>()
@@ -25,14 +25,16 @@ pub fn Allotments.new(ledger: Ledger, issue: Millions) -> Allotments {
     }
   }
 
-  Allotments { shares, register, clearing_yield: book.clearing_yield() }
+  Allotments { lines, register, book, shares, is_final: ledger.has_closed() }
 }
 
-pub fn Allotments.to_csv(self, lines: [Line]) -> Text {
-  clearing_yield = @clearing_yield.map(format_yield) else ""
+pub fn Allotments.to_csv(self) -> Text {
+  require @is_final
+
+  clearing_yield = @book.clearing_yield().map(format_yield) else ""
   var out = csv.Writer.for_programs(',', line_ending: :lf)
   out.write_row(["line", "order", "investor", "status", "allotted", "yield"])
-  for given in lines {
+  for given in @lines {
     Instruction { line, order, investor, .. } = given.instruction
     share = @shares.get(line) else 0
     out.write_row([

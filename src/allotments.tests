@@ -87,7 +87,7 @@ fn check_run(seed: Int, target: Millions?) -> Text {
   issue = Millions(1 + rng.below(300))
   expected = expected_csv(real, outcome.honest[0].ledger, issue)
   for bank in outcome.honest {
-    expect Allotments(bank.ledger, issue).to_csv(real.lines) == expected
+    expect Allotments(real.lines, bank.ledger, issue).to_csv() == expected
   }
 
   expected

@@ -4,31 +4,36 @@ import cli
 import io
 import system { Stdout }
 import ./allotments { Allotments }
-import ./book_file { Line }
 import ./options { Options }
 import ./report
 import ./simulation
-import ./warnings { find_warnings }
+import ./warnings { Warning, find_warnings }
 
 fn main() -> u8 {
   options = cli.read<Options>("bondbook") catch e { return cli.report(e) }
   setup = options.setup() catch e { return cli.report(e) }
   outcome = simulation.run(setup)
   verdict = outcome.verdict(setup)
+  shown = if options.allotments { outcome.honest[0] } else { report.furthest_ahead(outcome.honest) }
+  allotted: Allotments? = if setup.book is some(real) {
+    Allotments(real.lines, shown.ledger, options.issue)
+  } else {
+    none
+  }
+
   if not options.allotments {
-    Console.print(report.describe(setup, outcome, options.issue, verdict))
-    if verdict is :agreed and setup.book is some(real) {
-      warn(real.lines, Allotments(report.furthest_ahead(outcome.honest).ledger, options.issue))
-    }
+    Console.print(report.describe(setup, outcome, options.issue, verdict, allotted))
   } else if verdict is :agreed {
-    real = setup.book else panic("--allotments is refused without a book")
-    allotted = Allotments(outcome.honest[0].ledger, options.issue)
+    closed = allotted else panic("--allotments is refused without a book")
 
     // Printing adds the last line feed back.
-    Console.print(allotted.to_csv(real.lines).trim_suffix("\n"))
-    warn(real.lines, allotted)
+    Console.print(closed.to_csv().trim_suffix("\n"))
   } else {
     io.print_error(report.verdict_text(verdict))
+  }
+
+  if verdict is :agreed and allotted is some(closed) {
+    warn(find_warnings(closed.lines, closed.shares))
   }
 
   match verdict {
@@ -38,9 +43,7 @@ fn main() -> u8 {
   }
 }
 
-fn warn(lines: [Line], allotted: Allotments) {
-  found = find_warnings(lines, allotted.shares)
-
+fn warn(found: [Warning]) {
   // A run that has lost its output won't exit with 0, so it gives no warnings.
   if not found.is_empty() and Stdout.flush() is :done {
     io.print_error(found.map(warning => warning.message()).join("\n"))

@@ -1,5 +1,6 @@
 // What the command prints about a run.
 import unicode
+import ./allotments { Allotments }
 import ./anchors { votes }
 import ./bank { Bank }
 import ./batch { Millions }
@@ -8,10 +9,16 @@ import ./committee { Slot, bank_name }
 import ./drawing { draw_graph, legend }
 import ./instruction { Instruction }
 import ./ledger { Ledger }
-import ./register { Register }
-import ./simulation { Outcome, RealBook, Setup, Verdict }
+import ./simulation { Outcome, Setup, Verdict }
 
-pub fn describe(setup: Setup, outcome: Outcome, issue: Millions, verdict: Verdict) -> Text {
+// A real book is given as `allotted`, which is that of the bank that's furthest ahead.
+pub fn describe(
+  setup: Setup,
+  outcome: Outcome,
+  issue: Millions,
+  verdict: Verdict,
+  allotted: Allotments? = none,
+) -> Text {
   longest = furthest_ahead(outcome.honest)
   name = bank_name(longest.id)
 
@@ -22,8 +29,8 @@ pub fn describe(setup: Setup, outcome: Outcome, issue: Millions, verdict: Verdic
   text += "\nSEQUENCE of bank {name}, with a line for each committed anchor\n"
   text += sequence_lines(longest.ledger)
   text += "\nBOOK of bank {name}, for an issue of {issue}m\n"
-  text += match setup.book {
-    some(real) => real_book(real, longest.ledger, issue)
+  text += match allotted {
+    some(real) => real_book(real, longest.ledger)
     none => made_up_book(setup, outcome, Book(longest.ledger.bids(), issue))
   }
 
@@ -99,26 +106,27 @@ fn made_up_book(setup: Setup, outcome: Outcome, book: Book) -> Text {
   (book_table(book) else "No order is in the sequence.\n") + missing_orders(setup, outcome, book)
 }
 
-fn real_book(real: RealBook, ledger: Ledger, issue: Millions) -> Text {
-  register = ledger.register()
+fn real_book(real: Allotments, ledger: Ledger) -> Text {
+  close = ledger.demand.close
   var text = match ledger.closing_anchor() {
-    some(anchor) if real.close.target is some(target) and register.live_total >= target =>
+    some(anchor) if close.target is some(target) and real.register.live_total >= target =>
       "Closed with {anchor.name()}, where the live orders met the target of {target}m.\n"
-    some(anchor) => "Closed with {anchor.name()}, the first committed anchor of round {real.close.round} or later.\n"
-    none => "Still open, with no committed anchor of round {real.close.round} or later. Nothing is final.\n"
+    some(anchor) =>
+      "Closed with {anchor.name()}, the first committed anchor of round {close.round} or later.\n"
+    none =>
+      "Still open, with no committed anchor of round {close.round} or later. Nothing is final.\n"
   }
 
-  text += book_table(Book(register.bids(), issue)) else "No order is live.\n"
-  text
-    + "\nINSTRUCTIONS, with the batch of each one's first copy\n{instruction_table(real, register)}"
+  text += book_table(real.book) else "No order is live.\n"
+  text + "\nINSTRUCTIONS, with the batch of each one's first copy\n{instruction_table(real)}"
 }
 
-fn instruction_table(real: RealBook, register: Register) -> Text {
+fn instruction_table(real: Allotments) -> Text {
   var rows: List<List<Text>> = [["line", "order", "investor", "status", "batch"]]
   for given in real.lines {
     Instruction { line, order, investor, .. } = given.instruction
-    batch = register.first_batch(line)?.name() else "-"
-    rows.push(["{line}", order, investor, register.status(line).name, batch])
+    batch = real.register.first_batch(line)?.name() else "-"
+    rows.push(["{line}", order, investor, real.register.status(line).name, batch])
   }
 
   unicode.format_table(rows, [:right])
