@@ -123,15 +123,20 @@ Of a real book, however many are dishonest:
 - Each batch that an honest bank proposes has exactly the instructions that the bank was given for that round, in their order.
 - A bank closes with its first committed anchor that meets the target, or is of round `--close` or later. Nothing after that anchor counts, and its book never changes afterwards.
 - A book that closes before round `--close` has live orders of at least the target.
-- An instruction counts only if it matches its signature. Just its first such copy takes a number, in the sequence's order.
+- No instruction for a round after `--close` is in the book, or counts towards a target.
+- Any other counts only if it matches its signature. Just its first such copy takes a number, in the sequence's order.
 - A line is `missed`, `replaced`, `withdrawn` or `live` just as described above.
 - The bids are exactly the live instructions, each under its own number and on its signed terms, and no order has two.
+- No line is allotted bonds without a warning, unless it's its order's last in the file and none of that order's lines has a later round.
+- Each warning names a line for the same order, which is below the allotted one or has a later round, as it says. No line below an allotted one for the same order is in the book.
+- In a file that's accepted, each withdrawal has a line above it with the same `order`.
 
 "Live" goes only by what was ordered by the close. So if a withdrawal or an amendment is `missed`, the earlier line still counts towards the target, and can be allotted bonds. An early close can miss one that an honest bank was given in the same round as the order.
 
 ## What's only tested or checked
 - Signatures are simulated, and aren't cryptography. The proofs follow them as values, and say nothing of stolen keys, or of a bank that restarts without its record.
-- That no bank makes an investor's signature is only tested. The compiler lets only src/investors.stet sign, but doesn't stop a bank's code from asking it to. Reading the file, and that just its lines are signed and reach the banks that they name, are only tested.
+- That no bank makes an investor's signature is only tested. The compiler lets only src/investors.stet sign, but doesn't stop a bank's code from asking it to. The rest of reading the file, with its refusal of white space and line breaks, is only tested. So is that just its lines are signed and reach the banks that they name.
+- Printing the warnings, their amounts and order, and that each kind is given once and names the last line that fits, are only tested. On generated files, src/main.tests compares standard error with a separate model's.
 - That a real book closes, and when the banks stop or give up, are only tested. On generated runs, src/allotments.tests compares each honest bank's CSV with a separate model's, with and without a target. The report's closing line, BOOK and INSTRUCTIONS are tested on examples, as is that a target that's never met leaves the output as it was.
 - Progress is only tested, on generated runs against each tactic: every bank reaches every round, and with a long enough timeout and enough rounds, honest banks' anchors commit and their orders reach the book. So are a bank's choice of parents, which rounds have anchors, and the turns that banks take at the anchors and at going first in a round.
 - That each tactic does what the table above says is only tested, on generated runs.
@@ -142,4 +147,4 @@ Of a real book, however many are dishonest:
 Time grows in step with the rounds, and at least with the cube of the banks. Four banks run 100,000 rounds in about 5 seconds and 400 MB. Eleven rounds take about 7 seconds with 100 banks, and a minute with 180. A file of a million instructions takes about 6 seconds and 1 GB. With `--target`, every bank keeps its own total until it's met, which adds about half a second and up to 200 MB for each bank and million instructions.
 
 ## The code
-src/bank.stet is an honest bank, which turns an event into actions and knows nothing of the simulation. It commits by src/ledger.stet, and src/sequence.stet defines the order. src/cheat.stet is a dishonest bank, src/nodes.stet holds them all, and src/simulation.stet runs them. For a real book, src/book_file.stet reads the file, src/register.stet decides which instructions count, src/demand.stet judges each anchor against the target, and src/allotments.stet writes the CSV.
+src/bank.stet is an honest bank, which turns an event into actions and knows nothing of the simulation. It commits by src/ledger.stet, and src/sequence.stet defines the order. src/cheat.stet is a dishonest bank, src/nodes.stet holds them all, and src/simulation.stet runs them. For a real book, src/book_file.stet reads the file, src/register.stet decides which instructions count, src/demand.stet judges each anchor against the target, src/allotments.stet works out each line's share and writes the CSV, and src/warnings.stet finds the warnings.

@@ -5,7 +5,7 @@ import ./book { Book, format_yield }
 import ./book_file { Line }
 import ./instruction { Instruction }
 import ./ledger { Ledger }
-import ./register { Register }
+import ./register { Register, stands }
 
 pub type Allotments {
   pub readonly lines: [Line],
@@ -16,6 +16,18 @@ pub type Allotments {
 }
 
 pub fn Allotments.new(lines: [Line], ledger: Ledger, issue: Millions) -> Allotments {
+  // Every later line of an order that gets bonds was missed, as its warning says.
+  claim every entry in result.register.entries {
+    if result.shares.has(entry.instruction.line) {
+      stands(result.register.entries, entry.instruction)
+    }
+  }
+
+  // No bid gets bonds unless its line is in `shares`, where the warnings will find it.
+  claim every at, bid in result.book.bids {
+    if result.book.allotted[at] > 0 { result.shares.has(result.register.instruction_of(bid).line) }
+  }
+
   register = ledger.register()
   book = Book(register.bids(), issue)
   var shares = Map<Int, Int>()

@@ -33,7 +33,7 @@ pub type Register {
   claim @live_total == live_total_of(@entries)
 
 // No later line for its order was ordered.
-spec fn stands(entries: [Carried], instruction: Instruction) -> Bool {
+pub spec fn stands(entries: [Carried], instruction: Instruction) -> Bool {
   every other in entries {
     if other.instruction.order == instruction.order { other.instruction.line <= instruction.line }
   }

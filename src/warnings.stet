@@ -31,6 +31,19 @@ spec fn is_last_word(given: Instruction, lines: [Line]) -> Bool {
   }
 }
 
+spec fn is_founded(warning: Warning, lines: [Line], shares: Map<Int, Int>) -> Bool {
+  shares.get(warning.line) == warning.share and any given in lines {
+    given.instruction.line == warning.line and any other in lines {
+      other.instruction.line == warning.other
+        and other.instruction.order == given.instruction.order
+        and match warning.doubt {
+          :missed => warning.other > warning.line
+          :later_round => other.instruction.round > given.instruction.round
+        }
+    }
+  }
+}
+
 // `shares` has just the lines that are allotted bonds.
 pub fn find_warnings(lines: [Line], shares: Map<Int, Int>) -> List<Warning> {
   // No line is allotted bonds without a warning, unless it's its order's last word.
@@ -39,6 +52,9 @@ pub fn find_warnings(lines: [Line], shares: Map<Int, Int>) -> List<Warning> {
       any warning in result { warning.line == given.instruction.line }
     }
   }
+
+  // Nor is there a false alarm.
+  claim every warning in result { is_founded(warning, lines, shares) }
 
   places = places_of_allotted_orders(lines, shares)
   var warnings = List<Warning>()
@@ -58,6 +74,20 @@ pub fn find_warnings(lines: [Line], shares: Map<Int, Int>) -> List<Warning> {
 
 // For each order that's allotted bonds, the index of each of its lines.
 fn places_of_allotted_orders(lines: [Line], shares: Map<Int, Int>) -> Map<Text, List<Int>> {
+  claim every given in lines {
+    if shares.has(given.instruction.line) { result.has(given.instruction.order) }
+  }
+
+  claim every at, given in lines {
+    if result.get(given.instruction.order) is some(found) { found.has(at) }
+  }
+
+  claim every order, found in result {
+    every at in found {
+      lines.get(at) is some(given) and given.instruction.order == order
+    }
+  }
+
   var places = Map<Text, List<Int>>()
   for given in lines {
     if shares.has(given.instruction.line) { places[given.instruction.order] = [] }
