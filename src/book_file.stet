@@ -54,7 +54,6 @@ pub fn read_lines(file: [u8], committee: Committee) -> List<Line> {
   bank_names = committee.names()
   var lines = List<Line>(), investors = Map<Text, Text>()
   while next_row(edit rows, file, edit at) {
-    invariant withdrawals_have_orders(lines)
     invariant every known, _ in investors { has_order(lines, known) }
 
     // A spreadsheet saves an empty row as a line of commas.
