@@ -4,21 +4,18 @@
 None.
 
 ## Rules that always hold
-Rules 1, 2 and 7 need fewer than a third of the banks to be dishonest. Rules 7, 8, 10, 12 and 13 are about runs with `--book`.
+Rules 1 and 2 need fewer than a third of the banks to be dishonest. Rules 7 to 10 are about runs with `--book`.
 
-1. **There is one book.** Each honest bank's sequence is a prefix of the longest, with the same batches, and so the same bids under the same numbers.
+1. **There is one book.** Each honest bank's sequence is a prefix of the longest, with the same batches, and so the same bids under the same numbers. Every honest bank that closes a real book has the same one.
 2. **No bank can tell two stories.** At most one batch is certified for a bank and a round.
-3. **What is ordered stays ordered.** A bank's sequence only grows at its end.
+3. **What is ordered stays ordered.** A bank's sequence only grows at its end, and a closed book never changes.
 4. **No batch counts twice, or jumps the queue.** It appears at most once, after all its ancestors.
 5. **A skipped anchor keeps its place.** It's ordered first if the next committed anchor reaches it.
 6. **The issue is shared out as bid.** Nobody gets more than they asked for, no more is allotted than is issued, and nobody gets anything while an order ahead of theirs is short.
-7. **A closed book is final.** Every honest bank that closes has the same book, and it never changes afterwards.
-8. **An order is its investor's own.** It's in the book once at most, and only on terms that its investor gave.
-9. **Real books leave other runs alone.** Without `--book`, a command line gives the report that it gave before there was such an option.
-10. **No book closes early without the demand.** One that closes before the round of `--close` has live orders of at least `--target`.
-11. **A target changes nothing else.** Without `--target`, no book closes early. A book that never meets its target closes as it would without one, and gives the same answer.
-12. **The close is a deadline.** No instruction for a round after `--close` is ever in the book, or counts towards a target, whatever the cheats do.
-13. **The desk is told of a doubtful allotment.** No line is allotted bonds without a warning, unless it's its order's last in the file and none of that order's lines has a later round. Only a run that exits with 0 has final allotments, or warnings.
+7. **An order is its investor's own.** It's in the book once at most, and only on terms that its investor gave.
+8. **Only a target that's met closes a book early.** A book that closes before the round of `--close` has live orders of at least `--target`. One that never meets its target gives the same answer as it would without one.
+9. **The close is a deadline.** No instruction for a round after `--close` is ever in the book, or counts towards a target, whatever the cheats do.
+10. **The desk is told of a doubtful allotment.** No line is allotted bonds without a warning, unless it's its order's last in the file and none of that order's lines has a later round. Only a run that exits with 0 has final allotments, or warnings.
 
 ## Other rules that a user would notice
 - A batch points to a quorum of the previous round, and also to older batches that reached its bank late.
