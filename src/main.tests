@@ -595,3 +595,135 @@ test "a drawn book gets just the warnings of a plain model, with either output" 
     }
   })
 }
+
+// The whole report of one bank that stops at round 3, around the given BOOK and INSTRUCTIONS.
+fn lone_bank_report(book: Str) -> Text {
+  """
+    Banks: 1. Quorum: 1. Votes to commit an anchor: 1. Seed: 1.
+
+    GRAPH, as bank A holds it
+    |  A1  . #1
+    | [A2] A #2
+    |  A3  A
+    [A2] is an anchor. AB.D points to A, B and D in the round before, and +C1 to an older batch.
+    #5 is fifth in the sequence, and a batch with no number isn't ordered yet.
+
+    ANCHORS, and what each honest bank did with them
+    anchor  votes  A
+    A2          1  committed
+
+    SEQUENCE of bank A, with a line for each committed anchor
+    A1 [A2]
+
+    {book}
+
+    AGREEMENT, after 0 messages
+    bank  batches held  ordered  rivals refused  forgeries refused
+    A                3        2               0                  0
+    OK: each honest bank's sequence is a prefix of the longest,
+    and has each batch at most once, after all its ancestors.
+
+    """
+}
+
+test "the whole report of a run with no orders" with scenarios {
+  stdout = lone_bank_report("BOOK of bank A, for an issue of 300m\nNo order is in the sequence.")
+  with_tool(() => {
+    expect run_command("--banks 1 --rounds 3 --orders 0") == CommandResult { stdout }
+  })
+}
+
+test "the whole report of a book that meets its target" with scenarios {
+  body = "1,A,X1,Elm,60,4.2\n1,A,X2,Birch,50,4.1\n2,A,X1,Elm,70,4.2\n3,A,X2,Birch,0,"
+  stdout = lone_bank_report("""
+    BOOK of bank A, for an issue of 100m
+    Closed with A2, where the live orders met the target of 120m.
+    yield  order  batch  investor  bid  allotted
+    4.10%      2  A1     Birch     50m       50m
+    4.20%      3  A2     Elm       70m       50m
+    Bid: 120m. Allotted: 100m, at 4.20%.
+
+    INSTRUCTIONS, with the batch of each one's first copy
+    line  order  investor  status    batch
+       2  X1     Elm       replaced  A1
+       3  X2     Birch     live      A1
+       4  X1     Elm       live      A2
+       5  X2     Birch     missed    -
+    """)
+  stderr = "warning: line 3 is allotted 50m, but line 5 for the same order was missed\n"
+  with_tool(() => {
+    expect run_book("--banks 1 --issue 100 --target 120", body) == CommandResult { stdout, stderr }
+  })
+}
+
+test "the whole report of a book that closes with no live order" with scenarios {
+  body = "1,A,X1,Elm,60,4\n1,A,X1,Elm,0,\n2,A,X2,Birch,100,4"
+  stdout = lone_bank_report("""
+    BOOK of bank A, for an issue of 300m
+    Closed with A2, the first committed anchor of round 1 or later.
+    No order is live.
+
+    INSTRUCTIONS, with the batch of each one's first copy
+    line  order  investor  status     batch
+       2  X1     Elm       replaced   A1
+       3  X1     Elm       withdrawn  A1
+       4  X2     Birch     missed     -
+    """)
+  with_tool(() => {
+    expect run_book("--banks 1 --close 1 --target 100", body) == CommandResult { stdout }
+  })
+}
+
+test "an instruction that a cheat carries ahead of its round can meet the target" with scenarios {
+  body = "1,A,X1,Elm,100,4\n9,A B C,X2,Birch,250,3.9\n10,A,X3,Cedar,50,3.8"
+  with_tool(() => expect_allotments("--tactic replay --seed 192 --target 300", body, [
+    "2,X1,Elm,live,50,4.00",
+    "3,X2,Birch,live,250,4.00",
+    "4,X3,Cedar,missed,0,",
+  ]))
+}
+
+test "a live line that's allotted nothing gets no warning" with scenarios {
+  body = """
+    5,A,X1,Elm,10,4
+    1,A,X1,Elm,80,4
+    7,A,X1,Elm,0,
+    1,A,X2,Birch,40,4.5
+    8,A,X2,Birch,0,
+    """
+  with_tool(
+    () => expect_allotments(
+      "--banks 1 --close 6 --issue 50",
+      body,
+      [
+        "2,X1,Elm,replaced,0,",
+        "3,X1,Elm,live,50,4.00",
+        "4,X1,Elm,missed,0,",
+        "5,X2,Birch,live,0,",
+        "6,X2,Birch,missed,0,",
+      ],
+      [
+        "line 3 is allotted 50m, but line 4 for the same order was missed",
+        "line 3 is allotted 50m, but line 2 for the same order has a later round",
+      ],
+    )
+  )
+}
+
+test "a file may repeat a bank or a withdrawal, and case matters only in an order" with scenarios {
+  body = "1,a b A,X1,Elm,60,4\n,,,,,\n2,B,X1,Elm,0,\n3,c,X1,Elm,0,4.5\n3,C,x1,Elm,20,0"
+  with_tool(() => expect_allotments("", body, [
+    "2,X1,Elm,replaced,0,",
+    "4,X1,Elm,replaced,0,",
+    "5,X1,Elm,withdrawn,0,",
+    "6,x1,Elm,live,20,0.00",
+  ]))
+}
+
+test "a split book's verdict says where the banks differ" with scenarios {
+  stderr = "BROKEN: banks B and A have different batches at #16.\n"
+  with_tool(() => {
+    expect run_book("--allotments --dishonest 2 --tactic equivocate", "1,A,X1,Elm,60,4")
+      == CommandResult { exit_code: 1, stderr }
+  })
+}
