@@ -72,13 +72,11 @@ fn check_run(seed: Int, target: Millions?) -> Text {
   setup = Setup {
     ..patient_setup(seed),
     committee: Committee { size },
-    rounds: real.close.round + 100,
-    orders: 0,
+    kind: :real(real),
     timeout: u32(rng.below(200)),
     slow: rng.sample(banks, rng.below(2)),
     dishonest: rng.sample(banks, (size - 1) / 3),
     tactics: rng.sample(Tactic.all, 1 + rng.below(3)),
-    book: real,
   }
 
   outcome = run(setup)

@@ -1,4 +1,5 @@
 import ./helpers { batch_of, certificate_of, four_banks, names_of, signed_by, slot_named }
+import ./instruction { Instruction, sign }
 import ./messages { Message }
 import ./signing { issue_key }
 
@@ -41,6 +42,16 @@ fn signed(signers: [BankId], names: Str) -> Frozen<Signed> {
 test "a second start doesn't take a bank into the next round" {
   var bank = started()
   expect bank.handle(:start).is_empty()
+}
+
+test "orders and instructions don't crowd each other out of a batch" (
+  order: Order,
+  given: Instruction,
+) {
+  var bank = Bank(four_banks, issue_key(1), 3, Map.of_pairs([(1, List.filled(1, sign(given)))]))
+  _ = bank.handle(:order(order))
+  :broadcast(:proposal(proposal)) = bank.handle(:start)[0] else panic("it should propose")
+  expect proposal.batch.orders == [order] and proposal.batch.instructions == [sign(given)]
 }
 
 test "a bank publishes its batch once, when a quorum has signed it" {

@@ -53,9 +53,8 @@ test "every forgery is thrown away" {
 
 test "a bank that's silent while its accomplice holds back a certificate publishes again" {
   setup = Setup {
-    ..patient_setup(1),
+    ..patient_setup(1, rounds: 60),
     committee: Committee { size: 7 },
-    rounds: 60,
     dishonest: [5, 6],
     tactics: [:silent, each(Tactic.withhold, Tactic.equivocate)],
   }
@@ -122,7 +121,7 @@ test "no mix of tactics keeps any bank from a round, whether it's honest or not"
 }
 
 test "with no later round to spread it, just one honest bank has a withheld batch" {
-  setup = Setup { ..patient_setup(each(0..20)), rounds: 1, dishonest: [3], tactics: [:withhold] }
+  setup = Setup { ..patient_setup(each(0..20), rounds: 1), dishonest: [3], tactics: [:withhold] }
   expect run(setup).honest.sum(batches_from_d) == 1
 }
 

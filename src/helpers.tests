@@ -6,7 +6,7 @@ import ./committee { BankId, Committee, Slot }
 import ./graph { Graph }
 import ./instruction { Instruction, Terms }
 import ./signing { Signed, issue_key }
-import ./simulation { Setup }
+import ./simulation { MadeUp, RunKind, Setup }
 
 pub const four_banks = Committee { size: 4 }
 pub const book_header = "round,banks,order,investor,amount,yield\n"
@@ -45,8 +45,9 @@ pub fn graph_of(batches: [Str]) -> Graph {
 }
 
 // The timeout is so long that no bank gives up on an anchor that's on its way.
-pub fn patient_setup(seed: Int) -> Setup {
-  Setup { committee: four_banks, rounds: 15, orders: 30, delay: 50, timeout: 100_000, seed }
+pub fn patient_setup(seed: Int, rounds: Int = 15, orders: u32 = 30) -> Setup {
+  kind: RunKind = :made_up(MadeUp { rounds, orders })
+  Setup { committee: four_banks, kind, delay: 50, timeout: 100_000, seed }
 }
 
 // A few orders with tied yields, which are amended, withdrawn and revived in any of 12 rounds.

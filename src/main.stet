@@ -4,18 +4,18 @@ import cli
 import io
 import system { Stdout }
 import ./allotments { Allotments }
-import ./options { Options }
+import ./options { Options, command_name }
 import ./report
 import ./simulation
 import ./warnings { Warning, find_warnings }
 
 fn main() -> u8 {
-  options = cli.read<Options>("bondbook") catch e { return cli.report(e) }
+  options = cli.read<Options>(command_name) catch e { return cli.report(e) }
   setup = options.setup() catch e { return cli.report(e) }
   outcome = simulation.run(setup)
   verdict = outcome.verdict(setup)
   shown = if options.allotments { outcome.honest[0] } else { report.furthest_ahead(outcome.honest) }
-  allotted: Allotments? = if setup.book is some(real) {
+  allotted: Allotments? = if setup.kind is :real(real) {
     Allotments(real.lines, shown.ledger, options.issue)
   } else {
     none

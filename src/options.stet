@@ -7,10 +7,11 @@ import ./cheat { Tactic, default_tactics }
 import ./committee { BankCount, BankId, Committee, RoundCount, bank_name }
 import ./demand { Close }
 import ./network { Milliseconds }
-import ./simulation { RealBook, Setup }
+import ./simulation { MadeUp, RealBook, RunKind, Setup }
 
-const rounds_to_close = 20     // after the file's highest round, by default
-const rounds_to_give_up = 100  // after the close
+pub const command_name: Literal = "bondbook"
+
+const rounds_to_close = 20  // after the file's highest round, by default
 
 // Simulates banks that derive one bond order book from a graph of batches.
 //
@@ -51,45 +52,41 @@ pub Options is cli.Cli {
 pub fn Options.setup(self) -> Setup {
   committee = Committee { size: @banks }
   dishonest = if @dishonest is some(count) { Int(count) } else { min(1, committee.tolerated()) }
-  if dishonest >= @banks {
-    fail cli.invalid("bondbook", "--dishonest has to leave an honest bank")
+  if dishonest >= @banks { fail refusal("--dishonest has to leave an honest bank") }
+
+  kind: RunKind = match @book {
+    none => :made_up(@made_up())
+    some(file) => :real(@real_book(file, committee))
   }
 
-  book = @real_book(committee)
   Setup {
     committee,
-    rounds: if book is some(real) { real.close.round + rounds_to_give_up } else { @rounds else 11 },
-    orders: if book is none { @orders else 12 } else { 0 },
+    kind,
     delay: @delay,
     timeout: @timeout,
     slow: @slow.map(name => slow_bank(committee, name)),
     dishonest: List.filled_by(dishonest, index => @banks - dishonest + index),
     tactics: if @tactics.is_empty() { default_tactics } else { @tactics },
     seed: @seed,
-    book,
   }
 }
 
-fn Options.real_book(self, committee: Committee) -> RealBook? {
-  file = @book else {
-    if @close is not none { fail cli.invalid("bondbook", "--close needs --book") }
-    if @target is not none { fail cli.invalid("bondbook", "--target needs --book") }
-    if @allotments { fail cli.invalid("bondbook", "--allotments needs --book") }
-    if @tactics.has(:replay) { fail cli.invalid("bondbook", "--tactic replay needs --book") }
-    return none
-  }
+fn Options.made_up(self) -> MadeUp {
+  if @close is not none { fail refusal("--close needs --book") }
+  if @target is not none { fail refusal("--target needs --book") }
+  if @allotments { fail refusal("--allotments needs --book") }
+  if @tactics.has(:replay) { fail refusal("--tactic replay needs --book") }
 
-  if @rounds is not none {
-    fail cli.invalid("bondbook", "--rounds can't go with --book")
-  }
+  MadeUp { rounds: @rounds else 11, orders: @orders else 12 }
+}
 
-  if @orders is not none {
-    fail cli.invalid("bondbook", "--orders can't go with --book")
-  }
+fn Options.real_book(self, file: cli.File, committee: Committee) -> RealBook {
+  if @rounds is not none { fail refusal("--rounds can't go with --book") }
+  if @orders is not none { fail refusal("--orders can't go with --book") }
 
-  contents = io.read(file.path()) catch e { fail cli.invalid("bondbook", "--book: {e}") }
+  contents = io.read(file.path()) catch e { fail refusal("--book: {e}") }
   lines = read_lines(contents, committee) catch e {
-    fail cli.invalid("bondbook", "--book: line {e.line}: {e.problem.message}")
+    fail refusal("--book: line {e.line}: {e.problem.message}")
   }
 
   highest: Int = lines.map(line => line.instruction.round).max() else 0
@@ -98,8 +95,8 @@ fn Options.real_book(self, committee: Committee) -> RealBook? {
 }
 
 fn slow_bank(committee: Committee, name: Str) -> BankId {
-  committee.names().find(name.upper_ascii()) else fail cli.invalid(
-    "bondbook",
-    "--slow takes a bank from A to {bank_name(committee.size - 1)}",
-  )
+  committee.names().find(name.upper_ascii())
+    else fail refusal("--slow takes a bank from A to {bank_name(committee.size - 1)}")
 }
+
+fn refusal(message: LogLine) -> cli.Error { cli.invalid(command_name, message) }

@@ -13,8 +13,7 @@ test "each option reaches the simulation" {
 
   expect options.setup() == Setup {
     committee: Committee { size: 7 },
-    rounds: 9,
-    orders: 5,
+    kind: :made_up(MadeUp { rounds: 9, orders: 5 }),
     delay: 30,
     timeout: 70,
     slow: [2, 6],

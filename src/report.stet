@@ -78,7 +78,7 @@ fn anchor_table(setup: Setup, banks: [Bank], shown: Ledger) -> Text {
 
 // A real book seldom takes all the rounds that it may.
 fn last_round(setup: Setup, banks: [Bank]) -> Int {
-  if setup.book is none { return setup.rounds }
+  if setup.kind is :made_up(_) { return setup.last_round() }
   banks.filter_map(bank => bank.ledger.graph.last_round()).max() else 0
 }
 

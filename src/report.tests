@@ -6,11 +6,11 @@ import ./batch { Order }
 import ./cheat { Tactic }
 import ./committee { Committee }
 import ./helpers { slot_named }
-import ./simulation { run }
+import ./simulation { MadeUp, run }
 
 type Drawn { parents: Set<Slot>, is_anchor: Bool, place: Int? }
 
-type Printed { setup: Setup, outcome: Outcome, issue: Millions, text: Text }
+type Printed { setup: Setup, made_up: MadeUp, outcome: Outcome, issue: Millions, text: Text }
 
 // Any number of the banks may be dishonest, and the run may be too short to order anything.
 fn print_run(seed: Int) -> Printed {
@@ -18,10 +18,10 @@ fn print_run(seed: Int) -> Printed {
   size = rng.choice([1, 2, 3, 4, 4, 4, 4, 5, 7]) else panic("there's a choice")
   banks = List.filled_by(size, bank => bank)
   is_attack = rng.below(5) == 0
+  made_up = MadeUp { rounds: 1 + rng.below(20), orders: u32(rng.below(30)) }
   setup = Setup {
     committee: Committee { size },
-    rounds: 1 + rng.below(20),
-    orders: u32(rng.below(30)),
+    kind: :made_up(made_up),
     delay: 50,
     timeout: u32(rng.below(100)),
     slow: rng.sample(banks, rng.below(2)),
@@ -36,7 +36,13 @@ fn print_run(seed: Int) -> Printed {
 
   outcome = run(setup)
   issue = Millions(1 + rng.below(900))
-  Printed { setup, outcome, issue, text: describe(setup, outcome, issue, outcome.verdict(setup)) }
+  Printed {
+    setup,
+    made_up,
+    outcome,
+    issue,
+    text: describe(setup, outcome, issue, outcome.verdict(setup)),
+  }
 }
 
 // The lines of a section, beginning with its title.
@@ -95,7 +101,7 @@ fn Printed.graph(self) -> Map<Slot, Drawn> {
 type Model { size: Int, rounds: Int, graph: Map<Slot, Drawn> }
 
 fn Printed.model(self) -> Model {
-  Model { size: @setup.committee.size, rounds: @setup.rounds, graph: @graph() }
+  Model { size: @setup.committee.size, rounds: @made_up.rounds, graph: @graph() }
 }
 
 fn Model.anchors(self) -> List<Slot> {
@@ -256,7 +262,7 @@ fn check_book(printed: Printed) {
   var missing = printed.outcome.orders
     .map((slot, orders) => orders.map(order => (slot, order)))
     .flat_map(placed => copy placed)
-  expect missing.size == printed.setup.orders
+  expect missing.size == printed.made_up.orders
   dishonest = printed.setup.dishonest
   for (slot, order) in booked {
     if order.investor == "Phantom Holdings" and dishonest.has(slot.author) { continue }

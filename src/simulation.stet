@@ -18,22 +18,59 @@ import ./signing { Signature, issue_key }
 
 part proofs/simulation
 
-pub data RealBook { lines: List<Line>, close: Close }
+// The banks share orders that come from the seed, and stop after a fixed number of rounds.
+pub data MadeUp { rounds: Int, orders: u32 }
+
+// The banks share a desk's instructions, and go on until the book closes or they give up.
+pub data RealBook {
+  lines: List<Line>,
+  close: Close,
+  rounds_to_give_up: Int = 100,  // after the close
+}
+
+pub type RunKind = made_up(MadeUp) | real(RealBook)
 
 pub data Setup {
   committee: Committee,
-  rounds: Int,  // the last in which a bank publishes
-  orders: u32,
+  kind: RunKind,
   delay: Milliseconds,
   timeout: Milliseconds,
   slow: List<BankId> = [],
   dishonest: List<BankId> = [],
   tactics: List<Tactic> = default_tactics,
   seed: Int,
-  book: RealBook? = none,
 }
 
-fn Setup.close(self) -> Close { @book?.close else stays_open }
+// The last round in which a bank may publish.
+pub fn Setup.last_round(self) -> Int {
+  match @kind {
+    :made_up(made_up) => made_up.rounds
+    :real(book) => book.close.round + book.rounds_to_give_up
+  }
+}
+
+fn Setup.close(self) -> Close {
+  match @kind {
+    :made_up(_) => stays_open
+    :real(book) => book.close
+  }
+}
+
+// The made-up orders, each under the first batch that could carry it.
+fn Setup.planned_orders(self) -> Map<Slot, List<Order>> {
+  match @kind {
+    :made_up(MadeUp { rounds, orders }) =>
+      plan_orders(@committee, rounds, orders, random.stream(@seed, 1))
+    :real(_) => Map()
+  }
+}
+
+fn Setup.lines(self) -> [Line] {
+  match @kind {
+    :made_up(_) => []
+    :real(book) => book.lines
+  }
+}
 
 spec fn Setup.dishonest_count(self) -> Int {
   @committee.banks().count(bank => @dishonest.has(bank))
@@ -63,13 +100,13 @@ pub fn Outcome.verdict(self, setup: Setup) -> Verdict {
   claim (result is :broken(_)) == (@violation() is not none)
   claim (result is :agreed)
     == (@violation() is none
-      and if setup.book is not none {
+      and if setup.kind is :real(_) {
         every bank in @honest { bank.ledger.has_closed() }
       })
 
   if @violation() is some(violation) { return :broken(violation) }
 
-  if setup.book is none { return :agreed }
+  if setup.kind is :made_up(_) { return :agreed }
   open = @honest.filter_map(bank => if bank.ledger.has_closed() { none } else { some(bank.id) })
 
   if open.is_empty() { :agreed } else { :not_closed(open) }
@@ -82,7 +119,7 @@ fn new_node(setup: Setup, id: BankId, instructions: Map<Int, List<SignedInstruct
   claim every signature: Signature { not result.holds(signature) }
 
   key = issue_key(id)
-  bank = Bank(setup.committee, key, setup.rounds, instructions, setup.close())
+  bank = Bank(setup.committee, key, setup.last_round(), instructions, setup.close())
   if not setup.dishonest.has(id) { return :honest(bank) }
   :dishonest(Cheat(key, bank, setup.dishonest, setup.tactics, random.stream(setup.seed, 2 + id)))
 }
@@ -105,15 +142,10 @@ pub fn run(setup: Setup) -> Outcome {
   var world = World {
     setup,
     network: Network(setup.delay, setup.slow, random.stream(setup.seed, 0)),
-    planned_orders: plan_orders(
-      committee,
-      setup.rounds,
-      setup.orders,
-      random.stream(setup.seed, 1),
-    ),
+    planned_orders: setup.planned_orders(),
   }
 
-  given = hand_out(committee, setup.book?.lines else [])
+  given = hand_out(committee, setup.lines())
   var nodes = Nodes(committee, List.filled_by(committee.size, id => new_node(setup, id, given[id])))
   for id in 0..committee.size {
     world.place_orders(Slot { round: 1, author: id })
@@ -129,7 +161,7 @@ pub fn run(setup: Setup) -> Outcome {
       world.perform(delivery.to, action)
     }
 
-    if setup.book is not none and nodes.have_closed() { break }
+    if setup.kind is :real(_) and nodes.have_closed() { break }
   }
 
   spec ended = nodes

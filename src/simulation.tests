@@ -20,7 +20,7 @@ test "every bank publishes in every round, and they all end with the same sequen
 }
 
 test "every order is ordered once, even those of a slow bank" {
-  setup = Setup { ..patient_setup(each(0..10)), rounds: 61, timeout: 150, slow: [3] }
+  setup = Setup { ..patient_setup(each(0..10), rounds: 61), timeout: 150, slow: [3] }
   for bank in run(setup).honest {
     investors = investors_ordered(bank)
     expect investors.size == 30 and Set.of(investors).size == 30
@@ -84,7 +84,11 @@ test "a dishonest bank can't keep an honest bank's orders out of the book" (
   seed: Int,
   tactic: Tactic,
 ) {
-  setup = Setup { ..hostile_setup(seed, 4, 1_000_000, [tactic]), rounds: 81 }
+  setup = Setup {
+    ..hostile_setup(seed, 4, 1_000_000, [tactic]),
+    kind: :made_up(MadeUp { rounds: 81, orders: 30 }),
+  }
+
   outcome = run(setup)
   for bank in outcome.honest {
     investors = investors_ordered(bank)
@@ -127,13 +131,13 @@ fn links_to_d(setup: Setup) -> Int {
 }
 
 test "a slow bank's batches often miss the next round" {
-  setup = Setup { ..patient_setup(each(0..5)), rounds: 61, timeout: 0 }
+  setup = Setup { ..patient_setup(each(0..5), rounds: 61), timeout: 0 }
   expect 2 * links_to_d(Setup { ..setup, slow: [3] }) < links_to_d(setup)
 }
 
 test "one timeout is enough for every anchor with short delays, but not with long ones" {
   delay = each(1, 1000)
-  setup = Setup { ..patient_setup(each(0..5)), rounds: 201, timeout: 50, delay: u32(delay) }
+  setup = Setup { ..patient_setup(each(0..5), rounds: 201), timeout: 50, delay: u32(delay) }
   committed = run(setup).honest[0].ledger.committed
   expect (committed.count((_, basis) => basis is :votes) == 100) == (delay == 1)
 }
@@ -146,7 +150,7 @@ test "an honest bank carries each instruction in exactly its round, in the file'
   lines = random_lines(Committee { size }, seed)
   setup = Setup {
     ..hostile_setup(seed, size, timeout, Tactic.all),
-    book: RealBook { lines, close: Close { round: 14 } },
+    kind: :real(RealBook { lines, close: Close { round: 14 }, rounds_to_give_up: 1 }),
   }
 
   for slot, signed in run(setup).honest[0].ledger.graph.certificates {
@@ -171,7 +175,7 @@ fn hostile_book(
     close: Close { round: close, target },
   }
 
-  Setup { ..hostile_setup(seed, size, timeout, Tactic.all), rounds: close + 100, orders: 0, book }
+  Setup { ..hostile_setup(seed, size, timeout, Tactic.all), kind: :real(book) }
 }
 
 test "honest banks close on one book, which stays the same if they go on" (
@@ -214,7 +218,13 @@ test "a run that closes early has its target, and the batches of one with --clos
   early = run(setup)
   rounds = early.honest.filter_map(bank => bank.ledger.closing_anchor()?.round)
   round = rounds.first_where(closed => closed < 20) else 20
-  named = run(Setup { ..hostile_book(seed, size, timeout, round), rounds: setup.rounds })
+  same_lines = RealBook {
+    lines: setup.lines(),
+    close: Close { round },
+    rounds_to_give_up: 120 - round,
+  }
+
+  named = run(Setup { ..setup, kind: :real(same_lines) })
   expect early.messages_sent == named.messages_sent
   for at, bank in early.honest {
     bids = bank.ledger.register().bids()
@@ -251,8 +261,8 @@ test "an anchor that's only reached closes the book, and one that's skipped does
 
 test "one honest bank that hasn't closed is enough for that verdict" {
   // This run ends with C at the anchor of round 6, and A and B behind it.
-  setup = Setup { ..patient_setup(162), rounds: 7, orders: 12, timeout: 150, dishonest: [3] }
   (round, verdict) = each((2, Verdict.agreed), (3, Verdict.not_closed([0, 1])))
-  with_book = Setup { ..setup, book: RealBook { lines: [], close: Close { round } } }
-  expect run(with_book).verdict(with_book) == verdict
+  book = RealBook { lines: [], close: Close { round }, rounds_to_give_up: 7 - round }
+  setup = Setup { ..patient_setup(162), kind: :real(book), timeout: 150, dishonest: [3] }
+  expect run(setup).verdict(setup) == verdict
 }
