@@ -1,21 +1,22 @@
 // The result of a real book, which the report, the CSV and the warnings share.
 import csv
+import ./bank { Bank }
 import ./batch { Millions }
 import ./book { Book, format_yield }
 import ./book_file { Line }
 import ./instruction { Instruction }
-import ./ledger { Ledger }
 import ./register { Register, stands }
 
 pub type Allotments {
   pub readonly lines: [Line],
+  pub readonly bank: read Bank,  // whose book this is
+  pub readonly issue: Millions,
   pub readonly register: Register,
   pub readonly book: Book,
   pub readonly shares: Map<Int, Int>,  // the millions for each line that gets any
-  is_final: Bool,
 }
 
-pub fn Allotments.new(lines: [Line], ledger: Ledger, issue: Millions) -> Allotments {
+pub fn Allotments.new(lines: [Line], bank: Bank, issue: Millions) -> Allotments {
   // Every later line of an order that gets bonds was missed, as its warning says.
   claim every entry in result.register.entries {
     if result.shares.has(entry.instruction.line) {
@@ -28,7 +29,7 @@ pub fn Allotments.new(lines: [Line], ledger: Ledger, issue: Millions) -> Allotme
     if result.book.allotted[at] > 0 { result.shares.has(result.register.instruction_of(bid).line) }
   }
 
-  register = ledger.register()
+  register = bank.ledger.register()
   book = Book(register.bids(), issue)
   var shares = Map<Int, Int>()
   for at, bid in book.bids {
@@ -37,11 +38,11 @@ pub fn Allotments.new(lines: [Line], ledger: Ledger, issue: Millions) -> Allotme
     }
   }
 
-  Allotments { lines, register, book, shares, is_final: ledger.has_closed() }
+  Allotments { lines, bank, issue, register, book, shares }
 }
 
 pub fn Allotments.to_csv(self) -> Text {
-  require @is_final
+  require @bank.ledger.has_closed()
 
   clearing_yield = @book.clearing_yield().map(format_yield) else ""
   var out = csv.Writer.for_programs(',', line_ending: :lf)

@@ -4,7 +4,8 @@ import random
 import ./cheat { Tactic }
 import ./committee { Committee }
 import ./demand { Close }
-import ./helpers { patient_setup, random_lines }
+import ./helpers { four_banks, patient_setup, random_lines }
+import ./ledger { Ledger }
 import ./simulation { RealBook, Setup, run }
 
 // The instructions that were given and ordered by the close, in the order of their first copies.
@@ -85,7 +86,7 @@ fn check_run(seed: Int, target: Millions?) -> Text {
   issue = Millions(1 + rng.below(300))
   expected = expected_csv(real, outcome.honest[0].ledger, issue)
   for bank in outcome.honest {
-    expect Allotments(real.lines, bank.ledger, issue).to_csv() == expected
+    expect Allotments(real.lines, bank, issue).to_csv() == expected
   }
 
   expected
@@ -109,4 +110,22 @@ test "those runs lead to every kind of row" {
   for ending in ["missed,0,", "replaced,0,", "withdrawn,0,", "live,0,", ",4.00", ",4.10"] {
     expect all.contains("{ending}\n")
   }
+}
+
+test "banks that agree have the same allotments, even if too many cheat" (seed: Int, target: u8) {
+  close = Close { round: 1 + seed.floor_mod(8), target: Millions.of(target) }
+  lines = random_lines(four_banks, seed)
+  setup = Setup {
+    ..patient_setup(seed),
+    kind: :real(RealBook { lines, close, rounds_to_give_up: 10 }),
+    timeout: 20,
+    dishonest: [2, 3],
+    tactics: [:equivocate, :withhold, :replay],
+  }
+
+  outcome = run(setup)
+  if outcome.verdict(setup) is not :agreed { return }
+
+  shown = Allotments(lines, outcome.furthest_ahead(), 100).to_csv()
+  for bank in outcome.honest { expect Allotments(lines, bank, 100).to_csv() == shown }
 }

@@ -6,7 +6,7 @@ import system { Stdout }
 import ./allotments { Allotments }
 import ./options { Options, command_name }
 import ./report
-import ./simulation
+import ./simulation { Verdict }
 import ./warnings { Warning, find_warnings }
 
 fn main() -> u8 {
@@ -14,32 +14,36 @@ fn main() -> u8 {
   setup = options.setup() catch e { return cli.report(e) }
   outcome = simulation.run(setup)
   verdict = outcome.verdict(setup)
-  shown = if options.allotments { outcome.honest[0] } else { report.furthest_ahead(outcome.honest) }
-  allotted: Allotments? = if setup.kind is :real(real) {
-    Allotments(real.lines, shown.ledger, options.issue)
-  } else {
-    none
-  }
+  shown = outcome.furthest_ahead()
 
-  if not options.allotments {
-    Console.print(report.describe(setup, outcome, options.issue, verdict, allotted))
-  } else if verdict is :agreed {
-    closed = allotted else panic("--allotments is refused without a book")
+  match setup.kind {
+    :made_up(_) => Console.print(report.of_made_up(setup, outcome, verdict, shown, options.issue))
+    :real(book) => {
+      allotments = Allotments(book.lines, shown, options.issue)
+      if options.allotments {
+        print_csv(allotments, verdict)
+      } else {
+        Console.print(report.of_real_book(setup, outcome, verdict, allotments))
+      }
 
-    // Printing adds the last line feed back.
-    Console.print(closed.to_csv().trim_suffix("\n"))
-  } else {
-    io.print_error(report.verdict_text(verdict))
-  }
-
-  if verdict is :agreed and allotted is some(closed) {
-    warn(find_warnings(closed.lines, closed.shares))
+      if verdict is :agreed { warn(find_warnings(allotments.lines, allotments.shares)) }
+    }
   }
 
   match verdict {
     :agreed => 0
     :broken(_) => 1
     :not_closed(_) => 3
+  }
+}
+
+// Allotments that aren't final are never printed, since a desk might act on them.
+fn print_csv(allotments: Allotments, verdict: Verdict) {
+  if verdict is :agreed {
+    // Printing adds the last line feed back.
+    Console.print(allotments.to_csv().trim_suffix("\n"))
+  } else {
+    io.print_error(report.verdict_text(verdict))
   }
 }
 

@@ -11,40 +11,48 @@ import ./instruction { Instruction }
 import ./ledger { Ledger }
 import ./simulation { Outcome, Setup, Verdict }
 
-// A real book is given as `allotted`, which is that of the bank that's furthest ahead.
-pub fn describe(
+pub fn of_made_up(
   setup: Setup,
   outcome: Outcome,
-  issue: Millions,
   verdict: Verdict,
-  allotted: Allotments? = none,
+  shown: Bank,
+  issue: Millions,
 ) -> Text {
-  longest = furthest_ahead(outcome.honest)
-  name = bank_name(longest.id)
-
-  var text = heading(setup)
-  text += "\nGRAPH, as bank {name} holds it\n{draw_graph(longest.ledger)}{legend}\n"
-  text += "\nANCHORS, and what each honest bank did with them\n"
-  text += anchor_table(setup, outcome.honest, longest.ledger)
-  text += "\nSEQUENCE of bank {name}, with a line for each committed anchor\n"
-  text += sequence_lines(longest.ledger)
-  text += "\nBOOK of bank {name}, for an issue of {issue}m\n"
-  text += match allotted {
-    some(real) => real_book(real, longest.ledger)
-    none => made_up_book(setup, outcome, Book(longest.ledger.bids(), issue))
-  }
-
-  text += "\nAGREEMENT, after {outcome.messages_sent.with_noun("message", "messages")}\n"
-  text + bank_table(outcome.honest) + verdict_text(verdict)
+  book = Book(shown.ledger.bids(), issue)
+  var text = ordering(setup, outcome.honest, shown, setup.last_round())
+  text += book_title(shown, issue)
+  text += book_table(book) else "No order is in the sequence.\n"
+  text += missing_orders(setup, outcome, book)
+  text + agreement(outcome, verdict)
 }
 
-pub fn furthest_ahead(banks: [Bank]) -> read Bank {
-  claim every bank in banks {
-    bank.ledger.sequence.slots.size <= result.ledger.sequence.slots.size
-  }
+// The graph and the sequence are those of the bank that the allotments came from.
+pub fn of_real_book(
+  setup: Setup,
+  outcome: Outcome,
+  verdict: Verdict,
+  allotments: Allotments,
+) -> Text {
+  // A real book seldom takes all the rounds that it may.
+  last_round = outcome.honest.filter_map(bank => bank.ledger.graph.last_round()).max() else 0
+  var text = ordering(setup, outcome.honest, allotments.bank, last_round)
+  text += book_title(allotments.bank, allotments.issue)
+  text += closing_line(allotments)
+  text += book_table(allotments.book) else "No order is live.\n"
+  text += "\nINSTRUCTIONS, with the batch of each one's first copy\n"
+  text += instruction_table(allotments)
+  text + agreement(outcome, verdict)
+}
 
-  banks.max_by(bank => (bank.ledger.sequence.slots.size, bank.ledger.graph.certificates.size))
-    else panic("there's always an honest bank")
+// All that comes before the BOOK.
+fn ordering(setup: Setup, banks: [Bank], shown: Bank, last_round: Int) -> Text {
+  name = bank_name(shown.id)
+  var text = heading(setup)
+  text += "\nGRAPH, as bank {name} holds it\n{draw_graph(shown.ledger)}{legend}\n"
+  text += "\nANCHORS, and what each honest bank did with them\n"
+  text += anchor_table(banks, shown.ledger, last_round)
+  text += "\nSEQUENCE of bank {name}, with a line for each committed anchor\n"
+  text + sequence_lines(shown.ledger)
 }
 
 fn heading(setup: Setup) -> Text {
@@ -64,22 +72,16 @@ fn heading(setup: Setup) -> Text {
   text
 }
 
-fn anchor_table(setup: Setup, banks: [Bank], shown: Ledger) -> Text {
+fn anchor_table(banks: [Bank], shown: Ledger, last_round: Int) -> Text {
   titles: List<Text> = ["anchor", "votes"]
   var rows: List<List<Text>> = [titles + banks.map(bank => bank_name(bank.id))]
-  for round in 2..=last_round(setup, banks) by 2 {
-    anchor = setup.committee.anchor(round)
+  for round in 2..=last_round by 2 {
+    anchor = shown.graph.committee.anchor(round)
     start: List<Text> = [anchor.name(), "{votes(shown.graph, round)}"]
     rows.push(start + banks.map(bank => fate(bank.ledger, anchor)))
   }
 
   unicode.format_table(rows, [:left, :right])
-}
-
-// A real book seldom takes all the rounds that it may.
-fn last_round(setup: Setup, banks: [Bank]) -> Int {
-  if setup.kind is :made_up(_) { return setup.last_round() }
-  banks.filter_map(bank => bank.ledger.graph.last_round()).max() else 0
 }
 
 fn fate(ledger: Ledger, anchor: Slot) -> Text {
@@ -102,31 +104,29 @@ fn sequence_lines(ledger: Ledger) -> Text {
 
 fn percent(basis_points: u16) -> Text { "{format_yield(basis_points)}%" }
 
-fn made_up_book(setup: Setup, outcome: Outcome, book: Book) -> Text {
-  (book_table(book) else "No order is in the sequence.\n") + missing_orders(setup, outcome, book)
+fn book_title(shown: Bank, issue: Millions) -> Text {
+  "\nBOOK of bank {bank_name(shown.id)}, for an issue of {issue}m\n"
 }
 
-fn real_book(real: Allotments, ledger: Ledger) -> Text {
+fn closing_line(allotments: Allotments) -> Text {
+  ledger = allotments.bank.ledger
   close = ledger.demand.close
-  var text = match ledger.closing_anchor() {
-    some(anchor) if close.target is some(target) and real.register.live_total >= target =>
+  match ledger.closing_anchor() {
+    some(anchor) if close.target is some(target) and allotments.register.live_total >= target =>
       "Closed with {anchor.name()}, where the live orders met the target of {target}m.\n"
     some(anchor) =>
       "Closed with {anchor.name()}, the first committed anchor of round {close.round} or later.\n"
     none =>
       "Still open, with no committed anchor of round {close.round} or later. Nothing is final.\n"
   }
-
-  text += book_table(real.book) else "No order is live.\n"
-  text + "\nINSTRUCTIONS, with the batch of each one's first copy\n{instruction_table(real)}"
 }
 
-fn instruction_table(real: Allotments) -> Text {
+fn instruction_table(allotments: Allotments) -> Text {
   var rows: List<List<Text>> = [["line", "order", "investor", "status", "batch"]]
-  for given in real.lines {
+  for given in allotments.lines {
     Instruction { line, order, investor, .. } = given.instruction
-    batch = real.register.first_batch(line)?.name() else "-"
-    rows.push(["{line}", order, investor, real.register.status(line).name, batch])
+    batch = allotments.register.first_batch(line)?.name() else "-"
+    rows.push(["{line}", order, investor, allotments.register.status(line).name, batch])
   }
 
   unicode.format_table(rows, [:right])
@@ -163,6 +163,11 @@ fn missing_orders(setup: Setup, outcome: Outcome, book: Book) -> Text {
 
   if honest + dishonest == 0 { return "" }
   "Orders not in the book: {honest} placed with honest banks, {dishonest} with dishonest ones.\n"
+}
+
+fn agreement(outcome: Outcome, verdict: Verdict) -> Text {
+  title = "\nAGREEMENT, after {outcome.messages_sent.with_noun("message", "messages")}\n"
+  title + bank_table(outcome.honest) + verdict_text(verdict)
 }
 
 fn bank_table(banks: [Bank]) -> Text {

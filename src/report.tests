@@ -36,13 +36,8 @@ fn print_run(seed: Int) -> Printed {
 
   outcome = run(setup)
   issue = Millions(1 + rng.below(900))
-  Printed {
-    setup,
-    made_up,
-    outcome,
-    issue,
-    text: describe(setup, outcome, issue, outcome.verdict(setup)),
-  }
+  text = of_made_up(setup, outcome, outcome.verdict(setup), outcome.furthest_ahead(), issue)
+  Printed { setup, made_up, outcome, issue, text }
 }
 
 // The lines of a section, beginning with its title.

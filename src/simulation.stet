@@ -78,6 +78,17 @@ spec fn Setup.dishonest_count(self) -> Int {
 
 pub data Outcome { honest: List<Bank>, orders: Map<Slot, List<Order>>, messages_sent: Int }
 
+// The bank that the output shows. If the verdict is that the banks agree, its sequence begins with
+// each other's, and they have all closed a real book alike.
+pub fn Outcome.furthest_ahead(self) -> read Bank {
+  claim every bank in @honest {
+    bank.ledger.sequence.slots.size <= result.ledger.sequence.slots.size
+  }
+
+  @honest.max_by(bank => (bank.ledger.sequence.slots.size, bank.ledger.graph.certificates.size))
+    else panic("there's always an honest bank")
+}
+
 pub fn Outcome.violation(self) -> Violation? {
   // The verdict covers every honest bank, and the whole of its sequence.
   claim (result is none) == every a in @honest {
