@@ -3,7 +3,7 @@
 import random
 import ./cheat { Tactic }
 import ./committee { Committee }
-import ./demand { Close }
+import ./close { Close }
 import ./helpers { four_banks, patient_setup, random_lines }
 import ./ledger { Ledger }
 import ./simulation { RealBook, Setup, run }
@@ -14,12 +14,12 @@ fn ordered_by_close(real: RealBook, ledger: Ledger) -> List<Instruction> {
   for slot in ledger.sequence.slots {
     for signed in ledger.graph.batch(slot).instructions {
       carried = signed.instruction.value
-      if carried.round > real.close.round { continue }
+      if carried.round > real.close.deadline { continue }
       if real.lines.any(line => line.instruction == carried) { ordered.push_unique(carried) }
     }
 
     if not ledger.committed.has(slot) { continue }
-    if slot.round >= real.close.round or meets_target(real, ordered) { break }
+    if slot.round >= real.close.deadline or meets_target(real, ordered) { break }
   }
 
   ordered
@@ -69,7 +69,7 @@ fn check_run(seed: Int, target: Millions?) -> Text {
   size = rng.choice([1, 3, 4, 4, 4, 7]) else panic("there's a choice")
   banks = List.filled_by(size, bank => bank)
   lines = random_lines(Committee { size }, seed)
-  real = RealBook { lines, close: Close { round: 1 + rng.below(18), target } }
+  real = RealBook { lines, close: Close { deadline: 1 + rng.below(18), target } }
   setup = Setup {
     ..patient_setup(seed),
     committee: Committee { size },
@@ -113,7 +113,7 @@ test "those runs lead to every kind of row" {
 }
 
 test "banks that agree have the same allotments, even if too many cheat" (seed: Int, target: u8) {
-  close = Close { round: 1 + seed.floor_mod(8), target: Millions.of(target) }
+  close = Close { deadline: 1 + seed.floor_mod(8), target: Millions.of(target) }
   lines = random_lines(four_banks, seed)
   setup = Setup {
     ..patient_setup(seed),

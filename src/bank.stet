@@ -2,7 +2,7 @@
 // nothing of the network or the clock.
 import ./batch { Batch, Order }
 import ./committee { BankId, Committee, Slot }
-import ./demand { Close, stays_open }
+import ./close { Close, stays_open }
 import ./instruction { SignedInstruction }
 import ./ledger { Ledger }
 import ./messages { Action, Envelope, Event, is_received, is_sent }
@@ -36,7 +36,7 @@ pub type Bank {
   claim @notary.owner() == @id
   claim every action in @actions { is_as_given(action, @instructions) }
   claim every method { identical(@instructions, old @instructions) }
-  claim every method { @ledger.demand.close == old @ledger.demand.close }
+  claim every method { @ledger.close == old @ledger.close }
   // No event makes a bank take back an order, change a batch, or forget what it signed.
   claim every method {
     (old @ledger.sequence.slots).is_prefix_of(@ledger.sequence.slots)
@@ -84,7 +84,7 @@ pub fn Bank.new(
   close: Close = stays_open,
 ) -> Bank {
   claim result.id == key.owner and result.ledger.graph.committee == committee
-  claim result.ledger.demand.close == close
+  claim result.ledger.close == close
   claim every signature: Signature { not result.holds(signature) }
 
   ledger = Ledger(committee, close)

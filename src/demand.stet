@@ -1,6 +1,7 @@
 // Adds up a bank's live orders as its anchors commit, until they meet the desk's target.
 import ./anchors { commits, history_is_held, history_is_shared, holds_anchor, previous_anchor }
-import ./batch { Batch, Millions }
+import ./batch { Batch }
+import ./close { Close }
 import ./committee { Slot }
 import ./graph { Graph }
 import ./register {
@@ -9,13 +10,6 @@ import ./register {
 import ./sequence { order_is_history, order_is_shared, order_through }
 
 part proofs/demand
-
-// A book closes with the first committed anchor of this round or later, unless an earlier one meets
-// the target.
-pub data Close { round: Int, target: Millions? = none } where round >= 1
-
-// For made-up orders, whose book has no close.
-pub const stays_open = Close { round: Int.max_value() }
 
 pub spec fn signed_at(graph: Graph, slots: [Slot], deadline: Int) -> [Carried] {
   slots.flat_map(slot => if graph.certificates.get(slot) is some(signed) {
@@ -37,7 +31,7 @@ pub spec fn first_to_meet(graph: Graph, round: Int, close: Close) -> Slot? {
   wanted = try close.target
   if not holds_anchor(graph, round) { return none }
   if first_to_meet(graph, previous_anchor(graph, round), close) is some(earlier) { return earlier }
-  if total_through(graph, round, close.round) >= wanted {
+  if total_through(graph, round, close.deadline) >= wanted {
     graph.committee.anchor(round)
   } else {
     none
@@ -45,37 +39,39 @@ pub spec fn first_to_meet(graph: Graph, round: Int, close: Close) -> Slot? {
 }
 
 pub type Demand {
-  pub readonly close: Close,
   pub readonly met_at: Slot? = none,  // the first committed anchor that met the target
   register: Register,
 }
 
-pub fn Demand.new(close: Close) -> Demand { Demand { close, register: Register([]) } }
+pub fn Demand.new() -> Demand { Demand { register: Register([]) } }
 
 // It has judged each anchor that the one of round `last` commits.
-pub spec fn Demand.follows(self, graph: Graph, last: Int) -> Bool {
-  @met_at == first_to_meet(graph, last, @close)
-    and if @close.target is not none and @met_at is none {
-      @register.entries == first_copies(signed_at(graph, order_through(graph, last), @close.round))
+pub spec fn Demand.follows(self, graph: Graph, last: Int, close: Close) -> Bool {
+  @met_at == first_to_meet(graph, last, close)
+    and if close.target is not none and @met_at is none {
+      @register.entries
+        == first_copies(signed_at(graph, order_through(graph, last), close.deadline))
     }
 }
 
 // Judges the round's anchor, which has just added `slots` to the sequence. Withdrawals lower the
 // total, so each anchor has to be judged in its turn, even if several commit at once.
-pub fn Demand.judge(edit self, graph: Graph, round: Int, slots: [Slot]) {
-  proved require holds_anchor(graph, round) and @follows(graph, previous_anchor(graph, round))
+pub fn Demand.judge(edit self, graph: Graph, round: Int, slots: [Slot], close: Close) {
+  proved require holds_anchor(graph, round)
+    and @follows(graph, previous_anchor(graph, round), close)
   proved require order_through(graph, round)
     == order_through(graph, previous_anchor(graph, round)) + slots
-  claim @follows(graph, round) and @close == old @close
+  claim @follows(graph, round, close)
 
-  target = @close.target else return
+  target = close.target else return
   if @met_at is not none { return }
 
   batches = slots.map(slot => graph.batch(slot))
-  copies = genuine_copies(batches, @close.round)
-  spec earlier = signed_at(graph, order_through(graph, previous_anchor(graph, round)), @close.round)
-  proof slots_carry_their_batches(graph, slots, batches, @close.round)
-  prove signed_at(graph, order_through(graph, round), @close.round) == earlier + copies
+  copies = genuine_copies(batches, close.deadline)
+  spec earlier =
+    signed_at(graph, order_through(graph, previous_anchor(graph, round)), close.deadline)
+  proof slots_carry_their_batches(graph, slots, batches, close.deadline)
+  prove signed_at(graph, order_through(graph, round), close.deadline) == earlier + copies
   for at, carried in copies {
     invariant @register.entries == first_copies(earlier + copies[..at])
 

@@ -216,7 +216,7 @@ pub proof fn banks_commit_the_same_anchors(a: Ledger, b: Ledger, anchor: Slot) {
 // Honest banks that close do so with the same anchor, and have the same book.
 pub proof fn there_is_one_closed_book(a: Ledger, b: Ledger, issue: Millions) {
   require agree(a, b), a.has_closed(), b.has_closed()
-  require a.demand.close == b.demand.close
+  require a.close == b.close
   claim a.closing_anchor() == b.closing_anchor()
   claim if a.register() returns mine and b.register() returns theirs {
     identical(mine, theirs) and Book(mine.bids(), issue) == Book(theirs.bids(), issue)
@@ -225,12 +225,12 @@ pub proof fn there_is_one_closed_book(a: Ledger, b: Ledger, issue: Millions) {
   closing_anchor_is_shared(a, b)
   closing_anchor_is_shared(b, a)
   sequences_agree(a, b)
-  same_batches_carry_the_same(a.counted_batches(), b.counted_batches(), a.demand.close.round)
+  same_batches_carry_the_same(a.counted_batches(), b.counted_batches(), a.close.deadline)
 }
 
 proof fn closing_anchor_is_shared(a: Ledger, b: Ledger) {
   require agree(a, b), a.has_closed(), b.has_closed()
-  require a.demand.close == b.demand.close
+  require a.close == b.close
   claim if a.sequence.last_anchor <= b.sequence.last_anchor {
     a.closing_anchor() == b.closing_anchor()
   }
@@ -246,14 +246,14 @@ proof fn closing_anchor_is_shared(a: Ledger, b: Ledger) {
 
 // As far as both banks have committed, they agree on where the target was met.
 proof fn target_is_met_at_one_anchor(a: Ledger, b: Ledger) {
-  require agree(a, b), a.demand.close == b.demand.close
+  require agree(a, b), a.close == b.close
   require a.sequence.last_anchor <= b.sequence.last_anchor
   claim a.demand.met_at == b.demand.met_at
     or (a.demand.met_at is none
       and b.demand.met_at is some(anchor)
       and anchor.round > a.sequence.last_anchor)
 
-  close = a.demand.close
+  close = a.close
   first_to_meet_is_first(a.graph, a.sequence.last_anchor, close)
   first_to_meet_is_first(b.graph, b.sequence.last_anchor, close)
   if a.demand.met_at is some(mine) {
@@ -271,7 +271,7 @@ proof fn target_is_met_at_one_anchor(a: Ledger, b: Ledger) {
 // banks are dishonest.
 pub proof fn closed_book_is_final(earlier: Ledger, later: Ledger, issue: Millions) {
   require later.graph.extends(earlier.graph), earlier.has_closed()
-  require later.demand.close == earlier.demand.close
+  require later.close == earlier.close
   claim later.has_closed() and later.closing_anchor() == earlier.closing_anchor()
   claim if earlier.register() returns first and later.register() returns now {
     identical(first, now) and Book(first.bids(), issue) == Book(now.bids(), issue)
@@ -285,36 +285,35 @@ pub proof fn closed_book_is_final(earlier: Ledger, later: Ledger, issue: Million
 // Whatever the cheats carry or hold back, nothing for a round after the close is in the book.
 pub proof fn nothing_late_is_booked(ledger: Ledger) {
   claim if ledger.register() returns booked {
-    every entry in booked.entries { entry.instruction.round <= ledger.demand.close.round }
+    every entry in booked.entries { entry.instruction.round <= ledger.close.deadline }
   }
 }
 
 // A book that closes early has live orders of at least the target, however many banks are
 // dishonest.
 pub proof fn early_close_has_the_demand(ledger: Ledger, anchor: Slot) {
-  require ledger.closing_anchor() == anchor, anchor.round < ledger.demand.close.round
+  require ledger.closing_anchor() == anchor, anchor.round < ledger.close.deadline
   claim if ledger.register() returns closed {
-    ledger.demand.close.target is some(target)
-      and closed.bids().sum(bid => bid.order.amount) >= target
+    ledger.close.target is some(target) and closed.bids().sum(bid => bid.order.amount) >= target
   }
 
-  first_to_meet_is_first(ledger.graph, ledger.sequence.last_anchor, ledger.demand.close)
+  first_to_meet_is_first(ledger.graph, ledger.sequence.last_anchor, ledger.close)
   judged_total_is_the_books(ledger, anchor)
 }
 
 // Nor does a book stay open past a committed anchor that meets the target.
 pub proof fn enough_demand_closes(ledger: Ledger, anchor: Slot, target: Millions) {
-  require ledger.demand.close.target == target, ledger.committed.has(anchor)
-  require total_through(ledger.graph, anchor.round, ledger.demand.close.round) >= target
+  require ledger.close.target == target, ledger.committed.has(anchor)
+  require total_through(ledger.graph, anchor.round, ledger.close.deadline) >= target
   claim ledger.closing_anchor() is some(closing) and closing.round <= anchor.round
 
-  first_to_meet_is_first(ledger.graph, ledger.sequence.last_anchor, ledger.demand.close)
+  first_to_meet_is_first(ledger.graph, ledger.sequence.last_anchor, ledger.close)
 }
 
 proof fn judged_total_is_the_books(ledger: Ledger, anchor: Slot) {
   require ledger.closing_anchor() == anchor
   claim if ledger.register() returns closed {
-    closed.live_total == total_through(ledger.graph, anchor.round, ledger.demand.close.round)
+    closed.live_total == total_through(ledger.graph, anchor.round, ledger.close.deadline)
   }
 
   order = order_through(ledger.graph, anchor.round)
@@ -322,10 +321,5 @@ proof fn judged_total_is_the_books(ledger: Ledger, anchor: Slot) {
   each_batch_is_once_after_its_ancestors(ledger)
   prove ledger.sequence.slots[order.size - 1] == anchor
   prove ledger.sequence.slots.find(anchor) == order.size - 1
-  slots_carry_their_batches(
-    ledger.graph,
-    order,
-    ledger.counted_batches(),
-    ledger.demand.close.round,
-  )
+  slots_carry_their_batches(ledger.graph, order, ledger.counted_batches(), ledger.close.deadline)
 }

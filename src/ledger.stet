@@ -4,10 +4,11 @@ import ./anchors {
   later_anchors_reach_a_supported_one, previous_anchor, supported, supported_anchor_is_held,
   votes_only_grow,
 }
-import ./batch { Batch }
+import ./batch { Batch, Millions }
 import ./book { Bid, are_bids_of, bids_in }
+import ./close { Close, stays_open }
 import ./committee { Committee, Slot }
-import ./demand { Close, Demand, demand_is_shared, first_to_meet_is_first, stays_open }
+import ./demand { Demand, demand_is_shared, first_to_meet_is_first }
 import ./graph { Graph }
 import ./register { Register, first_copies, genuine_copies, signed_in }
 import ./sequence { Sequence, order_is_history, order_through, sequence_survives_growth }
@@ -20,6 +21,7 @@ pub type Ledger {
   pub readonly graph: Graph,
   pub readonly sequence: Sequence,
   pub readonly committed: Map<Slot, Basis> = Map(),
+  pub readonly close: Close,
   pub readonly demand: Demand,
 }
   // The sequence is the order of the latest anchor that has enough votes.
@@ -38,9 +40,9 @@ pub type Ledger {
     if basis is :votes { supported(@graph, anchor.round) }
   }
   // Each committed anchor has been judged against the target, and the close never changes.
-  claim @demand.follows(@graph, @sequence.last_anchor)
+  claim @demand.follows(@graph, @sequence.last_anchor, @close)
   claim if @demand.met_at is some(anchor) { @committed.has(anchor) }
-  claim every method { @demand.close == old @demand.close }
+  claim every method { @close == old @close }
   claim every method {
     every anchor, basis in old @committed { @committed.get(anchor) == basis }
   }
@@ -49,7 +51,7 @@ pub type Ledger {
   claim every method { @graph.extends(old @graph) }
 
 pub fn Ledger.new(committee: Committee, close: Close = stays_open) -> Ledger {
-  Ledger { graph: Graph(committee), sequence: Sequence(), demand: Demand(close) }
+  Ledger { graph: Graph(committee), sequence: Sequence(), close, demand: Demand() }
 }
 
 pub spec fn Ledger.batches_in_order(self) -> [Frozen<Batch>] {
@@ -68,28 +70,34 @@ pub fn Ledger.bids(self) -> List<Bid> {
   bids_in(@ordered_batches())
 }
 
-// A real book closes with the first committed anchor that meets its target, or is of its close's
+// A real book closes with the first committed anchor that meets its target, or is of its deadline's
 // round or later.
 pub fn Ledger.closing_anchor(self) -> Slot? {
   claim if result is some(first) {
-    @committed.has(first) and (first.round >= @demand.close.round or @demand.met_at == first)
+    @committed.has(first) and (first.round >= @close.deadline or @demand.met_at == first)
   }
 
   claim every anchor, _ in @committed {
-    if anchor.round >= @demand.close.round or @demand.met_at == anchor {
+    if anchor.round >= @close.deadline or @demand.met_at == anchor {
       result is some(first) and first.round <= anchor.round
     }
   }
 
   @committed.keys()
-    .filter(anchor => anchor.round >= @demand.close.round or @demand.met_at == anchor)
+    .filter(anchor => anchor.round >= @close.deadline or @demand.met_at == anchor)
     .min_by(anchor => anchor.round)
+}
+
+// The target, if the closing anchor met it. One that's only met after the close counts for nothing.
+pub fn Ledger.target_met(self) -> Millions? {
+  anchor = try @demand.met_at
+  if @closing_anchor() == anchor { @close.target } else { none }
 }
 
 pub fn Ledger.has_closed(self) -> Bool {
   claim result == (@closing_anchor() is not none)
 
-  @sequence.last_anchor >= @demand.close.round or @demand.met_at is not none
+  @sequence.last_anchor >= @close.deadline or @demand.met_at is not none
 }
 
 // The sequence as far as the closing anchor, or all of it while the book is open.
@@ -107,9 +115,9 @@ pub fn Ledger.counted_batches(self) -> List<Frozen<Batch>> {
 }
 
 pub fn Ledger.register(self) -> Register {
-  claim result.entries == first_copies(signed_in(@counted_batches(), @demand.close.round))
+  claim result.entries == first_copies(signed_in(@counted_batches(), @close.deadline))
 
-  Register(genuine_copies(@counted_batches(), @demand.close.round))
+  Register(genuine_copies(@counted_batches(), @close.deadline))
 }
 
 // Returns false if the graph refuses the certificate.
@@ -131,7 +139,7 @@ pub fn Ledger.add(edit self, signed: Frozen<Signed>) -> Bool {
   // Only the previous round's anchor can have gained a vote.
   round = signed.batch.slot.round - 1
   proof sequence_survives_growth(@sequence, earlier, @graph)
-  proof demand_is_shared(earlier, @graph, @sequence.last_anchor, @demand.close)
+  proof demand_is_shared(earlier, @graph, @sequence.last_anchor, @close)
   proof commits_are_shared(earlier, @graph, @sequence.last_anchor)
   prove every other: Int {
     (if supported(earlier, other) { supported(@graph, other) })
@@ -143,7 +151,7 @@ pub fn Ledger.add(edit self, signed: Frozen<Signed>) -> Bool {
   if round > @sequence.last_anchor and has_enough_votes(@graph, round) {
     proof supported_anchor_is_held(@graph, round)
     spec before = @committed
-    anchors = commit(edit @sequence, edit @demand, @graph, round)
+    anchors = commit(edit @sequence, edit @demand, @graph, round, @close)
     for at, anchor in anchors {
       invariant every slot: Slot {
         @committed.get(slot)
@@ -160,19 +168,25 @@ pub fn Ledger.add(edit self, signed: Frozen<Signed>) -> Bool {
 
   proof order_is_history(@graph, @sequence.last_anchor)
   proof history_is_held(@graph, @sequence.last_anchor)
-  proof first_to_meet_is_first(@graph, @sequence.last_anchor, @demand.close)
+  proof first_to_meet_is_first(@graph, @sequence.last_anchor, @close)
   true
 }
 
 // Orders the round's anchor, after the skipped anchors that it reaches. Returns all their rounds.
-fn commit(edit sequence: Sequence, edit demand: Demand, graph: Graph, round: Int) -> List<Int> {
+fn commit(
+  edit sequence: Sequence,
+  edit demand: Demand,
+  graph: Graph,
+  round: Int,
+  close: Close,
+) -> List<Int> {
   proved require sequence.follows(graph)
     and holds_anchor(graph, round)
     and round > sequence.last_anchor
   proved require sequence.last_anchor == 0 or supported(graph, sequence.last_anchor)
-  proved require demand.follows(graph, sequence.last_anchor)
+  proved require demand.follows(graph, sequence.last_anchor, close)
   claim sequence.follows(graph) and sequence.last_anchor == round
-  claim demand.follows(graph, round) and demand.close == old demand.close
+  claim demand.follows(graph, round, close)
   claim (old sequence.slots).is_prefix_of(sequence.slots)
   claim every anchor in result { anchor > old sequence.last_anchor }
   claim every anchor: Int {
@@ -206,7 +220,7 @@ fn commit(edit sequence: Sequence, edit demand: Demand, graph: Graph, round: Int
 
     start = sequence.slots.size
     sequence.append(graph, anchor)
-    demand.judge(graph, anchor, sequence.slots[start..])
+    demand.judge(graph, anchor, sequence.slots[start..], close)
   }
 
   chain

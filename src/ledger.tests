@@ -78,8 +78,8 @@ const two_anchors_at_once = """
 
 // The target is 100m, and each batch that's listed carries the next amount for one order. They
 // are all signed for `round`.
-fn closing(close: Int, amounts: [(Str, Int)], round: RoundCount = 1) -> Text {
-  var ledger = Ledger(four_banks, Close { round: close, target: 100 })
+fn closing(deadline: Int, amounts: [(Str, Int)], round: RoundCount = 1) -> Text {
+  var ledger = Ledger(four_banks, Close { deadline, target: 100 })
   for names in two_anchors_at_once.split(',') {
     var batch = batch_of(names)
     for line, (name, amount) in amounts {
@@ -100,6 +100,7 @@ fn closing(close: Int, amounts: [(Str, Int)], round: RoundCount = 1) -> Text {
 
   anchor = ledger.closing_anchor()
   expect ledger.has_closed() == (anchor is not none)
+  expect (ledger.target_met() == 100) == (ledger.register().live_total >= 100)
   "{anchor?.name() else "open"} {ledger.register().live_total}m"
 }
 

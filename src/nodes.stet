@@ -82,7 +82,7 @@ pub fn Nodes.handle(edit self, id: BankId, event: Event) -> List<Action> {
   claim every other, node in @all { (node is :honest(_)) == ((old @all)[other] is :honest(_)) }
   claim every other, node in @all {
     if node is :honest(bank) and (old @all)[other] is :honest(earlier) {
-      bank.ledger.demand.close == earlier.ledger.demand.close
+      bank.ledger.close == earlier.ledger.close
     }
   }
 

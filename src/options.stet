@@ -5,7 +5,7 @@ import ./batch { Millions }
 import ./book_file { read_lines }
 import ./cheat { Tactic, default_tactics }
 import ./committee { BankCount, BankId, Committee, RoundCount, bank_name }
-import ./demand { Close }
+import ./close { Close }
 import ./network { Milliseconds }
 import ./simulation { MadeUp, RealBook, RunKind, Setup }
 
@@ -90,8 +90,8 @@ fn Options.real_book(self, file: cli.File, committee: Committee) -> RealBook {
   }
 
   highest: Int = lines.map(line => line.instruction.round).max() else 0
-  round: Int = if @close is some(given) { given } else { highest + rounds_to_close }
-  RealBook { lines, close: Close { round, target: @target } }
+  deadline: Int = if @close is some(given) { given } else { highest + rounds_to_close }
+  RealBook { lines, close: Close { deadline, target: @target } }
 }
 
 fn slow_bank(committee: Committee, name: Str) -> BankId {

@@ -37,7 +37,7 @@ pub fn of_real_book(
   last_round = outcome.honest.filter_map(bank => bank.ledger.graph.last_round()).max() else 0
   var text = ordering(setup, outcome.honest, allotments.bank, last_round)
   text += book_title(allotments.bank, allotments.issue)
-  text += closing_line(allotments)
+  text += closing_line(allotments.bank.ledger)
   text += book_table(allotments.book) else "No order is live.\n"
   text += "\nINSTRUCTIONS, with the batch of each one's first copy\n"
   text += instruction_table(allotments)
@@ -108,16 +108,14 @@ fn book_title(shown: Bank, issue: Millions) -> Text {
   "\nBOOK of bank {bank_name(shown.id)}, for an issue of {issue}m\n"
 }
 
-fn closing_line(allotments: Allotments) -> Text {
-  ledger = allotments.bank.ledger
-  close = ledger.demand.close
+fn closing_line(ledger: Ledger) -> Text {
+  deadline = ledger.close.deadline
   match ledger.closing_anchor() {
-    some(anchor) if close.target is some(target) and allotments.register.live_total >= target =>
+    some(anchor) if ledger.target_met() is some(target) =>
       "Closed with {anchor.name()}, where the live orders met the target of {target}m.\n"
     some(anchor) =>
-      "Closed with {anchor.name()}, the first committed anchor of round {close.round} or later.\n"
-    none =>
-      "Still open, with no committed anchor of round {close.round} or later. Nothing is final.\n"
+      "Closed with {anchor.name()}, the first committed anchor of round {deadline} or later.\n"
+    none => "Still open, with no committed anchor of round {deadline} or later. Nothing is final.\n"
   }
 }
 

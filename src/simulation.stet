@@ -6,7 +6,7 @@ import ./batch { Order }
 import ./book_file { Line }
 import ./cheat { Cheat, Tactic, default_tactics }
 import ./committee { BankId, Committee, Slot }
-import ./demand { Close, stays_open }
+import ./close { Close, stays_open }
 import ./guarantees { agree, honest_banks_agree }
 import ./instruction { SignedInstruction }
 import ./investors { hand_out, plan_orders }
@@ -45,7 +45,7 @@ pub data Setup {
 pub fn Setup.last_round(self) -> Int {
   match @kind {
     :made_up(made_up) => made_up.rounds
-    :real(book) => book.close.round + book.rounds_to_give_up
+    :real(book) => book.close.deadline + book.rounds_to_give_up
   }
 }
 
@@ -126,7 +126,7 @@ pub fn Outcome.verdict(self, setup: Setup) -> Verdict {
 fn new_node(setup: Setup, id: BankId, instructions: Map<Int, List<SignedInstruction>>) -> Node {
   claim result.is_member(setup.committee, id)
     and (result is :dishonest(_)) == setup.dishonest.has(id)
-  claim if result is :honest(bank) { bank.ledger.demand.close == setup.close() }
+  claim if result is :honest(bank) { bank.ledger.close == setup.close() }
   claim every signature: Signature { not result.holds(signature) }
 
   key = issue_key(id)
@@ -139,7 +139,7 @@ type World { setup: Setup, network: Network, planned_orders: Map<Slot, List<Orde
 
 pub fn run(setup: Setup) -> Outcome {
   claim result.honest.size == setup.committee.size - setup.dishonest_count()
-  claim every bank in result.honest { bank.ledger.demand.close == setup.close() }
+  claim every bank in result.honest { bank.ledger.close == setup.close() }
 
   // With fewer than a third dishonest, the honest banks agree, so `there_is_one_book` applies to
   // them. This assumes nothing about signatures, delays or tactics.

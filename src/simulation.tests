@@ -150,7 +150,7 @@ test "an honest bank carries each instruction in exactly its round, in the file'
   lines = random_lines(Committee { size }, seed)
   setup = Setup {
     ..hostile_setup(seed, size, timeout, Tactic.all),
-    kind: :real(RealBook { lines, close: Close { round: 14 }, rounds_to_give_up: 1 }),
+    kind: :real(RealBook { lines, close: Close { deadline: 14 }, rounds_to_give_up: 1 }),
   }
 
   for slot, signed in run(setup).honest[0].ledger.graph.certificates {
@@ -172,7 +172,7 @@ fn hostile_book(
 ) -> Setup {
   book = RealBook {
     lines: random_lines(Committee { size }, seed),
-    close: Close { round: close, target },
+    close: Close { deadline: close, target },
   }
 
   Setup { ..hostile_setup(seed, size, timeout, Tactic.all), kind: :real(book) }
@@ -220,7 +220,7 @@ test "a run that closes early has its target, and the batches of one with --clos
   round = rounds.first_where(closed => closed < 20) else 20
   same_lines = RealBook {
     lines: setup.lines(),
-    close: Close { round },
+    close: Close { deadline: round },
     rounds_to_give_up: 120 - round,
   }
 
@@ -262,7 +262,7 @@ test "an anchor that's only reached closes the book, and one that's skipped does
 test "one honest bank that hasn't closed is enough for that verdict" {
   // This run ends with C at the anchor of round 6, and A and B behind it.
   (round, verdict) = each((2, Verdict.agreed), (3, Verdict.not_closed([0, 1])))
-  book = RealBook { lines: [], close: Close { round }, rounds_to_give_up: 7 - round }
+  book = RealBook { lines: [], close: Close { deadline: round }, rounds_to_give_up: 7 - round }
   setup = Setup { ..patient_setup(162), kind: :real(book), timeout: 150, dishonest: [3] }
   expect run(setup).verdict(setup) == verdict
 }

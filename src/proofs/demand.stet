@@ -19,13 +19,13 @@ pub proof fn first_to_meet_is_first(graph: Graph, last: Int, close: Close) {
     graph.committee.is_anchor(first)
       and commits(graph, last, first.round)
       and close.target is some(wanted)
-      and total_through(graph, first.round, close.round) >= wanted
+      and total_through(graph, first.round, close.deadline) >= wanted
   }
 
   claim every round: Int {
     if commits(graph, last, round)
         and close.target is some(wanted)
-        and total_through(graph, round, close.round) >= wanted {
+        and total_through(graph, round, close.deadline) >= wanted {
       first_to_meet(graph, last, close) is some(first) and first.round <= round
     }
   }
@@ -40,8 +40,8 @@ pub proof fn first_to_meet_is_first(graph: Graph, last: Int, close: Close) {
 // An anchor has the same instructions behind it in every graph that holds it.
 pub proof fn demand_is_shared(a: Graph, b: Graph, round: Int, close: Close) {
   require a.agrees_with(b), round == 0 or (holds_anchor(a, round) and holds_anchor(b, round))
-  claim signed_at(a, order_through(a, round), close.round)
-    == signed_at(b, order_through(b, round), close.round)
+  claim signed_at(a, order_through(a, round), close.deadline)
+    == signed_at(b, order_through(b, round), close.deadline)
   claim first_to_meet(a, round, close) == first_to_meet(b, round, close)
   decreases round
 
@@ -52,7 +52,7 @@ pub proof fn demand_is_shared(a: Graph, b: Graph, round: Int, close: Close) {
   history_is_held(a, round)
   history_is_held(b, round)
   prove every slot in order_through(a, round) { a.has(slot) and b.has(slot) }
-  prove signed_at(a, order_through(a, round), close.round)
-    == signed_at(b, order_through(a, round), close.round)
+  prove signed_at(a, order_through(a, round), close.deadline)
+    == signed_at(b, order_through(a, round), close.deadline)
   demand_is_shared(a, b, previous_anchor(a, round), close)
 }

@@ -10,7 +10,7 @@ spec fn Setup.describes(self, nodes: Nodes) -> Bool {
   nodes.committee == @committee
     and every id, node in nodes.all { (node is :honest(_)) == not @dishonest.has(id) }
     and every node in nodes.all {
-      if node is :honest(bank) { bank.ledger.demand.close == @close() }
+      if node is :honest(bank) { bank.ledger.close == @close() }
     }
 }
 
