@@ -5,15 +5,17 @@ import ./close { Close }
 import ./committee { Slot }
 import ./graph { Graph }
 import ./register {
-  Carried, Register, first_copies, genuine_copies, live_total_of, signed_among, signed_in,
+  Carried, Register, first_copies, timely_genuine_copies, live_total_of, timely_signed_among,
+  timely_signed_in,
 }
 import ./sequence { order_is_history, order_is_shared, order_through }
 
 part proofs/demand
 
-pub spec fn signed_at(graph: Graph, slots: [Slot], deadline: Int) -> [Carried] {
+// As `timely_signed_in`, for the graph's batches in these slots.
+pub spec fn timely_signed_at(graph: Graph, slots: [Slot], deadline: Int) -> [Carried] {
   slots.flat_map(slot => if graph.certificates.get(slot) is some(signed) {
-    signed_among(slot, signed.batch.instructions, deadline)
+    timely_signed_among(slot, signed.batch.instructions, deadline)
   } else {
     []
   })
@@ -21,7 +23,7 @@ pub spec fn signed_at(graph: Graph, slots: [Slot], deadline: Int) -> [Carried] {
 
 // What the live orders would add up to, if the book closed with this round's anchor.
 pub spec fn total_through(graph: Graph, round: Int, deadline: Int) -> Int {
-  live_total_of(first_copies(signed_at(graph, order_through(graph, round), deadline)))
+  live_total_of(first_copies(timely_signed_at(graph, order_through(graph, round), deadline)))
 }
 
 // The first anchor whose total meets the target, among this round's and those that it commits.
@@ -50,7 +52,7 @@ pub spec fn Demand.follows(self, graph: Graph, last: Int, close: Close) -> Bool 
   @met_at == first_to_meet(graph, last, close)
     and if close.target is not none and @met_at is none {
       @register.entries
-        == first_copies(signed_at(graph, order_through(graph, last), close.deadline))
+        == first_copies(timely_signed_at(graph, order_through(graph, last), close.deadline))
     }
 }
 
@@ -67,11 +69,11 @@ pub fn Demand.judge(edit self, graph: Graph, round: Int, slots: [Slot], close: C
   if @met_at is not none { return }
 
   batches = slots.map(slot => graph.batch(slot))
-  copies = genuine_copies(batches, close.deadline)
+  copies = timely_genuine_copies(batches, close.deadline)
   spec earlier =
-    signed_at(graph, order_through(graph, previous_anchor(graph, round)), close.deadline)
+    timely_signed_at(graph, order_through(graph, previous_anchor(graph, round)), close.deadline)
   proof slots_carry_their_batches(graph, slots, batches, close.deadline)
-  prove signed_at(graph, order_through(graph, round), close.deadline) == earlier + copies
+  prove timely_signed_at(graph, order_through(graph, round), close.deadline) == earlier + copies
   for at, carried in copies {
     invariant @register.entries == first_copies(earlier + copies[..at])
 

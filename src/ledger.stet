@@ -10,7 +10,7 @@ import ./close { Close, stays_open }
 import ./committee { Committee, Slot }
 import ./demand { Demand, demand_is_shared, first_to_meet_is_first }
 import ./graph { Graph }
-import ./register { Register, first_copies, genuine_copies, signed_in }
+import ./register { Register, first_copies, timely_genuine_copies, timely_signed_in }
 import ./sequence { Sequence, order_is_history, order_through, sequence_survives_growth }
 import ./signing { Signature, Signed }
 
@@ -115,9 +115,9 @@ pub fn Ledger.counted_batches(self) -> List<Frozen<Batch>> {
 }
 
 pub fn Ledger.register(self) -> Register {
-  claim result.entries == first_copies(signed_in(@counted_batches(), @close.deadline))
+  claim result.entries == first_copies(timely_signed_in(@counted_batches(), @close.deadline))
 
-  Register(genuine_copies(@counted_batches(), @close.deadline))
+  Register(timely_genuine_copies(@counted_batches(), @close.deadline))
 }
 
 // Returns false if the graph refuses the certificate.

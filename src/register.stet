@@ -77,11 +77,11 @@ pub spec fn first_copies(copies: [Carried]) -> [Carried] {
 
 // Each instruction in the batches, in turn, that's just as its investor signed it, for a round no
 // later than the deadline. The round of the batch doesn't matter, since a cheat can choose that.
-pub spec fn signed_in(batches: [Frozen<Batch>], deadline: Int) -> [Carried] {
-  batches.flat_map(batch => signed_among(batch.slot, batch.instructions, deadline))
+pub spec fn timely_signed_in(batches: [Frozen<Batch>], deadline: Int) -> [Carried] {
+  batches.flat_map(batch => timely_signed_among(batch.slot, batch.instructions, deadline))
 }
 
-pub spec fn signed_among(
+pub spec fn timely_signed_among(
   batch: Slot,
   instructions: [SignedInstruction],
   deadline: Int,
@@ -96,11 +96,11 @@ pub spec fn signed_among(
 
 pub proof fn same_batches_carry_the_same(a: [Frozen<Batch>], b: [Frozen<Batch>], deadline: Int) {
   require a.size == b.size, begins_with(a, b)
-  claim signed_in(a, deadline) == signed_in(b, deadline)
+  claim timely_signed_in(a, deadline) == timely_signed_in(b, deadline)
 }
 
-pub fn genuine_copies(batches: [Frozen<Batch>], deadline: Int) -> List<Carried> {
-  claim result == signed_in(batches, deadline)
+pub fn timely_genuine_copies(batches: [Frozen<Batch>], deadline: Int) -> List<Carried> {
+  claim result == timely_signed_in(batches, deadline)
 
   batches.flat_map(
     batch => batch.instructions

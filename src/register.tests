@@ -12,7 +12,7 @@ fn carrying(name: Str, instructions: [SignedInstruction]) -> Batch {
 }
 
 fn register_of(batches: [Batch]) -> Register {
-  Register(genuine_copies(batches.map(batch => Frozen.of(batch)), deadline: 1))
+  Register(timely_genuine_copies(batches.map(batch => Frozen.of(batch)), deadline: 1))
 }
 
 fn Register.queue(self) -> Text {

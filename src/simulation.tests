@@ -1,7 +1,7 @@
 import ./batch { Millions }
 import ./helpers { patient_setup, random_lines }
 import ./ledger { Ledger }
-import ./register { Register, genuine_copies }
+import ./register { Register, timely_genuine_copies }
 
 fn investors_ordered(bank: Bank) -> List<Text> {
   bank.ledger.sequence.slots.flat_map(
@@ -229,7 +229,7 @@ test "a run that closes early has its target, and the batches of one with --clos
   for at, bank in early.honest {
     bids = bank.ledger.register().bids()
     batches = named.honest[at].ledger.counted_batches()
-    expect bids == Register(genuine_copies(batches, deadline: 20)).bids()
+    expect bids == Register(timely_genuine_copies(batches, deadline: 20)).bids()
     expect round == 20 or bids.sum(bid => bid.order.amount) >= target
   }
 }

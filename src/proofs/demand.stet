@@ -11,7 +11,7 @@ pub proof fn slots_carry_their_batches(
     graph.has(slot) and identical(batches[at], graph.batch(slot))
   }
 
-  claim signed_in(batches, deadline) == signed_at(graph, slots, deadline)
+  claim timely_signed_in(batches, deadline) == timely_signed_at(graph, slots, deadline)
 }
 
 pub proof fn first_to_meet_is_first(graph: Graph, last: Int, close: Close) {
@@ -40,8 +40,8 @@ pub proof fn first_to_meet_is_first(graph: Graph, last: Int, close: Close) {
 // An anchor has the same instructions behind it in every graph that holds it.
 pub proof fn demand_is_shared(a: Graph, b: Graph, round: Int, close: Close) {
   require a.agrees_with(b), round == 0 or (holds_anchor(a, round) and holds_anchor(b, round))
-  claim signed_at(a, order_through(a, round), close.deadline)
-    == signed_at(b, order_through(b, round), close.deadline)
+  claim timely_signed_at(a, order_through(a, round), close.deadline)
+    == timely_signed_at(b, order_through(b, round), close.deadline)
   claim first_to_meet(a, round, close) == first_to_meet(b, round, close)
   decreases round
 
@@ -52,7 +52,7 @@ pub proof fn demand_is_shared(a: Graph, b: Graph, round: Int, close: Close) {
   history_is_held(a, round)
   history_is_held(b, round)
   prove every slot in order_through(a, round) { a.has(slot) and b.has(slot) }
-  prove signed_at(a, order_through(a, round), close.deadline)
-    == signed_at(b, order_through(a, round), close.deadline)
+  prove timely_signed_at(a, order_through(a, round), close.deadline)
+    == timely_signed_at(b, order_through(a, round), close.deadline)
   demand_is_shared(a, b, previous_anchor(a, round), close)
 }
