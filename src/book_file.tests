@@ -1,5 +1,7 @@
 import random
+import server/scenarios { CommandResult, run_command, write_file }
 import ./helpers { book_header, four_banks }
+import ./main { expect_allotments, expect_refusal, one_order, run_book, with_tool }
 
 fn read(body: Str) -> List<Line> { read_lines("{book_header}{body}", four_banks) }
 
@@ -24,6 +26,31 @@ test "a spreadsheet's mark, quotes and empty rows are read, and every line is co
   lines = read_lines("\u{feff}\"round\",banks,order,investor,amount,yield\r\n{body}", four_banks)
   expect lines.map(line => line.instruction.line) == [3, 8]
   expect lines[0].instruction.investor == "Fir, \"G\" & Cö"
+}
+
+test "a spreadsheet's file is allotted despite two cheats" with scenarios {
+  with_tool(() => {
+    file = "\u{feff}{book_header}1,A F G,X1,Hazel Savings,45,5\n\n2,E G,X2,Ivy Endowment,45,4.5\n"
+    write_file("book.csv", file.replace("\n", "\r\n"))
+    options = "--banks 7 --dishonest 2 --tactic equivocate --tactic replay --seed 5 --issue 60"
+    stdout = """
+      line,order,investor,status,allotted,yield
+      2,X1,Hazel Savings,live,15,5.00
+      4,X2,Ivy Endowment,live,45,5.00
+
+      """
+    expect run_command("--book book.csv --allotments {options}") == CommandResult { stdout }
+  })
+}
+
+test "a file may repeat a bank or a withdrawal, and case matters only in an order" with scenarios {
+  body = "1,a b A,X1,Elm,60,4\n,,,,,\n2,B,X1,Elm,0,\n3,c,X1,Elm,0,4.5\n3,C,x1,Elm,20,0"
+  with_tool(() => expect_allotments("", body, [
+    "2,X1,Elm,replaced,0,",
+    "4,X1,Elm,replaced,0,",
+    "5,X1,Elm,withdrawn,0,",
+    "6,x1,Elm,live,20,0.00",
+  ]))
 }
 
 test "a file may have no instructions, but its first line is the header" {
@@ -64,6 +91,14 @@ test refusal_of_third {
   "1,A,X1,Elm,0,\n1,A,X1,Elm,0,"         => "5 not_csv"
 }
 
+test "a file that's missing or wrong is refused, at its first bad line" with scenarios {
+  with_tool(() => {
+    expect_refusal(run_command("--book missing.csv"), 2, "missing.csv")
+    body = "{one_order}\n2,B,X1,Birch Life,65,4.15\n2,E,X2,Birch Life,10,4.125"
+    expect_refusal(run_book("", body), 2, "line 3:")
+  })
+}
+
 test "an order can't begin or end with a space or a tab, even in quotes" {
   (pad, quote) = (each(" ", "\t"), each("", "\""))
   for order in ["{pad}X1", "X1{pad}", "{pad}X2{pad}"] {
@@ -89,7 +124,19 @@ test "an order is refused just when it begins or ends with an unseen space" {
   }
 }
 
-test "any other order is read just as it's written" {
+test "a withdrawal with a stray space is refused, so its order isn't left live" with scenarios {
+  body = "1,A,X1,Elm Assurance,60,4.15\n2,A,X1 ,Elm Assurance,0,"
+  with_tool(() => expect_refusal(run_book("--allotments", body), 2, "line 3: the order begins or"))
+}
+
+test "a mistyped withdrawal, or an order with an unseen space, is refused" with scenarios {
+  typo = each("x1,Elm,0,", "x1,Elm,0,\n3,A,x1,Elm,20,4", "X1\u{a0},Elm,0,", "X1\u{a0},Elm,70,4")
+  with_tool(
+    () => expect_refusal(run_book("--allotments", "1,A,X1,Elm,60,4\n2,A,{typo}"), 2, "line 3:")
+  )
+}
+
+test "an order with no space at either end is read just as it's written" {
   order = each("x1", "X 1", "X\t1", "Xà")
   lines = read("1,A,X1,Elm,1,1\n1,A,{order}, Ivy ,1,1\n2,A,{order}, Ivy ,0,")
   expect lines[2].instruction
@@ -149,4 +196,14 @@ test "no field may hold a line break" {
   edit field = fields[each(0..6)]
   field = "\"{field}{each("\n", "\r", "\r\n")}{field}\""
   expect refusal_of_third(fields.join(",")) == "3 line_break"
+}
+
+test "two ditto marks are refused, so they don't swallow the orders between them" with scenarios {
+  body = """
+    1,A,X1,Elm,100,4
+    1,A,X2,",50,4.1
+    1,A,X3,Birch,80,4
+    1,A,X4,",20,4.5
+    """
+  with_tool(() => expect_refusal(run_book("--allotments", body), 2, "line 3:"))
 }

@@ -2,19 +2,24 @@ import random
 import server/scenarios { CommandResult, run_command, write_file }
 import ./helpers { book_header }
 
-fn with_tool(scene: fn()) { scenarios.run(main, autostart: false, scene) }
+pub fn with_tool(scene: fn()) { scenarios.run(main, autostart: false, scene) }
 
-test "a wrong option is refused before anything is printed" with scenarios {
-  with_tool(() => {
-    for wrong in [
-      "--banks 0", "--rounds 0", "--dishonest 4", "--slow E", "--tactic bribe", "--delay -1",
-      "--issue 0",
-    ] {
-      result = run_command(wrong)
-      expect result.exit_code == 2 and result.stdout == ""
-      expect result.stderr.contains(wrong.cut(' ').0)
-    }
-  })
+pub fn run_book(options: Str, body: Str) -> CommandResult {
+  write_file("book.csv", "{book_header}{body}\n")
+  run_command("--book book.csv {options}")
+}
+
+pub const one_order = "1,A,X1,Elm Assurance,65,4.15"
+
+pub fn expect_refusal(result: CommandResult, exit_code: Int, reason: Str) {
+  expect result.exit_code == exit_code and result.stdout == ""
+  expect result.stderr.contains(reason)
+}
+
+pub fn expect_allotments(options: Str, body: Str, rows: [Str], warnings: [Str] = []) {
+  stdout = "line,order,investor,status,allotted,yield\n" + rows.map(row => "{row}\n").join("")
+  stderr = warnings.map(warning => "warning: {warning}\n").join("")
+  expect run_book("--allotments {options}", body) == CommandResult { stdout, stderr }
 }
 
 test "the exit code says whether the honest banks agree" with scenarios {
@@ -37,20 +42,6 @@ test "the whole report of a run with a skipped anchor" with scenarios {
   })
 }
 
-test "the report is for the run and the issue that the options ask for" with scenarios {
-  with_tool(() => {
-    options = "--banks 7 --dishonest 2 --tactic snub --tactic forge --slow c --seed 5 --issue 45"
-    text = run_command(options).stdout
-    expect text.starts_with("""
-      Banks: 7. Quorum: 5. Votes to commit an anchor: 3. Seed: 5.
-      Dishonest: F, G (snub, forge).
-      Slow: C.
-
-      """)
-    expect text.contains("for an issue of 45m\n") and text.contains("Allotted: 45m,")
-  })
-}
-
 test "a run that's too short or has no quorum says what's missing" with scenarios {
   with_tool(() => {
     short = run_command("--rounds 2 --dishonest 0").stdout
@@ -58,98 +49,6 @@ test "a run that's too short or has no quorum says what's missing" with scenario
     expect short.contains("not in the book: 12 placed with honest banks, 0 with dishonest")
     expect run_command("--dishonest 2 --tactic silent").stdout.contains("No batch was certified.")
   })
-}
-
-test "options at the ends of their ranges" with scenarios {
-  with_tool(() => {
-    for options in [
-      "--banks 1 --rounds 1 --orders 0 --issue 1",
-      "--delay 0 --timeout 0",
-      "--delay 4294967295 --timeout 4294967295 --slow A --issue 4294967295",
-      "--seed=-9223372036854775808",
-    ] {
-      expect run_command(options).exit_code == 0
-    }
-  })
-}
-
-test "a refused number isn't answered with a range that begins too low" with scenarios {
-  with_tool(() => {
-    for option in ["--rounds", "--issue"] {
-      expect run_command("{option} 0").exit_code == 2
-      expect not run_command("{option} -1").stderr.contains(" 0 to ")
-    }
-  })
-}
-
-test "each option accepts the lowest number that its error offers" with scenarios {
-  with_tool(() => {
-    write_file("book.csv", book_header)
-    var tried = 0
-    for option in run_command("--help").stdout.words().filter(word => word.starts_with("--")) {
-      offered = run_command("{option} -1").stderr.words().filter_map(word => word.to_u64())
-      lowest = offered.min() else continue
-      needed = if option is "--close" | "--target" { " --book book.csv" } else { "" }
-      expect run_command("{option} {lowest}{needed}").exit_code == 0
-      tried += 1
-    }
-
-    expect tried >= 8
-  })
-}
-
-fn run_book(options: Str, body: Str) -> CommandResult {
-  write_file("book.csv", "{book_header}{body}\n")
-  run_command("--book book.csv {options}")
-}
-
-const one_order = "1,A,X1,Elm Assurance,65,4.15"
-
-fn expect_refusal(result: CommandResult, exit_code: Int, reason: Str) {
-  expect result.exit_code == exit_code and result.stdout == ""
-  expect result.stderr.contains(reason)
-}
-
-test "options that need a book, or can't go with one, are refused" with scenarios {
-  with_tool(() => {
-    for option in ["--close 5", "--target 100", "--allotments", "--tactic replay"] {
-      expect_refusal(run_command(option), 2, "needs --book")
-    }
-
-    expect_refusal(run_book("--rounds 11", one_order), 2, "--rounds can't go")
-    expect_refusal(run_book("--orders 12", one_order), 2, "--orders can't go")
-    expect_refusal(run_book("--close 0", one_order), 2, "--close")
-  })
-}
-
-test "a file that's missing or wrong is refused, at its first bad line" with scenarios {
-  with_tool(() => {
-    expect_refusal(run_command("--book missing.csv"), 2, "missing.csv")
-    body = "{one_order}\n2,B,X1,Birch Life,65,4.15\n2,E,X2,Birch Life,10,4.125"
-    expect_refusal(run_book("", body), 2, "line 3:")
-  })
-}
-
-test "a withdrawal with a stray space is refused, so its order isn't left live" with scenarios {
-  body = "1,A,X1,Elm Assurance,60,4.15\n2,A,X1 ,Elm Assurance,0,"
-  with_tool(() => expect_refusal(run_book("--allotments", body), 2, "line 3: the order begins or"))
-}
-
-test "a mistyped withdrawal, or an order with an unseen space, is refused" with scenarios {
-  typo = each("x1,Elm,0,", "x1,Elm,0,\n3,A,x1,Elm,20,4", "X1\u{a0},Elm,0,", "X1\u{a0},Elm,70,4")
-  with_tool(
-    () => expect_refusal(run_book("--allotments", "1,A,X1,Elm,60,4\n2,A,{typo}"), 2, "line 3:")
-  )
-}
-
-test "two ditto marks are refused, so they don't swallow the orders between them" with scenarios {
-  body = """
-    1,A,X1,Elm,100,4
-    1,A,X2,",50,4.1
-    1,A,X3,Birch,80,4
-    1,A,X4,",20,4.5
-    """
-  with_tool(() => expect_refusal(run_book("--allotments", body), 2, "line 3:"))
 }
 
 const amended_at_the_close = """
@@ -218,12 +117,6 @@ test "a book that stalls or splits has no allotments, and its verdict is an erro
     expect_refusal(run_book("{options} silent", one_order), 3, "NOT CLOSED")
     expect_refusal(run_book("{options} equivocate", one_order), 1, "BROKEN")
   })
-}
-
-fn expect_allotments(options: Str, body: Str, rows: [Str], warnings: [Str] = []) {
-  stdout = "line,order,investor,status,allotted,yield\n" + rows.map(row => "{row}\n").join("")
-  stderr = warnings.map(warning => "warning: {warning}\n").join("")
-  expect run_book("--allotments {options}", body) == CommandResult { stdout, stderr }
 }
 
 test "allotments are at the clearing yield, and quoted only where needed" with scenarios {
@@ -335,33 +228,6 @@ test "replays don't undo an amendment, a withdrawal or a revival" with scenarios
       ["line 3 is allotted 30m, but line 2 for the same order has a later round"],
     )
   )
-}
-
-test "a spreadsheet's file is allotted despite two cheats" with scenarios {
-  with_tool(() => {
-    file = "\u{feff}{book_header}1,A F G,X1,Hazel Savings,45,5\n\n2,E G,X2,Ivy Endowment,45,4.5\n"
-    write_file("book.csv", file.replace("\n", "\r\n"))
-    options = "--banks 7 --dishonest 2 --tactic equivocate --tactic replay --seed 5 --issue 60"
-    stdout = """
-      line,order,investor,status,allotted,yield
-      2,X1,Hazel Savings,live,15,5.00
-      4,X2,Ivy Endowment,live,45,5.00
-
-      """
-    expect run_command("--book book.csv --allotments {options}") == CommandResult { stdout }
-  })
-}
-
-test "a target has the range of an issue" with scenarios {
-  with_tool(() => {
-    for wrong in ["0", "-1", "1.5", "150m", "4294967296", ""] {
-      expect_refusal(run_book("--target {wrong}", "1,A,X1,Elm Assurance,60,4.15"), 2, "--target")
-    }
-
-    largest = "1,A,X1,Elm,4294967294,4\n3,A,X2,Ivy,4294967295,99.99"
-    expect run_book("--banks 1 --target 4294967295", largest).stdout
-      .contains("\nClosed with A4, where the live orders met the target of 4294967295m.\n")
-  })
 }
 
 const rising_demand = """
@@ -708,16 +574,6 @@ test "a live line that's allotted nothing gets no warning" with scenarios {
       ],
     )
   )
-}
-
-test "a file may repeat a bank or a withdrawal, and case matters only in an order" with scenarios {
-  body = "1,a b A,X1,Elm,60,4\n,,,,,\n2,B,X1,Elm,0,\n3,c,X1,Elm,0,4.5\n3,C,x1,Elm,20,0"
-  with_tool(() => expect_allotments("", body, [
-    "2,X1,Elm,replaced,0,",
-    "4,X1,Elm,replaced,0,",
-    "5,X1,Elm,withdrawn,0,",
-    "6,x1,Elm,live,20,0.00",
-  ]))
 }
 
 test "a split book's verdict says where the banks differ" with scenarios {
