@@ -1,12 +1,81 @@
-// The rules of a real book are written out again here, so that a slip in the code isn't repeated.
-// This model ignores signatures, and counts only what it finds in the file.
 import random
+import server/scenarios
 import ./cheat { Tactic }
 import ./committee { Committee }
 import ./close { Close }
 import ./helpers { four_banks, patient_setup, random_lines }
 import ./ledger { Ledger }
+import ./main { expect_allotments, with_tool }
 import ./simulation { RealBook, Setup, run }
+
+test "allotments are at the clearing yield, and quoted only where needed" with scenarios {
+  body = """
+    1,A D,X1,Elm Assurance,65,4.15
+    1,B C,X2,Birch Life,50,4.1
+    2,A B C D,X3,"Fir, Gorse & Co",40,4.20
+    """
+  with_tool(() => {
+    expect_allotments("--issue 100", "", [])
+    expect_allotments("--issue 100", body, [
+      "2,X1,Elm Assurance,live,50,4.15",
+      "3,X2,Birch Life,live,50,4.15",
+      `4,X3,"Fir, Gorse & Co",live,0,`,
+    ])
+  })
+}
+
+test "lines that only a silent bank was given are missed, but not a slow bank's" with scenarios {
+  body = """
+    1,A D,X1,Elm Assurance,65,4.15
+    1,D,X2,Birch Life,50,4.10
+    3,D,X1,Elm Assurance,0,
+    6,A,X3,Elm Assurance,10,4.30
+    """
+  with_tool(
+    () => expect_allotments(
+      "--tactic silent --slow A",
+      body,
+      [
+        "2,X1,Elm Assurance,live,65,4.30",
+        "3,X2,Birch Life,missed,0,",
+        "4,X1,Elm Assurance,missed,0,",
+        "5,X3,Elm Assurance,live,10,4.30",
+      ],
+      ["line 2 is allotted 65m, but line 4 for the same order was missed"],
+    )
+  )
+}
+
+test "replays don't undo an amendment, a withdrawal or a revival" with scenarios {
+  body = """
+    9,A,X1,Elm Assurance,100,4.10
+    1,B D,X1,Elm Assurance,30,4.20
+    1,A D,X2,Birch Life,80,4.05
+    4,C,X2,Birch Life,0,
+    2,C,X3,Cedar Capital,20,4
+    3,C,X3,Cedar Capital,0,
+    5,B,X3,Cedar Capital,25,4.25
+    """
+  with_tool(
+    () => expect_allotments(
+      "--tactic replay",
+      body,
+      [
+        "2,X1,Elm Assurance,replaced,0,",
+        "3,X1,Elm Assurance,live,30,4.25",
+        "4,X2,Birch Life,replaced,0,",
+        "5,X2,Birch Life,withdrawn,0,",
+        "6,X3,Cedar Capital,replaced,0,",
+        "7,X3,Cedar Capital,replaced,0,",
+        "8,X3,Cedar Capital,live,25,4.25",
+      ],
+      ["line 3 is allotted 30m, but line 2 for the same order has a later round"],
+    )
+  )
+}
+
+// The rules of a real book are written out again below, so that a slip in the code isn't repeated.
+// This model ignores signatures, and counts only what it finds in the file.
 
 // The instructions that were given and ordered by the close, in the order of their first copies.
 fn ordered_by_close(real: RealBook, ledger: Ledger) -> List<Instruction> {
@@ -96,16 +165,16 @@ test "every honest bank's allotments are those of a plain model" (seed: Int) {
   _ = check_run(seed, none)
 }
 
-test "with a target, they are still those of the model" (seed: Int, above_one: u8) {
+test "every honest bank's allotments are the model's with a target too" (seed: Int, above_one: u8) {
   _ = check_run(seed, Millions(1 + Int(above_one)))
 }
 
-test "a target changes many of those runs, and leaves many alone" {
+test "a target changes many of the drawn runs, and leaves many alone" {
   changed = List.filled_by(60, seed => check_run(seed, 100) != check_run(seed, none))
   expect 10 <= changed.count(is_changed => is_changed) <= 50
 }
 
-test "those runs lead to every kind of row" {
+test "the drawn runs lead to every kind of row" {
   all = List.filled_by(60, seed => check_run(seed, none)).join("")
   for ending in ["missed,0,", "replaced,0,", "withdrawn,0,", "live,0,", ",4.00", ",4.10"] {
     expect all.contains("{ending}\n")

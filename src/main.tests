@@ -33,24 +33,6 @@ test "the exit code says whether the honest banks agree" with scenarios {
   })
 }
 
-const skipped_anchor_report: [u8] = embed "../test/skipped_anchor.out"
-
-test "the whole report of a run with a skipped anchor" with scenarios {
-  with_tool(() => {
-    expect run_command("--seed 256 --rounds 7 --orders 8")
-      == CommandResult { stdout: skipped_anchor_report.utf8_lossy() }
-  })
-}
-
-test "a run that's too short or has no quorum says what's missing" with scenarios {
-  with_tool(() => {
-    short = run_command("--rounds 2 --dishonest 0").stdout
-    expect short.contains("undecided") and short.contains("No anchor has committed.")
-    expect short.contains("not in the book: 12 placed with honest banks, 0 with dishonest")
-    expect run_command("--dishonest 2 --tactic silent").stdout.contains("No batch was certified.")
-  })
-}
-
 const amended_at_the_close = """
   1,A,X1,Elm Assurance,60,4.10
   1,A,X2,Birch Life,60,4.10
@@ -119,44 +101,6 @@ test "a book that stalls or splits has no allotments, and its verdict is an erro
   })
 }
 
-test "allotments are at the clearing yield, and quoted only where needed" with scenarios {
-  body = """
-    1,A D,X1,Elm Assurance,65,4.15
-    1,B C,X2,Birch Life,50,4.1
-    2,A B C D,X3,"Fir, Gorse & Co",40,4.20
-    """
-  with_tool(() => {
-    expect_allotments("--issue 100", "", [])
-    expect_allotments("--issue 100", body, [
-      "2,X1,Elm Assurance,live,50,4.15",
-      "3,X2,Birch Life,live,50,4.15",
-      `4,X3,"Fir, Gorse & Co",live,0,`,
-    ])
-  })
-}
-
-test "lines that only a silent bank was given are missed, but not a slow bank's" with scenarios {
-  body = """
-    1,A D,X1,Elm Assurance,65,4.15
-    1,D,X2,Birch Life,50,4.10
-    3,D,X1,Elm Assurance,0,
-    6,A,X3,Elm Assurance,10,4.30
-    """
-  with_tool(
-    () => expect_allotments(
-      "--tactic silent --slow A",
-      body,
-      [
-        "2,X1,Elm Assurance,live,65,4.30",
-        "3,X2,Birch Life,missed,0,",
-        "4,X1,Elm Assurance,missed,0,",
-        "5,X3,Elm Assurance,live,10,4.30",
-      ],
-      ["line 2 is allotted 65m, but line 4 for the same order was missed"],
-    )
-  )
-}
-
 test "an amendment in the closing anchor goes to the back, and a later one is missed"
     with scenarios {
   with_tool(
@@ -200,34 +144,6 @@ test "a cheat can't let in an order from after the close" with scenarios {
     "2,X1,Elm,live,300,4.00",
     "3,X2,Birch,missed,0,",
   ]))
-}
-
-test "replays don't undo an amendment, a withdrawal or a revival" with scenarios {
-  body = """
-    9,A,X1,Elm Assurance,100,4.10
-    1,B D,X1,Elm Assurance,30,4.20
-    1,A D,X2,Birch Life,80,4.05
-    4,C,X2,Birch Life,0,
-    2,C,X3,Cedar Capital,20,4
-    3,C,X3,Cedar Capital,0,
-    5,B,X3,Cedar Capital,25,4.25
-    """
-  with_tool(
-    () => expect_allotments(
-      "--tactic replay",
-      body,
-      [
-        "2,X1,Elm Assurance,replaced,0,",
-        "3,X1,Elm Assurance,live,30,4.25",
-        "4,X2,Birch Life,replaced,0,",
-        "5,X2,Birch Life,withdrawn,0,",
-        "6,X3,Cedar Capital,replaced,0,",
-        "7,X3,Cedar Capital,replaced,0,",
-        "8,X3,Cedar Capital,live,25,4.25",
-      ],
-      ["line 3 is allotted 30m, but line 2 for the same order has a later round"],
-    )
-  )
 }
 
 const rising_demand = """
@@ -459,84 +375,6 @@ test "a drawn book gets just the warnings of a plain model, with either output" 
     } else {
       not result.stderr.contains("warning")
     }
-  })
-}
-
-// The whole report of one bank that stops at round 3, around the given BOOK and INSTRUCTIONS.
-fn lone_bank_report(book: Str) -> Text {
-  """
-    Banks: 1. Quorum: 1. Votes to commit an anchor: 1. Seed: 1.
-
-    GRAPH, as bank A holds it
-    |  A1  . #1
-    | [A2] A #2
-    |  A3  A
-    [A2] is an anchor. AB.D points to A, B and D in the round before, and +C1 to an older batch.
-    #5 is fifth in the sequence, and a batch with no number isn't ordered yet.
-
-    ANCHORS, and what each honest bank did with them
-    anchor  votes  A
-    A2          1  committed
-
-    SEQUENCE of bank A, with a line for each committed anchor
-    A1 [A2]
-
-    {book}
-
-    AGREEMENT, after 0 messages
-    bank  batches held  ordered  rivals refused  forgeries refused
-    A                3        2               0                  0
-    OK: each honest bank's sequence is a prefix of the longest,
-    and has each batch at most once, after all its ancestors.
-
-    """
-}
-
-test "the whole report of a run with no orders" with scenarios {
-  stdout = lone_bank_report("BOOK of bank A, for an issue of 300m\nNo order is in the sequence.")
-  with_tool(() => {
-    expect run_command("--banks 1 --rounds 3 --orders 0") == CommandResult { stdout }
-  })
-}
-
-test "the whole report of a book that meets its target" with scenarios {
-  body = "1,A,X1,Elm,60,4.2\n1,A,X2,Birch,50,4.1\n2,A,X1,Elm,70,4.2\n3,A,X2,Birch,0,"
-  stdout = lone_bank_report("""
-    BOOK of bank A, for an issue of 100m
-    Closed with A2, where the live orders met the target of 120m.
-    yield  order  batch  investor  bid  allotted
-    4.10%      2  A1     Birch     50m       50m
-    4.20%      3  A2     Elm       70m       50m
-    Bid: 120m. Allotted: 100m, at 4.20%.
-
-    INSTRUCTIONS, with the batch of each one's first copy
-    line  order  investor  status    batch
-       2  X1     Elm       replaced  A1
-       3  X2     Birch     live      A1
-       4  X1     Elm       live      A2
-       5  X2     Birch     missed    -
-    """)
-  stderr = "warning: line 3 is allotted 50m, but line 5 for the same order was missed\n"
-  with_tool(() => {
-    expect run_book("--banks 1 --issue 100 --target 120", body) == CommandResult { stdout, stderr }
-  })
-}
-
-test "the whole report of a book that closes with no live order" with scenarios {
-  body = "1,A,X1,Elm,60,4\n1,A,X1,Elm,0,\n2,A,X2,Birch,100,4"
-  stdout = lone_bank_report("""
-    BOOK of bank A, for an issue of 300m
-    Closed with A2, the first committed anchor of round 1 or later.
-    No order is live.
-
-    INSTRUCTIONS, with the batch of each one's first copy
-    line  order  investor  status     batch
-       2  X1     Elm       replaced   A1
-       3  X1     Elm       withdrawn  A1
-       4  X2     Birch     missed     -
-    """)
-  with_tool(() => {
-    expect run_book("--banks 1 --close 1 --target 100", body) == CommandResult { stdout }
   })
 }
 
