@@ -3,7 +3,7 @@ import server/scenarios
 import ./cheat { Tactic }
 import ./committee { Committee }
 import ./close { Close }
-import ./helpers { four_banks, patient_setup, random_lines }
+import ./helpers { draw_hostile, four_banks, patient_setup, random_lines }
 import ./ledger { Ledger }
 import ./main { expect_allotments, with_tool }
 import ./simulation { RealBook, Setup, run }
@@ -133,21 +133,14 @@ fn expected_csv(real: RealBook, ledger: Ledger, issue: Int) -> Text {
 }
 
 // The close often comes before the last instructions. Returns the CSV.
-fn check_run(seed: Int, target: Millions?) -> Text {
+fn check_allotments(seed: Int, target: Millions?) -> Text {
   var rng = random.new(seed)
   size = rng.choice([1, 3, 4, 4, 4, 7]) else panic("there's a choice")
-  banks = List.filled_by(size, bank => bank)
   lines = random_lines(Committee { size }, seed)
   real = RealBook { lines, close: Close { deadline: 1 + rng.below(18), target } }
-  setup = Setup {
-    ..patient_setup(seed),
-    committee: Committee { size },
-    kind: :real(real),
-    timeout: u32(rng.below(200)),
-    slow: rng.sample(banks, rng.below(2)),
-    dishonest: rng.sample(banks, (size - 1) / 3),
-    tactics: rng.sample(Tactic.all, 1 + rng.below(3)),
-  }
+  timeout = u32(rng.below(200))
+  hostile = draw_hostile(edit rng, seed, size, timeout, max_slow: 1)
+  setup = Setup { ..hostile, kind: :real(real), tactics: rng.sample(Tactic.all, 1 + rng.below(3)) }
 
   outcome = run(setup)
   expect outcome.verdict(setup) == :agreed
@@ -162,20 +155,20 @@ fn check_run(seed: Int, target: Millions?) -> Text {
 }
 
 test "every honest bank's allotments are those of a plain model" (seed: Int) {
-  _ = check_run(seed, none)
+  _ = check_allotments(seed, none)
 }
 
 test "every honest bank's allotments are the model's with a target too" (seed: Int, above_one: u8) {
-  _ = check_run(seed, Millions(1 + Int(above_one)))
+  _ = check_allotments(seed, Millions(1 + Int(above_one)))
 }
 
 test "a target changes many of the drawn runs, and leaves many alone" {
-  changed = List.filled_by(60, seed => check_run(seed, 100) != check_run(seed, none))
+  changed = List.filled_by(60, seed => check_allotments(seed, 100) != check_allotments(seed, none))
   expect 10 <= changed.count(is_changed => is_changed) <= 50
 }
 
 test "the drawn runs lead to every kind of row" {
-  all = List.filled_by(60, seed => check_run(seed, none)).join("")
+  all = List.filled_by(60, seed => check_allotments(seed, none)).join("")
   for ending in ["missed,0,", "replaced,0,", "withdrawn,0,", "live,0,", ",4.00", ",4.10"] {
     expect all.contains("{ending}\n")
   }

@@ -35,7 +35,7 @@ fn Bank.hears(edit self, from: BankId, message: Message) -> Text {
 
 fn Bank.is_given(edit self, names: Str) -> Text { @hears(0, :certificate(certificate_of(names))) }
 
-fn signed(signers: [BankId], names: Str) -> Frozen<Signed> {
+fn signed_batch(signers: [BankId], names: Str) -> Frozen<Signed> {
   Frozen.of(signed_by(signers, batch_of(names)))
 }
 
@@ -56,33 +56,33 @@ test "orders and instructions don't crowd each other out of a batch" (
 
 test "a bank publishes its batch once, when a quorum has signed it" {
   var bank = started()
-  expect bank.hears(0, :signature(signed([0], "B1"))) == ""
-  expect bank.hears(0, :signature(signed([0], "B1"))) == ""
-  expect bank.hears(2, :signature(signed([2], "B1"))) == "all: certificate B1"
-  expect bank.hears(3, :signature(signed([3], "B1"))) == ""
+  expect bank.hears(0, :signature(signed_batch([0], "B1"))) == ""
+  expect bank.hears(0, :signature(signed_batch([0], "B1"))) == ""
+  expect bank.hears(2, :signature(signed_batch([2], "B1"))) == "all: certificate B1"
+  expect bank.hears(3, :signature(signed_batch([3], "B1"))) == ""
 }
 
-test "it fetches a batch's parents before it signs, and then refuses a rival" {
+test "a bank fetches a batch's parents before it signs, and then refuses a rival" {
   var bank = started()
   expect bank.is_given("A1") == ""
-  expect bank.hears(3, :proposal(signed([3], "D2 A1 C1 D1"))) == "3: request C1 D1"
+  expect bank.hears(3, :proposal(signed_batch([3], "D2 A1 C1 D1"))) == "3: request C1 D1"
   expect bank.is_given("C1") == ""
   expect bank.is_given("D1") == "3: signature D2, all: proposal B2 A1 C1 D1, timer 2"
 
   expect bank.is_given("B1") == ""
-  expect bank.hears(3, :proposal(signed([3], "D2 A1 B1 D1"))) == ""
+  expect bank.hears(3, :proposal(signed_batch([3], "D2 A1 B1 D1"))) == ""
   expect bank.refusals == Refusals { rival_batches: 1 }
 }
 
 test "a batch in another bank's name doesn't use up that bank's slot" {
   var bank = started()
-  expect bank.hears(3, :proposal(signed([3], "A1"))) == ""
-  expect bank.hears(3, :certificate(signed([0, 3], "A1"))) == ""
+  expect bank.hears(3, :proposal(signed_batch([3], "A1"))) == ""
+  expect bank.hears(3, :certificate(signed_batch([0, 3], "A1"))) == ""
   expect bank.refusals == Refusals { invalid_proposals: 1, false_certificates: 1 }
-  expect bank.hears(0, :proposal(signed([0], "A1"))) == "0: signature A1"
+  expect bank.hears(0, :proposal(signed_batch([0], "A1"))) == "0: signature A1"
 }
 
-test "it answers a request with the certificates that it has" {
+test "a bank answers a request with the certificates that it has" {
   var bank = started()
   expect bank.is_given("A1") == ""
   expect bank.hears(2, :request([slot_named("D1"), slot_named("A1")])) == "2: certificate A1"
@@ -114,7 +114,7 @@ test "whatever a dishonest bank signs alone, the graph stays empty" (batches: Li
 test "a false certificate is counted even if the true one came first" {
   var bank = started()
   expect bank.is_given("D1") == ""
-  expect bank.hears(3, :certificate(signed([3], "D1"))) == ""
+  expect bank.hears(3, :certificate(signed_batch([3], "D1"))) == ""
   expect bank.refusals == Refusals { false_certificates: 1 }
 }
 
@@ -126,7 +126,7 @@ test "however late a batch is, a bank signs it for its author, and then points t
   now = Int(rounds_late) + 2
   for round in 1..now { _ = bank.finishes(round) }
 
-  expect bank.hears(2, :proposal(signed([3], "D1"))) == "3: signature D1"
+  expect bank.hears(2, :proposal(signed_batch([3], "D1"))) == "3: signature D1"
   expect bank.is_given("D1") == ""
   expect bank.finishes(now) == "all: proposal B{now + 1} D1 {all_but_d(now)}, timer {now + 1}"
   expect bank.finishes(now + 1) == "all: proposal B{now + 2} {all_but_d(now + 1)}, timer {now + 2}"

@@ -1,12 +1,15 @@
-// A short way to write batches in tests.
+// What the tests share: short ways to write batches and instructions, and runs to simulate.
 import random
-import ./batch { Batch }
+import ./batch { Batch, Millions }
 import ./book_file { Line }
-import ./committee { BankId, Committee, Slot }
+import ./cheat { Tactic }
+import ./close { Close }
+import ./committee { BankCount, BankId, Committee, RoundCount, Slot }
 import ./graph { Graph }
-import ./instruction { Instruction, Terms }
+import ./instruction { Instruction, SignedInstruction, Terms, sign }
+import ./network { Milliseconds }
 import ./signing { Signed, issue_key }
-import ./simulation { MadeUp, RunKind, Setup }
+import ./simulation { MadeUp, RealBook, RunKind, Setup }
 
 pub const four_banks = Committee { size: 4 }
 pub const book_header = "round,banks,order,investor,amount,yield\n"
@@ -44,10 +47,64 @@ pub fn graph_of(batches: [Str]) -> Graph {
   graph
 }
 
+// Elm's instruction for an amount at 4.10%, or its withdrawal if the amount is 0.
+pub fn signed_instruction(
+  line: Int,
+  order: Str,
+  amount: Int,
+  round: RoundCount = 1,
+) -> SignedInstruction {
+  terms: Terms? = if amount == 0 { none } else { Terms { amount, yield_basis_points: 410 } }
+  sign(Instruction { line, round, order, investor: "Elm", terms })
+}
+
 // The timeout is so long that no bank gives up on an anchor that's on its way.
 pub fn patient_setup(seed: Int, rounds: Int = 15, orders: u32 = 30) -> Setup {
   kind: RunKind = :made_up(MadeUp { rounds, orders })
   Setup { committee: four_banks, kind, delay: 50, timeout: 100_000, seed }
+}
+
+// Draws which banks are slow, and which are dishonest. As many are dishonest as can be tolerated,
+// or in an attack, any number that leaves one honest.
+pub fn draw_hostile(
+  edit rng: random.Rng,
+  seed: Int,
+  size: BankCount,
+  timeout: Milliseconds,
+  max_slow: Int,
+  is_attack: Bool = false,
+) -> Setup {
+  banks = List.filled_by(size, bank => bank)
+  slow = rng.sample(banks, rng.below(max_slow + 1))
+  dishonest = rng.sample(banks, if is_attack { rng.below(size) } else { (size - 1) / 3 })
+  Setup { ..patient_setup(seed), committee: Committee { size }, timeout, slow, dishonest }
+}
+
+// All but one of the banks may be slow.
+pub fn hostile_setup(
+  seed: Int,
+  size: BankCount,
+  timeout: Milliseconds,
+  tactics: [Tactic],
+) -> Setup {
+  var rng = random.new(seed)
+  Setup { ..draw_hostile(edit rng, seed, size, timeout, size - 1), tactics }
+}
+
+// The banks of `hostile_setup` share a drawn book, against every tactic.
+pub fn hostile_book(
+  seed: Int,
+  size: BankCount,
+  timeout: Milliseconds,
+  deadline: Int,
+  target: Millions? = none,
+) -> Setup {
+  book = RealBook {
+    lines: random_lines(Committee { size }, seed),
+    close: Close { deadline, target },
+  }
+
+  Setup { ..hostile_setup(seed, size, timeout, Tactic.all), kind: :real(book) }
 }
 
 // A few orders with tied yields, which are amended, withdrawn and revived in any of 12 rounds.

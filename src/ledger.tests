@@ -1,6 +1,5 @@
 import ./committee { RoundCount }
-import ./helpers { batch_of, certificate_of, four_banks, names_of, signed_by }
-import ./instruction { Instruction, Terms, sign }
+import ./helpers { batch_of, certificate_of, four_banks, names_of, signed_by, signed_instruction }
 
 // Adds batches that are separated by commas or lines.
 fn Ledger.add_all(edit self, batches: Str) {
@@ -83,15 +82,9 @@ fn closing(deadline: Int, amounts: [(Str, Int)], round: RoundCount = 1) -> Text 
   for names in two_anchors_at_once.split(',') {
     var batch = batch_of(names)
     for line, (name, amount) in amounts {
-      if name != batch.slot.name() { continue }
-      terms: Terms? = if amount == 0 { none } else { Terms { amount, yield_basis_points: 410 } }
-      batch.instructions.push(sign(Instruction {
-        line,
-        round,
-        order: "X1",
-        investor: "Elm",
-        terms,
-      }))
+      if name == batch.slot.name() {
+        batch.instructions.push(signed_instruction(line, "X1", amount, round))
+      }
     }
 
     expect not ledger.has_closed()

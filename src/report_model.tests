@@ -4,8 +4,8 @@ import random
 import ./bank { Bank, Refusals }
 import ./batch { Millions, Order }
 import ./cheat { Tactic }
-import ./committee { Committee, Slot }
-import ./helpers { slot_named }
+import ./committee { Slot }
+import ./helpers { draw_hostile, slot_named }
 import ./report { of_made_up }
 import ./simulation { MadeUp, Outcome, Setup, run }
 
@@ -17,22 +17,18 @@ type Printed { setup: Setup, made_up: MadeUp, outcome: Outcome, issue: Millions,
 fn print_run(seed: Int) -> Printed {
   var rng = random.new(seed)
   size = rng.choice([1, 2, 3, 4, 4, 4, 4, 5, 7]) else panic("there's a choice")
-  banks = List.filled_by(size, bank => bank)
   is_attack = rng.below(5) == 0
   made_up = MadeUp { rounds: 1 + rng.below(20), orders: u32(rng.below(30)) }
+  timeout = u32(rng.below(100))
+  hostile = draw_hostile(edit rng, seed, size, timeout, max_slow: 1, is_attack: is_attack)
   setup = Setup {
-    committee: Committee { size },
+    ..hostile,
     kind: :made_up(made_up),
-    delay: 50,
-    timeout: u32(rng.below(100)),
-    slow: rng.sample(banks, rng.below(2)),
-    dishonest: rng.sample(banks, if is_attack { rng.below(size) } else { (size - 1) / 3 }),
     tactics: if is_attack and rng.below(2) == 0 {
       [:equivocate]
     } else {
       rng.sample(Tactic.all, 1 + rng.below(5))
     },
-    seed,
   }
 
   outcome = run(setup)
@@ -298,7 +294,7 @@ fn check_agreement(printed: Printed) {
   expect rows[1 + banks.size].starts_with(if agree { "OK: " } else { "BROKEN: banks " })
 }
 
-fn check_run(printed: Printed) {
+fn check_report(printed: Printed) {
   check_graph(printed)
   check_sequence(printed)
   check_anchors(printed)
@@ -306,13 +302,13 @@ fn check_run(printed: Printed) {
   check_agreement(printed)
 }
 
-test "the parts of a report agree with each other" (seed: Int) { check_run(print_run(seed)) }
+test "the parts of a report agree with each other" (seed: Int) { check_report(print_run(seed)) }
 
 test "the drawn runs lead to everything that a report can say" {
   var all = ""
   for seed in 0..150 {
     printed = print_run(seed)
-    check_run(printed)
+    check_report(printed)
     all += printed.text
   }
 

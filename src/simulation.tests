@@ -1,5 +1,5 @@
 import ./batch { Millions }
-import ./helpers { patient_setup, random_lines }
+import ./helpers { hostile_book, hostile_setup, patient_setup, random_lines }
 import ./ledger { Ledger }
 import ./register { Register, timely_genuine_copies }
 
@@ -34,25 +34,6 @@ test "a seed repeats its run, and another seed doesn't" {
 }
 
 type SmallCount = Int where 1 <= it <= 10
-
-// As many banks as can be tolerated are dishonest, and any bank may be slow.
-fn hostile_setup(
-  seed: Int,
-  size: committee.BankCount,
-  timeout: Milliseconds,
-  tactics: [Tactic],
-) -> Setup {
-  var rng = random.new(seed)
-  banks = List.filled_by(size, bank => bank)
-  Setup {
-    ..patient_setup(seed),
-    committee: Committee { size },
-    timeout,
-    slow: rng.sample(banks, rng.below(size)),
-    dishonest: rng.sample(banks, (size - 1) / 3),
-    tactics,
-  }
-}
 
 test "under a third of the banks can't split the book or stop the rounds" (
   seed: Int,
@@ -161,21 +142,6 @@ test "an honest bank carries each instruction in exactly its round, in the file'
     expect carried.map(each => each.instruction.value) == given.map(line => line.instruction)
     expect carried.all(each => each.is_genuine())
   }
-}
-
-fn hostile_book(
-  seed: Int,
-  size: SmallCount,
-  timeout: Milliseconds,
-  close: Int,
-  target: Millions? = none,
-) -> Setup {
-  book = RealBook {
-    lines: random_lines(Committee { size }, seed),
-    close: Close { deadline: close, target },
-  }
-
-  Setup { ..hostile_setup(seed, size, timeout, Tactic.all), kind: :real(book) }
 }
 
 test "honest banks close on one book, which stays the same if they go on" (
