@@ -1,6 +1,10 @@
 // When a book closes, and its deadline. demand.tests has the target.
 import server/scenarios
+import ./committee { Slot }
+import ./helpers { SmallCount, hostile_book }
+import ./ledger { Ledger }
 import ./main { expect_allotments, one_order, run_book, with_tool }
+import ./simulation { run }
 
 test "by default a book closes 20 rounds after its highest" with scenarios {
   with_tool(() => {
@@ -94,4 +98,48 @@ test "a cheat can't let in an order from after the close" with scenarios {
     "2,X1,Elm,live,300,4.00",
     "3,X2,Birch,missed,0,",
   ]))
+}
+
+test "honest banks close on one book, which stays the same if they go on" (
+  seed: Int,
+  size: SmallCount,
+  timeout: u8,
+  deadline: SmallCount,
+) {
+  setup = hostile_book(seed, size, timeout, deadline)
+  stopped = run(setup).honest.filter(bank => bank.ledger.has_closed())
+  went_on = run(hostile_book(seed, size, timeout, deadline + 8)).honest
+  for further in went_on {
+    var later = Ledger(setup.committee, Close { deadline })
+    for _, signed in further.ledger.graph.certificates { expect later.add(signed) }
+    for bank in stopped {
+      expect bank.ledger.closing_anchor() == later.closing_anchor()
+      expect bank.ledger.register() == later.register()
+    }
+  }
+}
+
+test "the run stops once every honest bank has closed, and no sooner" (
+  seed: Int,
+  deadline: SmallCount,
+) {
+  for bank in run(hostile_book(seed, each(1, 4, 7), 1_000_000, deadline)).honest {
+    expect bank.ledger.closing_anchor() is some(anchor) and deadline <= anchor.round <= deadline + 5
+    expect bank.ledger.sequence.last_anchor < deadline + 50
+  }
+}
+
+test "an anchor that's only reached closes the book, and one that's skipped doesn't" {
+  var reached = false, skipped = false
+  for seed in 0..60 {
+    ledger = run(hostile_book(seed, 4, 0, 4)).honest[0].ledger
+    anchor = ledger.closing_anchor() else panic("these runs close")
+    basis = ledger.committed.get(Slot { round: 4, author: 1 })
+    expect (anchor.round == 4) == (basis is not none)
+    expect ledger.counted_batches().last()?.slot == anchor
+    if basis == :reached { reached = true }
+    if basis is none { skipped = true }
+  }
+
+  expect reached and skipped
 }

@@ -1,6 +1,9 @@
-// Closing a book early, with --target.
+// Closing a book early, with --target. ledger.tests has cases on a graph that's built by hand.
 import server/scenarios { CommandResult }
+import ./batch { Millions }
+import ./helpers { SmallCount, hostile_book, random_lines }
 import ./main { expect_allotments, one_order, run_book, with_tool }
+import ./simulation { RealBook, Setup, run }
 
 const rising_demand = """
   1,A,X1,Elm Assurance,80,4.15
@@ -127,4 +130,41 @@ test "an early close is reported as --close in its round would be, but for the c
     stderr = "warning: line 2 is allotted 80m, but line 4 for the same order was missed\n"
     expect run_book("--target 150", body) == CommandResult { stdout, stderr }
   })
+}
+
+test "a run that closes early has its target, and the batches of one with --close in that round" (
+  seed: Int,
+  size: SmallCount,
+  timeout: u8,
+  above_one: u8,
+) {
+  target = Millions(1 + Int(above_one))
+  setup = hostile_book(seed, size, timeout, 20, target)
+  early = run(setup)
+  rounds = early.honest.filter_map(bank => bank.ledger.closing_anchor()?.round)
+  round = rounds.first_where(closed => closed < 20) else 20
+  same_lines = RealBook {
+    lines: random_lines(setup.committee, seed),
+    close: Close { deadline: round },
+    rounds_to_give_up: 120 - round,
+  }
+
+  named = run(Setup { ..setup, kind: :real(same_lines) })
+  expect early.messages_sent == named.messages_sent
+  for at, bank in early.honest {
+    bids = bank.ledger.register().bids()
+    batches = named.honest[at].ledger.counted_batches()
+    expect bids == Register(timely_genuine_copies(batches, deadline: 20)).bids()
+    expect round == 20 or bids.sum(bid => bid.order.amount) >= target
+  }
+}
+
+test "an early close doesn't move the deadline" {
+  // C cheats, and copies an instruction for round 7 into its anchor of round 6.
+  setup = hostile_book(-3534, 10, 0, 20, 184)
+  ledger = run(setup).honest[0].ledger
+  anchor = Slot { round: 6, author: 2 }
+  expect ledger.closing_anchor() == anchor and setup.dishonest.has(2)
+  expect ledger.register().entries
+    .any(entry => entry.batch == anchor and entry.instruction.round == 7)
 }

@@ -14,6 +14,8 @@ import ./simulation { MadeUp, RealBook, RunKind, Setup }
 pub const four_banks = Committee { size: 4 }
 pub const book_header = "round,banks,order,investor,amount,yield\n"
 
+pub type SmallCount = Int where 1 <= it <= 10
+
 // Reads a name such as "B2".
 pub fn slot_named(name: Str) -> Slot {
   Slot { round: name[1..].to_int() else panic("not a slot"), author: Int(name[0]) - 'A' }

@@ -1,7 +1,4 @@
-import ./batch { Millions }
-import ./helpers { hostile_book, hostile_setup, patient_setup, random_lines }
-import ./ledger { Ledger }
-import ./register { Register, timely_genuine_copies }
+import ./helpers { SmallCount, hostile_setup, patient_setup, random_lines }
 
 fn investors_ordered(bank: Bank) -> List<Text> {
   bank.ledger.sequence.slots.flat_map(
@@ -32,8 +29,6 @@ test "a seed repeats its run, and another seed doesn't" {
   expect investors_ordered(run(patient_setup(1)).honest[0]) == first
   expect investors_ordered(run(patient_setup(2)).honest[0]) != first
 }
-
-type SmallCount = Int where 1 <= it <= 10
 
 test "under a third of the banks can't split the book or stop the rounds" (
   seed: Int,
@@ -142,87 +137,6 @@ test "an honest bank carries each instruction in exactly its round, in the file'
     expect carried.map(each => each.instruction.value) == given.map(line => line.instruction)
     expect carried.all(each => each.is_genuine())
   }
-}
-
-test "honest banks close on one book, which stays the same if they go on" (
-  seed: Int,
-  size: SmallCount,
-  timeout: u8,
-  close: SmallCount,
-) {
-  setup = hostile_book(seed, size, timeout, close)
-  stopped = run(setup).honest.filter(bank => bank.ledger.has_closed())
-  went_on = run(hostile_book(seed, size, timeout, close + 8)).honest
-  for further in went_on {
-    var later = Ledger(setup.committee, setup.close())
-    for _, signed in further.ledger.graph.certificates { expect later.add(signed) }
-    for bank in stopped {
-      expect bank.ledger.closing_anchor() == later.closing_anchor()
-      expect bank.ledger.register() == later.register()
-    }
-  }
-}
-
-test "the run stops once every honest bank has closed, and no sooner" (
-  seed: Int,
-  close: SmallCount,
-) {
-  for bank in run(hostile_book(seed, each(1, 4, 7), 1_000_000, close)).honest {
-    expect bank.ledger.closing_anchor() is some(anchor) and close <= anchor.round <= close + 5
-    expect bank.ledger.sequence.last_anchor < close + 50
-  }
-}
-
-test "a run that closes early has its target, and the batches of one with --close in that round" (
-  seed: Int,
-  size: SmallCount,
-  timeout: u8,
-  above_one: u8,
-) {
-  target = Millions(1 + Int(above_one))
-  setup = hostile_book(seed, size, timeout, 20, target)
-  early = run(setup)
-  rounds = early.honest.filter_map(bank => bank.ledger.closing_anchor()?.round)
-  round = rounds.first_where(closed => closed < 20) else 20
-  same_lines = RealBook {
-    lines: setup.lines(),
-    close: Close { deadline: round },
-    rounds_to_give_up: 120 - round,
-  }
-
-  named = run(Setup { ..setup, kind: :real(same_lines) })
-  expect early.messages_sent == named.messages_sent
-  for at, bank in early.honest {
-    bids = bank.ledger.register().bids()
-    batches = named.honest[at].ledger.counted_batches()
-    expect bids == Register(timely_genuine_copies(batches, deadline: 20)).bids()
-    expect round == 20 or bids.sum(bid => bid.order.amount) >= target
-  }
-}
-
-test "an early close doesn't move the deadline" {
-  // C cheats, and copies an instruction for round 7 into its anchor of round 6.
-  setup = hostile_book(-3534, 10, 0, 20, 184)
-  ledger = run(setup).honest[0].ledger
-  anchor = Slot { round: 6, author: 2 }
-  expect ledger.closing_anchor() == anchor and setup.dishonest.has(2)
-  expect ledger.register().entries
-    .any(entry => entry.batch == anchor and entry.instruction.round == 7)
-}
-
-test "an anchor that's only reached closes the book, and one that's skipped doesn't" {
-  var reached = false, skipped = false
-  for seed in 0..60 {
-    ledger = run(hostile_book(seed, 4, 0, 4)).honest[0].ledger
-    anchor = ledger.closing_anchor() else panic("these runs close")
-    basis = ledger.committed.get(Slot { round: 4, author: 1 })
-    expect (anchor.round == 4) == (basis is not none)
-    expect ledger.counted_batches().last()?.slot == anchor
-    if basis == :reached { reached = true }
-    if basis is none { skipped = true }
-  }
-
-  expect reached and skipped
 }
 
 test "one honest bank that hasn't closed is enough for that verdict" {
