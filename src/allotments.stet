@@ -1,11 +1,11 @@
 // The result of a real book, which the report, the CSV and the warnings share.
 import csv
 import ./bank { Bank }
-import ./batch { Millions }
 import ./book { Book, format_yield }
 import ./book_file { Line }
 import ./instruction { Instruction }
 import ./register { Register, stands }
+import ./terms { Millions }
 
 pub type Allotments {
   pub readonly lines: [Line],

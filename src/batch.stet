@@ -1,11 +1,9 @@
 // What a bank publishes in a round.
 import ./committee { Committee, Slot }
 import ./instruction { SignedInstruction }
+import ./terms { Terms }
 
-pub type Millions = Int where 1 <= it <= 4_294_967_295
-
-// An investor's offer to buy some of the issue, if it pays at least this yield.
-pub data Order { investor: Text, amount: Millions, yield_basis_points: u16 }
+pub data Order { investor: Text, terms: Terms }
 
 // A parent is named by its slot alone, since only one batch can be certified for a slot.
 pub data Batch {

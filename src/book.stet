@@ -1,6 +1,7 @@
 // The bond's order book, which each bank works out from its own sequence.
-import ./batch { Batch, Millions, Order, begins_with }
+import ./batch { Batch, Order, begins_with }
 import ./committee { Slot }
+import ./terms { Millions }
 
 // `position` is the order's place in the common sequence, counting from 1.
 pub data Bid { position: Int, batch: Slot, order: Order }
@@ -10,16 +11,16 @@ pub type Book { pub readonly bids: List<Bid>, pub readonly allotted: List<Int> }
   // The lowest yields are first, and ties are in the order of the sequence.
   claim every j, later in @bids {
     every earlier in @bids[..j] {
-      (earlier.order.yield_basis_points, earlier.position)
-        <= (later.order.yield_basis_points, later.position)
+      (earlier.order.terms.yield_basis_points, earlier.position)
+        <= (later.order.terms.yield_basis_points, later.position)
     }
   }
   // Nobody gets more than they asked for.
   claim @allotted.size == @bids.size
-  claim every at, bid in @bids { 0 <= @allotted[at] <= bid.order.amount }
+  claim every at, bid in @bids { 0 <= @allotted[at] <= bid.order.terms.amount }
   // Nobody gets anything while a bid ahead of theirs is short.
   claim every j, share in @allotted {
-    share == 0 or every i in 0..j { @allotted[i] == @bids[i].order.amount }
+    share == 0 or every i in 0..j { @allotted[i] == @bids[i].order.terms.amount }
   }
   // The best bid always gets something.
   claim @bids.is_empty() or @allotted[0] > 0
@@ -76,16 +77,16 @@ pub proof fn bids_keep_their_numbers(
 pub fn Book.new(bids: [Bid], issue: Millions) -> Book {
   // Every bid is there, and the issue is sold as far as there's demand.
   claim is_permutation(result.bids, bids)
-  claim result.allotted.sum() == min(issue, bids.sum(bid => bid.order.amount))
+  claim result.allotted.sum() == min(issue, bids.sum(bid => bid.order.terms.amount))
 
-  ranked = bids.sorted_by(bid => (bid.order.yield_basis_points, bid.position))
+  ranked = bids.sorted_by(bid => (bid.order.terms.yield_basis_points, bid.position))
   var allotted = List<Int>(), left = issue
   for at, bid in ranked {
     invariant allotted.size == at and left >= 0 and allotted.sum() + left == issue
-    invariant allotted.sum() == min(issue, ranked[..at].sum(each => each.order.amount))
-    invariant every i in 0..at { 0 <= allotted[i] <= ranked[i].order.amount }
+    invariant allotted.sum() == min(issue, ranked[..at].sum(each => each.order.terms.amount))
+    invariant every i in 0..at { 0 <= allotted[i] <= ranked[i].order.terms.amount }
 
-    share = min(left, bid.order.amount)
+    share = min(left, bid.order.terms.amount)
     allotted.push(share)
     left -= share
   }
@@ -101,19 +102,21 @@ pub fn Book.clearing_yield(self) -> u16? {
   // it is filled.
   claim if result is some(clearing) {
     every at, bid in @bids {
-      (if bid.order.yield_basis_points > clearing { @allotted[at] == 0 })
-        and if bid.order.yield_basis_points < clearing { @allotted[at] == bid.order.amount }
+      (if bid.order.terms.yield_basis_points > clearing { @allotted[at] == 0 })
+        and if bid.order.terms.yield_basis_points < clearing {
+          @allotted[at] == bid.order.terms.amount
+        }
     }
   }
 
   // The issuer pays no more than one of its buyers asked for.
   claim if result is some(clearing) {
     any at, bid in @bids {
-      @allotted[at] > 0 and bid.order.yield_basis_points == clearing
+      @allotted[at] > 0 and bid.order.terms.yield_basis_points == clearing
     }
   }
 
-  @bids[try @allotted.find_last_where(share => share > 0)].order.yield_basis_points
+  @bids[try @allotted.find_last_where(share => share > 0)].order.terms.yield_basis_points
 }
 
 pub fn format_yield(basis_points: u16) -> Text {

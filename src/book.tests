@@ -1,19 +1,20 @@
 import ./helpers { batch_of }
+import ./terms { Terms }
 
 fn book_for(issue: Millions) -> Book {
   first = Batch {
     ..batch_of("B1"),
     orders: [
-      Order { investor: "dear", amount: 40, yield_basis_points: 430 },
-      Order { investor: "early", amount: 50, yield_basis_points: 420 },
+      Order { investor: "dear", terms: Terms { amount: 40, yield_basis_points: 430 } },
+      Order { investor: "early", terms: Terms { amount: 50, yield_basis_points: 420 } },
     ],
   }
 
   second = Batch {
     ..batch_of("A1"),
     orders: [
-      Order { investor: "late", amount: 50, yield_basis_points: 420 },
-      Order { investor: "cheap", amount: 30, yield_basis_points: 410 },
+      Order { investor: "late", terms: Terms { amount: 50, yield_basis_points: 420 } },
+      Order { investor: "cheap", terms: Terms { amount: 30, yield_basis_points: 410 } },
     ],
   }
 

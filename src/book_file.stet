@@ -1,9 +1,9 @@
 // Reads a desk's file of instructions.
 import csv
 import unicode
-import ./batch { Millions }
 import ./committee { BankId, Committee, RoundCount }
-import ./instruction { Instruction, Terms }
+import ./instruction { Instruction }
+import ./terms { Millions, Terms }
 
 const header: List<Text> = ["round", "banks", "order", "investor", "amount", "yield"]
 const line_breaks = ascii_set("\n\r")

@@ -4,9 +4,10 @@ import random
 import ./bank { Bank }
 import ./batch { Batch, Order }
 import ./committee { BankId, Committee, Slot }
-import ./instruction { Instruction, SignedInstruction, Terms }
+import ./instruction { Instruction, SignedInstruction }
 import ./messages { Action, Envelope, Event, Message, is_sent }
 import ./signing { Signature, Signed, SigningKey }
+import ./terms { Terms }
 
 pub type Tactic =
   | silent      // sends nothing
@@ -19,7 +20,10 @@ pub type Tactic =
 pub const default_tactics: List<Tactic> = [:silent, :equivocate, :withhold, :snub, :forge]
 
 // The order that it would like only some of the banks to see.
-const phantom_order = Order { investor: "Phantom Holdings", amount: 50, yield_basis_points: 410 }
+const phantom_order = Order {
+  investor: "Phantom Holdings",
+  terms: Terms { amount: 50, yield_basis_points: 410 },
+}
 
 pub type Cheat {
   key: SigningKey,
@@ -180,10 +184,7 @@ fn Cheat.next_replays(edit self) -> List<SignedInstruction> {
 // It can't sign for the investor, so it keeps the signature that it saw.
 fn with_altered_terms(signed: SignedInstruction, edit rng: random.Rng) -> SignedInstruction {
   terms = match signed.instruction.terms {
-    none => Terms {
-      amount: phantom_order.amount,
-      yield_basis_points: phantom_order.yield_basis_points,
-    }
+    none => phantom_order.terms
     some(given) if given.yield_basis_points > 0 and rng.below(2) == 0 => Terms {
       ..given,
       yield_basis_points: given.yield_basis_points / 2,

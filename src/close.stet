@@ -1,5 +1,5 @@
 // When a real book closes, and which instructions are in time for it.
-import ./batch { Millions }
+import ./terms { Millions }
 
 // An instruction for a round after the deadline never counts. The book closes with the first
 // committed anchor of the deadline's round or later, unless an earlier one meets the target. Such

@@ -1,9 +1,9 @@
 // Closing a book early, with --target. ledger.tests has cases on a graph that's built by hand.
 import server/scenarios { CommandResult }
-import ./batch { Millions }
 import ./helpers { SmallCount, hostile_book, random_lines }
 import ./main { expect_allotments, one_order, run_book, with_tool }
 import ./simulation { RealBook, Setup, run }
+import ./terms { Millions }
 
 const rising_demand = """
   1,A,X1,Elm Assurance,80,4.15
@@ -155,7 +155,7 @@ test "a run that closes early has its target, and the batches of one with --clos
     bids = bank.ledger.register().bids()
     batches = named.honest[at].ledger.counted_batches()
     expect bids == Register(timely_genuine_copies(batches, deadline: 20)).bids()
-    expect round == 20 or bids.sum(bid => bid.order.amount) >= target
+    expect round == 20 or bids.sum(bid => bid.order.terms.amount) >= target
   }
 }
 

@@ -6,7 +6,7 @@ import ./anchors {
   votes_are_kept,
 }
 import ./bank { Bank }
-import ./batch { Millions, begins_with }
+import ./batch { begins_with }
 import ./book { Book, bids_keep_their_numbers }
 import ./committee { Slot }
 import ./demand {
@@ -22,6 +22,7 @@ import ./sequence {
   order_is_shared, order_through,
 }
 import ./signing { Signed, certified }
+import ./terms { Millions }
 
 // The two ledgers have the same batch wherever both have one, whether or not it's ordered yet.
 pub spec fn agree(a: Ledger, b: Ledger) -> Bool {
@@ -294,7 +295,8 @@ pub proof fn nothing_late_is_booked(ledger: Ledger) {
 pub proof fn early_close_has_the_demand(ledger: Ledger, anchor: Slot) {
   require ledger.closing_anchor() == anchor, anchor.round < ledger.close.deadline
   claim if ledger.register() returns closed {
-    ledger.close.target is some(target) and closed.bids().sum(bid => bid.order.amount) >= target
+    ledger.close.target is some(target)
+      and closed.bids().sum(bid => bid.order.terms.amount) >= target
   }
 
   first_to_meet_is_first(ledger.graph, ledger.sequence.last_anchor, ledger.close)

@@ -1,15 +1,16 @@
 // What the tests share: short ways to write batches and instructions, and runs to simulate.
 import random
-import ./batch { Batch, Millions }
+import ./batch { Batch }
 import ./book_file { Line }
 import ./cheat { Tactic }
 import ./close { Close }
 import ./committee { BankCount, BankId, Committee, RoundCount, Slot }
 import ./graph { Graph }
-import ./instruction { Instruction, SignedInstruction, Terms, sign }
+import ./instruction { Instruction, SignedInstruction, sign }
 import ./network { Milliseconds }
 import ./signing { Signed, issue_key }
 import ./simulation { MadeUp, RealBook, RunKind, Setup }
+import ./terms { Millions, Terms }
 
 pub const four_banks = Committee { size: 4 }
 pub const book_header = "round,banks,order,investor,amount,yield\n"

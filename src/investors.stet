@@ -1,9 +1,10 @@
 // Demand for the issue, which is either made up or from a desk's file.
 import random
-import ./batch { Millions, Order }
+import ./batch { Order }
 import ./book_file { Line }
 import ./committee { BankId, Committee, Slot }
 import ./instruction { SignedInstruction, sign }
+import ./terms { Millions, Terms }
 
 const names: List<Text> = [
   "Alder Pension", "Birch Life", "Cedar Capital", "Dogwood Mutual", "Elm Assurance", "Fir Partners",
@@ -26,8 +27,10 @@ pub fn plan_orders(
     slot = Slot { round: 1 + rng.below(rounds.ceil_div(2)), author: rng.below(committee.size) }
     plan.get_or_insert(slot, []).push(Order {
       investor: if number < names.size { name } else { "{name} {number / names.size + 1}" },
-      amount: Millions(10 + 5 * rng.below(19)),
-      yield_basis_points: u16(410 + 5 * rng.below(4)),
+      terms: Terms {
+        amount: Millions(10 + 5 * rng.below(19)),
+        yield_basis_points: u16(410 + 5 * rng.below(4)),
+      },
     })
   }
 

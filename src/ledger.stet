@@ -4,7 +4,7 @@ import ./anchors {
   later_anchors_reach_a_supported_one, previous_anchor, supported, supported_anchor_is_held,
   votes_only_grow,
 }
-import ./batch { Batch, Millions }
+import ./batch { Batch }
 import ./book { Bid, are_bids_of, bids_in }
 import ./close { Close, stays_open }
 import ./committee { Committee, Slot }
@@ -13,6 +13,7 @@ import ./graph { Graph }
 import ./register { Register, first_copies, timely_genuine_copies, timely_signed_in }
 import ./sequence { Sequence, order_is_history, order_through, sequence_survives_growth }
 import ./signing { Signature, Signed }
+import ./terms { Millions }
 
 // Banks may differ on whether they saw the votes for an anchor, or skipped it and reached it later.
 pub type Basis = votes | reached

@@ -1,13 +1,13 @@
 // The command line.
 import cli
 import io
-import ./batch { Millions }
 import ./book_file { read_lines }
 import ./cheat { Tactic, default_tactics }
 import ./committee { BankCount, BankId, Committee, RoundCount, bank_name }
 import ./close { Close }
 import ./network { Milliseconds }
 import ./simulation { MadeUp, RealBook, RunKind, Setup }
+import ./terms { Millions }
 
 pub const command_name: Literal = "bondbook"
 

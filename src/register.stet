@@ -2,7 +2,7 @@
 import ./batch { Batch, Order, begins_with }
 import ./book { Bid }
 import ./committee { Slot }
-import ./instruction { Instruction, SignedInstruction, Terms }
+import ./instruction { Instruction, SignedInstruction }
 
 part proofs/register
 
@@ -59,8 +59,7 @@ spec fn Register.backs(self, bid: Bid) -> Bool {
   @is_live(instruction)
     and bid.batch == batch
     and bid.order.investor == instruction.investor
-    and instruction.terms
-      == Terms { amount: bid.order.amount, yield_basis_points: bid.order.yield_basis_points }
+    and instruction.terms == bid.order.terms
 }
 
 spec fn has_line(copies: [Carried], line: Int) -> Bool {
@@ -161,7 +160,7 @@ pub fn Register.instruction_of(self, bid: Bid) -> read Instruction {
 // The live instructions, each under its own number.
 pub fn Register.bids(self) -> List<Bid> {
   claim every bid in result { @backs(bid) }
-  claim result.sum(bid => bid.order.amount) == @live_total
+  claim result.sum(bid => bid.order.terms.amount) == @live_total
   claim every at, entry in @entries {
     if @is_live(entry.instruction) {
       any bid in result { bid.position == at + 1 }
@@ -178,15 +177,15 @@ pub fn Register.bids(self) -> List<Bid> {
   var bids = List<Bid>()
   for at, entry in @entries {
     invariant every bid in bids { @backs(bid) and bid.position <= at }
-    invariant bids.sum(bid => bid.order.amount)
+    invariant bids.sum(bid => bid.order.terms.amount)
       == @entries[..at].sum(each => live_amount(@entries, each))
 
     Instruction { line, round: _, order, investor, terms } = entry.instruction
-    if @standing[order] == line and terms is some(Terms { amount, yield_basis_points }) {
+    if @standing[order] == line and terms is some(offered) {
       bids.push(Bid {
         position: at + 1,
         batch: entry.batch,
-        order: Order { investor, amount, yield_basis_points },
+        order: Order { investor, terms: offered },
       })
     }
   }

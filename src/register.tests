@@ -1,6 +1,7 @@
 import random
 import ./helpers { batch_of, four_banks, random_lines, signed_instruction, slot_named }
 import ./instruction { SignedInstruction }
+import ./terms { Terms }
 
 fn carrying(name: Str, instructions: [SignedInstruction]) -> Batch {
   Batch { ..batch_of(name), instructions }
@@ -11,7 +12,7 @@ fn register_of(batches: [Batch]) -> Register {
 }
 
 fn Register.queue(self) -> Text {
-  @bids().map(bid => "#{bid.position} {bid.batch.name()} {bid.order.amount}m").join(", ")
+  @bids().map(bid => "#{bid.position} {bid.batch.name()} {bid.order.terms.amount}m").join(", ")
 }
 
 test "only an instruction's first copy takes a number" {
@@ -55,7 +56,11 @@ test "what a bank invents or alters counts for nothing, but the rest of its batc
     instruction: signed_instruction(each(2, 9), "X1", 99).instruction,
   }
 
-  phantom = Order { investor: "Phantom Holdings", amount: 50, yield_basis_points: 410 }
+  phantom = Order {
+    investor: "Phantom Holdings",
+    terms: Terms { amount: 50, yield_basis_points: 410 },
+  }
+
   cheating = Batch {
     ..carrying("D1", [altered, signed_instruction(3, "X2", 20)]),
     orders: [phantom],
@@ -72,6 +77,6 @@ test "the live total is that of the bids, whatever order lines come in, and howe
   rng.shuffle(edit copies)
   for line in copies {
     register.add(Carried { batch: slot_named("A1"), instruction: Frozen.of(line.instruction) })
-    expect register.live_total == register.bids().sum(bid => bid.order.amount)
+    expect register.live_total == register.bids().sum(bid => bid.order.terms.amount)
   }
 }

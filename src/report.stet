@@ -3,13 +3,13 @@ import unicode
 import ./allotments { Allotments }
 import ./anchors { votes }
 import ./bank { Bank }
-import ./batch { Millions }
 import ./book { Book, format_yield }
 import ./committee { Slot, bank_name }
 import ./drawing { draw_graph, legend }
 import ./instruction { Instruction }
 import ./ledger { Ledger }
 import ./simulation { Outcome, Setup, Verdict }
+import ./terms { Millions }
 
 pub fn of_made_up(
   setup: Setup,
@@ -136,16 +136,16 @@ fn book_table(book: Book) -> Text? {
   for index, bid in book.bids {
     share = book.allotted[index]
     rows.push([
-      percent(bid.order.yield_basis_points),
+      percent(bid.order.terms.yield_basis_points),
       "{bid.position}",
       bid.batch.name(),
       bid.order.investor,
-      "{bid.order.amount}m",
+      "{bid.order.terms.amount}m",
       if share == 0 { "-" } else { "{share}m" },
     ])
   }
 
-  demand = book.bids.sum(bid => bid.order.amount)
+  demand = book.bids.sum(bid => bid.order.terms.amount)
   unicode.format_table(rows, [:right, :right, :left, :left, :right, :right])
     + "Bid: {demand}m. Allotted: {book.allotted.sum()}m, at {percent(clearing_yield)}.\n"
 }

@@ -2,12 +2,13 @@
 // rules are written out again here, so that a slip in the code isn't repeated.
 import random
 import ./bank { Bank, Refusals }
-import ./batch { Millions, Order }
+import ./batch { Order }
 import ./cheat { Tactic }
 import ./committee { Slot }
 import ./helpers { draw_hostile, slot_named }
 import ./report { of_made_up }
 import ./simulation { MadeUp, Outcome, Setup, run }
+import ./terms { Millions }
 
 type Drawn { parents: Set<Slot>, is_anchor: Bool, place: Int? }
 
@@ -226,19 +227,21 @@ fn Printed.booked(self) -> List<(Slot, Order)> {
   @model().sequence().flat_map(slot => held[slot].batch.orders.map(order => (slot, order)))
 }
 
-fn yield_of(order: Order) -> Text { "{(F64(order.yield_basis_points) / 100.0).to_fixed(2)}%" }
+fn yield_of(order: Order) -> Text {
+  "{(F64(order.terms.yield_basis_points) / 100.0).to_fixed(2)}%"
+}
 
 fn expected_book(booked: [(Slot, Order)], issue: Int) -> List<Text> {
   if booked.is_empty() { return ["No order is in the sequence."] }
   var rows: List<Text> = ["yield|order|batch|investor|bid|allotted"], demand = 0, clearing = ""
-  for level in Set.of(booked.map(((_, order)) => order.yield_basis_points)).keys().sorted() {
+  for level in Set.of(booked.map(((_, order)) => order.terms.yield_basis_points)).keys().sorted() {
     for index, (slot, order) in booked {
-      if order.yield_basis_points != level { continue }
-      share = if demand < issue { "{min(order.amount, issue - demand)}m" } else { "-" }
+      if order.terms.yield_basis_points != level { continue }
+      share = if demand < issue { "{min(order.terms.amount, issue - demand)}m" } else { "-" }
       if demand < issue { clearing = yield_of(order) }
-      demand += order.amount
+      demand += order.terms.amount
       rows.push(
-        "{yield_of(order)}|{index + 1}|{name_of(slot)}|{order.investor}|{order.amount}m|{share}"
+        "{yield_of(order)}|{index + 1}|{name_of(slot)}|{order.investor}|{order.terms.amount}m|{share}"
       )
     }
   }
