@@ -48,11 +48,11 @@ pub fn Allotments.to_csv(self) -> Text {
   var out = csv.Writer.for_programs(',', line_ending: :lf)
   out.write_row(["line", "order", "investor", "status", "allotted", "yield"])
   for given in @lines {
-    Instruction { line, order, investor, .. } = given.instruction
+    Instruction { line, order_name, investor, .. } = given.instruction
     share = @shares.get(line) else 0
     out.write_row([
       "{line}",
-      order,
+      order_name,
       investor,
       @register.status(line).name,
       "{share}",

@@ -102,7 +102,7 @@ fn meets_target(real: RealBook, ordered: [Instruction]) -> Bool {
 
 fn status_of(given: Instruction, ordered: [Instruction]) -> Text {
   if not ordered.has(given) { return "missed" }
-  if ordered.any(other => other.order == given.order and other.line > given.line) {
+  if ordered.any(other => other.order_name == given.order_name and other.line > given.line) {
     return "replaced"
   }
 
@@ -125,7 +125,7 @@ fn expected_csv(real: RealBook, ledger: Ledger, issue: Int) -> Text {
 
   var text = "line,order,investor,status,allotted,yield\n"
   for given in real.lines.map(line => line.instruction) {
-    text += "{given.line},{given.order},{given.investor},{status_of(given, ordered)},"
+    text += "{given.line},{given.order_name},{given.investor},{status_of(given, ordered)},"
     text += if shares.get(given.line) is some(share) { "{share},{clearing}\n" } else { "0,\n" }
   }
 

@@ -31,13 +31,13 @@ pub table Problem  | message: LogLine {
 
 pub data BadLine { line: Int, problem: Problem }
 
-spec fn has_order(lines: [Line], order: Str) -> Bool {
-  any line in lines { line.instruction.order == order }
+spec fn has_order(lines: [Line], order_name: Str) -> Bool {
+  any line in lines { line.instruction.order_name == order_name }
 }
 
 spec fn withdrawals_have_orders(lines: [Line]) -> Bool {
   every at, line in lines {
-    if line.instruction.terms is none { has_order(lines[..at], line.instruction.order) }
+    if line.instruction.terms is none { has_order(lines[..at], line.instruction.order_name) }
   }
 }
 
@@ -63,12 +63,12 @@ pub fn read_lines(file: [u8], committee: Committee) -> List<Line> {
       fail BadLine { line: rows.line, problem }
     }
 
-    Instruction { order, investor, terms, .. } = line.instruction
-    if terms is none and not investors.has(order) {
+    Instruction { order_name, investor, terms, .. } = line.instruction
+    if terms is none and not investors.has(order_name) {
       fail BadLine { line: rows.line, problem: :unknown_order }
     }
 
-    if investors.get_or_insert(order, investor) != investor {
+    if investors.get_or_insert(order_name, investor) != investor {
       fail BadLine { line: rows.line, problem: :changed_investor }
     }
 
@@ -101,17 +101,20 @@ fn parse_line(line: Int, fields: [Text], bank_names: [Text]) -> Line {
   // Two stray quotes would otherwise make one field of all the lines between them.
   if fields.any(field => field.find_in(line_breaks) is not none) { fail Problem.line_break }
 
-  [digits, names, order, investor, amount, percentage] = fields else fail Problem.wrong_size
+  [digits, names, order_name, investor, amount, percentage] = fields else fail Problem.wrong_size
   round = RoundCount.of(digits.to_u64() else fail Problem.bad_round) else fail Problem.bad_round
   banks =
     names.words().map(name => bank_names.find(name.upper_ascii()) else fail Problem.unknown_bank)
   if banks.is_empty() { fail Problem.no_banks }
-  if order.is_blank() { fail Problem.no_order }
-  if unicode.trim_where(order, is_padding) != order { fail Problem.padded_order }
+  if order_name.is_blank() { fail Problem.no_order }
+  if unicode.trim_where(order_name, is_padding) != order_name { fail Problem.padded_order }
   if investor.is_blank() { fail Problem.no_investor }
 
   terms = parse_terms(amount, percentage)
-  Line { banks: Set.of(banks), instruction: Instruction { line, round, order, investor, terms } }
+  Line {
+    banks: Set.of(banks),
+    instruction: Instruction { line, round, order_name, investor, terms },
+  }
 }
 
 fn is_padding(char: Char) -> Bool { char.is_space() or char is '\u{200b}' | '\u{feff}' }

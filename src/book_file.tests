@@ -12,7 +12,14 @@ fn refusal(file: [u8]) -> Text {
 
 test "each field reaches the instruction" {
   terms = Terms { amount: 65, yield_basis_points: 415 }
-  instruction = Instruction { line: 2, round: 3, order: "X1", investor: "Elm Assurance", terms }
+  instruction = Instruction {
+    line: 2,
+    round: 3,
+    order_name: "X1",
+    investor: "Elm Assurance",
+    terms,
+  }
+
   expect read("3,{each("A D", " d  A a")},X1,Elm Assurance,65,4.15{each("", "\n", "\r\n")}")
     == [Line { banks: Set.of([0, 3]), instruction }]
 }
@@ -140,7 +147,7 @@ test "an order with no space at either end is read just as it's written" {
   order = each("x1", "X 1", "X\t1", "Xà")
   lines = read("1,A,X1,Elm,1,1\n1,A,{order}, Ivy ,1,1\n2,A,{order}, Ivy ,0,")
   expect lines[2].instruction
-    == Instruction { line: 4, round: 2, order, investor: " Ivy ", terms: none }
+    == Instruction { line: 4, round: 2, order_name: order, investor: " Ivy ", terms: none }
 }
 
 test "rounds and amounts are plain whole numbers" {

@@ -53,12 +53,12 @@ pub fn graph_of(batches: [Str]) -> Graph {
 // Elm's instruction for an amount at 4.10%, or its withdrawal if the amount is 0.
 pub fn signed_instruction(
   line: Int,
-  order: Str,
+  order_name: Str,
   amount: Int,
   round: RoundCount = 1,
 ) -> SignedInstruction {
   terms: Terms? = if amount == 0 { none } else { Terms { amount, yield_basis_points: 410 } }
-  sign(Instruction { line, round, order, investor: "Elm", terms })
+  sign(Instruction { line, round, order_name, investor: "Elm", terms })
 }
 
 // The timeout is so long that no bank gives up on an anchor that's on its way.
@@ -123,7 +123,7 @@ pub fn random_lines(committee: Committee, seed: Int) -> List<Line> {
       instruction: Instruction {
         line: 2 * index + 2,
         round,
-        order: "X{order}",
+        order_name: "X{order}",
         investor: "Fund {order / 2}",
         terms: if rng.below(4) == 0 { none } else { terms },
       },

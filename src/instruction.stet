@@ -4,7 +4,13 @@ import ./terms { Terms }
 
 // `line` is its line in the desk's file, which identifies it, and says which of an order's
 // instructions is the latest. One with no terms withdraws its order.
-pub data Instruction { line: Int, round: RoundCount, order: Text, investor: Text, terms: Terms? }
+pub data Instruction {
+  line: Int,
+  round: RoundCount,
+  order_name: Text,
+  investor: Text,
+  terms: Terms?,
+}
 
 pub fn Instruction.amount(self) -> Int {
   if @terms is some(terms) { terms.amount } else { 0 }

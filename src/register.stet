@@ -23,19 +23,21 @@ pub type Register {
     @entries.get(at) is some(entry) and entry.instruction.line == line
   }
   claim every entry in @entries {
-    @standing.get(entry.instruction.order) is some(latest) and latest >= entry.instruction.line
+    @standing.get(entry.instruction.order_name) is some(latest) and latest >= entry.instruction.line
   }
-  claim every order, line in @standing {
+  claim every order_name, line in @standing {
     @places.get(line) is some(at)
       and @entries.get(at) is some(entry)
-      and entry.instruction.order == order
+      and entry.instruction.order_name == order_name
   }
   claim @live_total == live_total_of(@entries)
 
 // No later line for its order was ordered.
 pub spec fn stands(entries: [Carried], instruction: Instruction) -> Bool {
   every other in entries {
-    if other.instruction.order == instruction.order { other.instruction.line <= instruction.line }
+    if other.instruction.order_name == instruction.order_name {
+      other.instruction.line <= instruction.line
+    }
   }
 }
 
@@ -122,18 +124,18 @@ pub fn Register.add(edit self, carried: Carried) {
   claim @entries
     == old @entries + if has_line(old @entries, carried.instruction.line) { [] } else { [carried] }
 
-  Instruction { line, order, .. } = carried.instruction
+  Instruction { line, order_name, .. } = carried.instruction
   if @places.has(line) { return }
 
   proof total_after_a_new_line(self, carried)
   @places[line] = @entries.size
   @entries.push(carried)
-  if @standing.get(order) is some(latest) {
+  if @standing.get(order_name) is some(latest) {
     if latest > line { return }
     @live_total -= @entries[@places[latest]].instruction.amount()
   }
 
-  @standing[order] = line
+  @standing[order_name] = line
   @live_total += carried.instruction.amount()
 }
 
@@ -149,7 +151,7 @@ pub fn Register.status(self, line: Int) -> Status {
   }
 
   instruction = @entries[@places.get(line) else return :missed].instruction
-  if @standing[instruction.order] > line { return :replaced }
+  if @standing[instruction.order_name] > line { return :replaced }
   if instruction.terms is none { :withdrawn } else { :live }
 }
 
@@ -170,7 +172,7 @@ pub fn Register.bids(self) -> List<Bid> {
   // No order is in the book twice.
   claim every j, later in result {
     every earlier in result[..j] {
-      @instruction_of(earlier).order != @instruction_of(later).order
+      @instruction_of(earlier).order_name != @instruction_of(later).order_name
     }
   }
 
@@ -180,8 +182,8 @@ pub fn Register.bids(self) -> List<Bid> {
     invariant bids.sum(bid => bid.order.terms.amount)
       == @entries[..at].sum(each => live_amount(@entries, each))
 
-    Instruction { line, round: _, order, investor, terms } = entry.instruction
-    if @standing[order] == line and terms is some(offered) {
+    Instruction { line, round: _, order_name, investor, terms } = entry.instruction
+    if @standing[order_name] == line and terms is some(offered) {
       bids.push(Bid {
         position: at + 1,
         batch: entry.batch,

@@ -122,9 +122,9 @@ fn closing_line(ledger: Ledger) -> Text {
 fn instruction_table(allotments: Allotments) -> Text {
   var rows: List<List<Text>> = [["line", "order", "investor", "status", "batch"]]
   for given in allotments.lines {
-    Instruction { line, order, investor, .. } = given.instruction
+    Instruction { line, order_name, investor, .. } = given.instruction
     batch = allotments.register.first_batch(line)?.name() else "-"
-    rows.push(["{line}", order, investor, allotments.register.status(line).name, batch])
+    rows.push(["{line}", order_name, investor, allotments.register.status(line).name, batch])
   }
 
   unicode.format_table(rows, [:right])

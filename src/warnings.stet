@@ -25,7 +25,7 @@ fn doubt_raised(allotted: Instruction, other: Instruction) -> Doubt? {
 // It's its order's last in the file, and none of that order's lines has a later round.
 spec fn is_last_word(given: Instruction, lines: [Line]) -> Bool {
   every other in lines {
-    if other.instruction.order == given.order {
+    if other.instruction.order_name == given.order_name {
       other.instruction.line <= given.line and other.instruction.round <= given.round
     }
   }
@@ -35,7 +35,7 @@ spec fn is_founded(warning: Warning, lines: [Line], shares: Map<Int, Int>) -> Bo
   shares.get(warning.line) == warning.share and any given in lines {
     given.instruction.line == warning.line and any other in lines {
       other.instruction.line == warning.other
-        and other.instruction.order == given.instruction.order
+        and other.instruction.order_name == given.instruction.order_name
         and match warning.doubt {
           :missed => warning.other > warning.line
           :later_round => other.instruction.round > given.instruction.round
@@ -59,10 +59,10 @@ pub fn find_warnings(lines: [Line], shares: Map<Int, Int>) -> List<Warning> {
   places = places_of_allotted_orders(lines, shares)
   var warnings = List<Warning>()
   for given in lines {
-    Instruction { line, order, .. } = given.instruction
+    Instruction { line, order_name, .. } = given.instruction
     share = shares.get(line) else continue
     for doubt in Doubt.all {
-      last = places[order].last_where(
+      last = places[order_name].last_where(
         at => doubt_raised(given.instruction, lines[at].instruction) == doubt
       ) else continue
       warnings.push(Warning { line, share, other: lines[last].instruction.line, doubt })
@@ -75,26 +75,26 @@ pub fn find_warnings(lines: [Line], shares: Map<Int, Int>) -> List<Warning> {
 // For each order that's allotted bonds, the index of each of its lines.
 fn places_of_allotted_orders(lines: [Line], shares: Map<Int, Int>) -> Map<Text, List<Int>> {
   claim every given in lines {
-    if shares.has(given.instruction.line) { result.has(given.instruction.order) }
+    if shares.has(given.instruction.line) { result.has(given.instruction.order_name) }
   }
 
   claim every at, given in lines {
-    if result.get(given.instruction.order) is some(found) { found.has(at) }
+    if result.get(given.instruction.order_name) is some(found) { found.has(at) }
   }
 
-  claim every order, found in result {
+  claim every order_name, found in result {
     every at in found {
-      lines.get(at) is some(given) and given.instruction.order == order
+      lines.get(at) is some(given) and given.instruction.order_name == order_name
     }
   }
 
   var places = Map<Text, List<Int>>()
   for given in lines {
-    if shares.has(given.instruction.line) { places[given.instruction.order] = [] }
+    if shares.has(given.instruction.line) { places[given.instruction.order_name] = [] }
   }
 
   for at, given in lines {
-    if edit places.get(given.instruction.order) is some(found) { found.push(at) }
+    if edit places.get(given.instruction.order_name) is some(found) { found.push(at) }
   }
 
   places

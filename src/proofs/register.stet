@@ -4,7 +4,7 @@ part of register
 proof fn total_after_a_new_line(register: Register, new: Carried) {
   require not register.places.has(new.instruction.line)
   claim live_total_of(register.entries + [new])
-    == register.live_total + match register.standing.get(new.instruction.order) {
+    == register.live_total + match register.standing.get(new.instruction.order_name) {
       none => new.instruction.amount()
       some(latest) if latest > new.instruction.line => 0
       some(latest) =>
@@ -14,7 +14,7 @@ proof fn total_after_a_new_line(register: Register, new: Carried) {
   (before, after) = (register.entries, register.entries + [new])
   prove live_total_of(after)
     == before.sum(entry => live_amount(after, entry)) + live_amount(after, new)
-  if register.standing.get(new.instruction.order) is some(latest)
+  if register.standing.get(new.instruction.order_name) is some(latest)
       and latest < new.instruction.line {
     sum_differs_at(
       before,
