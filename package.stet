@@ -7,5 +7,6 @@ limits src/main.stet
   // Only the simulation hands out keys, and an honest bank signs through its notary alone.
   only src/simulation may use src/signing.issue_key
   only src/notary, src/cheat may use src/signing.SigningKey.sign
-  // No bank can sign for an investor.
+  // Only src/investors signs for an investor. This doesn't stop a bank's code from asking it to, so
+  // that no bank does is only tested.
   only src/investors may use src/instruction.sign

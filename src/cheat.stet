@@ -181,7 +181,7 @@ fn Cheat.next_replays(edit self) -> List<SignedInstruction> {
   chosen.flat_map(signed => [with_altered_terms(signed, edit @rng), signed])
 }
 
-// It can't sign for the investor, so it keeps the signature that it saw.
+// A cheat is meant to have no investor's key, so it keeps the signature that it saw.
 fn with_altered_terms(signed: SignedInstruction, edit rng: random.Rng) -> SignedInstruction {
   terms = match signed.instruction.terms {
     none => phantom_order.terms

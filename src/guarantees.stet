@@ -1,5 +1,5 @@
 // The spec's promises, proved of any ledgers that banks can have, whatever order their certificates
-// arrived in.
+// arrived in. The lemmas that they rest on are in proofs/.
 import ./anchors {
   anchor_reaches, commits_are_shared, commits_behind, later_anchors_commit_a_supported_one,
   history_is_held, holds_anchor, in_history, previous_anchor, supported, supported_anchor_is_held,
@@ -24,6 +24,10 @@ import ./sequence {
 import ./signing { Signed, certified }
 import ./terms { Millions }
 
+part proofs/guarantees
+
+// ---- Between honest banks, with fewer than a third dishonest ----
+
 // The two ledgers have the same batch wherever both have one, whether or not it's ordered yet.
 pub spec fn agree(a: Ledger, b: Ledger) -> Bool {
   a.graph.agrees_with(b.graph) and b.graph.agrees_with(a.graph)
@@ -42,8 +46,28 @@ pub proof fn honest_banks_agree(nodes: Nodes, a: Bank, b: Bank) {
   graphs_agree(nodes.notaries(), b.ledger, a.ledger)
 }
 
-// Nor can anyone put together certificates for two batches in one slot, out of all the signatures
-// that have been given out.
+// Agreement holds for any banks whose signatures can't be forged, and not just the simulated ones.
+pub proof fn graphs_agree(notaries: [Notary?], a: Ledger, b: Ledger) {
+  require a.graph.committee == b.graph.committee,
+    under_a_third_dishonest(a.graph.committee, notaries)
+  require every _, signed in a.graph.certificates { unforged(notaries, signed.value) }
+  require every _, signed in b.graph.certificates { unforged(notaries, signed.value) }
+  claim a.graph.agrees_with(b.graph)
+
+  prove every slot, mine in a.graph.certificates {
+    if b.graph.certificates.get(slot) is some(theirs) { mine.batch == theirs.batch }
+  } by {
+    one_batch_for_each_slot(
+      a.graph.committee,
+      notaries,
+      mine.value,
+      b.graph.certificates[slot].value,
+    )
+  }
+}
+
+// With fewer than a third dishonest, nobody can put together certificates for two batches in one
+// slot, out of all the signatures that have been given out.
 pub proof fn no_bank_tells_two_stories(nodes: Nodes, a: Signed, b: Signed) {
   require under_a_third_dishonest(nodes.committee, nodes.notaries())
   require nodes.is_all_genuine(a), certified(nodes.committee, a)
@@ -71,6 +95,35 @@ pub proof fn there_is_one_book(a: Ledger, b: Ledger, issue: Millions) {
   bids_keep_their_numbers(a.batches_in_order(), a.bids(), b.batches_in_order(), b.bids())
 }
 
+// No anchor is committed by one honest bank and skipped by another.
+pub proof fn banks_commit_the_same_anchors(a: Ledger, b: Ledger, anchor: Slot) {
+  require agree(a, b), anchor.round <= a.sequence.last_anchor <= b.sequence.last_anchor
+  claim a.committed.has(anchor) == b.committed.has(anchor)
+
+  last = a.sequence.last_anchor
+  if last == 0 { return }
+  later_anchors_commit_a_supported_one(a.graph, b.graph, last, b.sequence.last_anchor)
+  commits_are_shared(a.graph, b.graph, last)
+  commits_behind(b.graph, b.sequence.last_anchor, last)
+}
+
+// Honest banks that close do so with the same anchor, and have the same book.
+pub proof fn there_is_one_closed_book(a: Ledger, b: Ledger, issue: Millions) {
+  require agree(a, b), a.has_closed(), b.has_closed()
+  require a.close == b.close
+  claim a.closing_anchor() == b.closing_anchor()
+  claim if a.register() returns mine and b.register() returns theirs {
+    identical(mine, theirs) and Book(mine.bids(), issue) == Book(theirs.bids(), issue)
+  }
+
+  closing_anchor_is_shared(a, b)
+  closing_anchor_is_shared(b, a)
+  sequences_agree(a, b)
+  same_batches_carry_the_same(a.counted_batches(), b.counted_batches(), a.close.deadline)
+}
+
+// ---- Of one bank's sequence, however many are dishonest ----
+
 // Whatever was in a bank's book is still there under the same number, once its ledger has grown.
 pub proof fn bids_stay_booked(earlier: Ledger, later: Ledger) {
   require later.graph.extends(earlier.graph),
@@ -85,52 +138,7 @@ pub proof fn bids_stay_booked(earlier: Ledger, later: Ledger) {
   )
 }
 
-// This holds for any banks whose signatures can't be forged, and not just for the simulated ones.
-pub proof fn graphs_agree(notaries: [Notary?], a: Ledger, b: Ledger) {
-  require a.graph.committee == b.graph.committee,
-    under_a_third_dishonest(a.graph.committee, notaries)
-  require every _, signed in a.graph.certificates { unforged(notaries, signed.value) }
-  require every _, signed in b.graph.certificates { unforged(notaries, signed.value) }
-  claim a.graph.agrees_with(b.graph)
-
-  prove every slot, mine in a.graph.certificates {
-    if b.graph.certificates.get(slot) is some(theirs) { mine.batch == theirs.batch }
-  } by {
-    one_batch_for_each_slot(
-      a.graph.committee,
-      notaries,
-      mine.value,
-      b.graph.certificates[slot].value,
-    )
-  }
-}
-
-proof fn sequences_agree(a: Ledger, b: Ledger) {
-  require agree(a, b)
-  claim a.sequence.slots.is_prefix_of(b.sequence.slots)
-    or b.sequence.slots.is_prefix_of(a.sequence.slots)
-
-  (last_a, last_b) = (a.sequence.last_anchor, b.sequence.last_anchor)
-  if 0 < last_a <= last_b { later_order_extends(a.graph, b.graph, last_a, last_b) }
-
-  // The same argument holds with the banks swapped.
-  if 0 < last_b < last_a { later_order_extends(b.graph, a.graph, last_b, last_a) }
-}
-
-proof fn later_order_extends(mine: Graph, theirs: Graph, round: Int, later: Int) {
-  require mine.agrees_with(theirs),
-    supported(mine, round),
-    holds_anchor(theirs, later),
-    round <= later
-  claim order_through(mine, round).is_prefix_of(order_through(theirs, later))
-
-  later_anchors_commit_a_supported_one(mine, theirs, round, later)
-  committed_order_is_prefix(theirs, later, round)
-  supported_anchor_is_held(mine, round)
-  order_is_shared(mine, theirs, round)
-}
-
-// Every batch appears at most once, after all its ancestors, however many banks are dishonest.
+// Every batch appears at most once, after all its ancestors.
 pub proof fn each_batch_is_once_after_its_ancestors(ledger: Ledger) {
   claim is_causal(ledger.graph, ledger.sequence.slots)
 
@@ -202,74 +210,9 @@ pub proof fn next_committed_anchor_decides(ledger: Ledger, earlier: Slot, next: 
   prove previous == 0 or ledger.committed.has(ledger.graph.committee.anchor(previous))
 }
 
-// No anchor is committed by one honest bank and skipped by another.
-pub proof fn banks_commit_the_same_anchors(a: Ledger, b: Ledger, anchor: Slot) {
-  require agree(a, b), anchor.round <= a.sequence.last_anchor <= b.sequence.last_anchor
-  claim a.committed.has(anchor) == b.committed.has(anchor)
+// ---- Of one bank's real book, however many are dishonest ----
 
-  last = a.sequence.last_anchor
-  if last == 0 { return }
-  later_anchors_commit_a_supported_one(a.graph, b.graph, last, b.sequence.last_anchor)
-  commits_are_shared(a.graph, b.graph, last)
-  commits_behind(b.graph, b.sequence.last_anchor, last)
-}
-
-// Honest banks that close do so with the same anchor, and have the same book.
-pub proof fn there_is_one_closed_book(a: Ledger, b: Ledger, issue: Millions) {
-  require agree(a, b), a.has_closed(), b.has_closed()
-  require a.close == b.close
-  claim a.closing_anchor() == b.closing_anchor()
-  claim if a.register() returns mine and b.register() returns theirs {
-    identical(mine, theirs) and Book(mine.bids(), issue) == Book(theirs.bids(), issue)
-  }
-
-  closing_anchor_is_shared(a, b)
-  closing_anchor_is_shared(b, a)
-  sequences_agree(a, b)
-  same_batches_carry_the_same(a.counted_batches(), b.counted_batches(), a.close.deadline)
-}
-
-proof fn closing_anchor_is_shared(a: Ledger, b: Ledger) {
-  require agree(a, b), a.has_closed(), b.has_closed()
-  require a.close == b.close
-  claim if a.sequence.last_anchor <= b.sequence.last_anchor {
-    a.closing_anchor() == b.closing_anchor()
-  }
-
-  if a.sequence.last_anchor > b.sequence.last_anchor { return }
-  target_is_met_at_one_anchor(a, b)
-  prove every anchor: Slot {
-    if anchor.round <= a.sequence.last_anchor { a.committed.has(anchor) == b.committed.has(anchor) }
-  } by {
-    banks_commit_the_same_anchors(a, b, anchor)
-  }
-}
-
-// As far as both banks have committed, they agree on where the target was met.
-proof fn target_is_met_at_one_anchor(a: Ledger, b: Ledger) {
-  require agree(a, b), a.close == b.close
-  require a.sequence.last_anchor <= b.sequence.last_anchor
-  claim a.demand.met_at == b.demand.met_at
-    or (a.demand.met_at is none
-      and b.demand.met_at is some(anchor)
-      and anchor.round > a.sequence.last_anchor)
-
-  close = a.close
-  first_to_meet_is_first(a.graph, a.sequence.last_anchor, close)
-  first_to_meet_is_first(b.graph, b.sequence.last_anchor, close)
-  if a.demand.met_at is some(mine) {
-    banks_commit_the_same_anchors(a, b, mine)
-    demand_is_shared(a.graph, b.graph, mine.round, close)
-  }
-
-  if b.demand.met_at is some(theirs) and theirs.round <= a.sequence.last_anchor {
-    banks_commit_the_same_anchors(a, b, theirs)
-    demand_is_shared(a.graph, b.graph, theirs.round, close)
-  }
-}
-
-// No event does more than extend a bank's graph, so its closed book never changes, however many
-// banks are dishonest.
+// No event does more than extend a bank's graph, so its closed book never changes.
 pub proof fn closed_book_is_final(earlier: Ledger, later: Ledger, issue: Millions) {
   require later.graph.extends(earlier.graph), earlier.has_closed()
   require later.close == earlier.close
@@ -290,8 +233,7 @@ pub proof fn nothing_late_is_booked(ledger: Ledger) {
   }
 }
 
-// A book that closes early has live orders of at least the target, however many banks are
-// dishonest.
+// A book that closes early has live orders of at least the target.
 pub proof fn early_close_has_the_demand(ledger: Ledger, anchor: Slot) {
   require ledger.closing_anchor() == anchor, anchor.round < ledger.close.deadline
   claim if ledger.register() returns closed {
@@ -303,25 +245,11 @@ pub proof fn early_close_has_the_demand(ledger: Ledger, anchor: Slot) {
   judged_total_is_the_books(ledger, anchor)
 }
 
-// Nor does a book stay open past a committed anchor that meets the target.
+// No book stays open past a committed anchor that meets the target.
 pub proof fn enough_demand_closes(ledger: Ledger, anchor: Slot, target: Millions) {
   require ledger.close.target == target, ledger.committed.has(anchor)
   require total_through(ledger.graph, anchor.round, ledger.close.deadline) >= target
   claim ledger.closing_anchor() is some(closing) and closing.round <= anchor.round
 
   first_to_meet_is_first(ledger.graph, ledger.sequence.last_anchor, ledger.close)
-}
-
-proof fn judged_total_is_the_books(ledger: Ledger, anchor: Slot) {
-  require ledger.closing_anchor() == anchor
-  claim if ledger.register() returns closed {
-    closed.live_total == total_through(ledger.graph, anchor.round, ledger.close.deadline)
-  }
-
-  order = order_through(ledger.graph, anchor.round)
-  committed_anchor_ends_its_history(ledger, anchor)
-  each_batch_is_once_after_its_ancestors(ledger)
-  prove ledger.sequence.slots[order.size - 1] == anchor
-  prove ledger.sequence.slots.find(anchor) == order.size - 1
-  slots_carry_their_batches(ledger.graph, order, ledger.counted_batches(), ledger.close.deadline)
 }

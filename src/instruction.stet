@@ -16,7 +16,8 @@ pub fn Instruction.amount(self) -> Int {
   if @terms is some(terms) { terms.amount } else { 0 }
 }
 
-// A simulated signature. Only `sign` can make one, and package.stet keeps that from the banks.
+// A simulated signature. Only `sign` can make one, and package.stet lets only src/investors call
+// it. That no bank gets one made through that module is only tested.
 pub type InvestorSignature { pub readonly covers: Frozen<Instruction> }
 
 // A bank can put any instruction beside a signature that it has seen.

@@ -95,11 +95,6 @@ pub spec fn timely_signed_among(
     .map(signed => Carried { batch, instruction: signed.instruction })
 }
 
-pub proof fn same_batches_carry_the_same(a: [Frozen<Batch>], b: [Frozen<Batch>], deadline: Int) {
-  require a.size == b.size, begins_with(a, b)
-  claim timely_signed_in(a, deadline) == timely_signed_in(b, deadline)
-}
-
 pub fn timely_genuine_copies(batches: [Frozen<Batch>], deadline: Int) -> List<Carried> {
   claim result == timely_signed_in(batches, deadline)
 

@@ -24,3 +24,8 @@ proof fn total_after_a_new_line(register: Register, new: Carried) {
     )
   }
 }
+
+pub proof fn same_batches_carry_the_same(a: [Frozen<Batch>], b: [Frozen<Batch>], deadline: Int) {
+  require a.size == b.size, begins_with(a, b)
+  claim timely_signed_in(a, deadline) == timely_signed_in(b, deadline)
+}
