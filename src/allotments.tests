@@ -5,8 +5,33 @@ import ./committee { Committee }
 import ./close { Close }
 import ./helpers { draw_hostile, four_banks, patient_setup, random_lines }
 import ./ledger { Ledger }
-import ./main { expect_allotments, with_tool }
+import ./main { expect_allotments, run_book, with_tool }
 import ./simulation { RealBook, Setup, run }
+
+test "the README's example gives the output that it shows" with scenarios {
+  body = """
+    1,A D,X1,Elm Assurance,65,4.15
+    1,B C,X2,Birch Life,50,4.10
+    3,B,X1,Elm Assurance,70,4.20
+    9,A C,X3,Cedar Capital,40,4.05
+    """
+  with_tool(() => {
+    expect_allotments("--issue 100", body, [
+      "2,X1,Elm Assurance,replaced,0,",
+      "3,X2,Birch Life,live,50,4.20",
+      "4,X1,Elm Assurance,live,10,4.20",
+      "5,X3,Cedar Capital,live,40,4.20",
+    ])
+    expect_allotments("--issue 100 --target 120", body, [
+      "2,X1,Elm Assurance,replaced,0,",
+      "3,X2,Birch Life,live,50,4.20",
+      "4,X1,Elm Assurance,live,50,4.20",
+      "5,X3,Cedar Capital,missed,0,",
+    ])
+    expect run_book("--issue 100 --allotments --close 2", body).stderr
+      == "warning: line 2 is allotted 50m, but line 4 for the same order was missed\n"
+  })
+}
 
 test "allotments are at the clearing yield, and quoted only where needed" with scenarios {
   body = """
